@@ -1,11 +1,15 @@
-// Signing up, and logging in and out. Everyone who signs up is a student.
-import server/http { Anyone, NoLimit, Request, Response, SignedIn }
+// Signing up, and logging in and out. Everyone is a student until a teacher gives them a role.
+import error
+import json { Json }
+import server/http { Anyone, NoLimit, Request, Response, SignedIn, Staff }
 import server/members
 import server/verbs { Verbs }
+import ./roles { Role }
 import ./state { database }
 
 pub fn add_routes(edit router: http.Router<Text>) {
   router.write("POST /logout", log_out)
+  router.write("PUT /members/:name/role", set_role)
 
   // These hash a password, so they get a longer time limit.
   router.with(members.slow, group => {
@@ -25,4 +29,16 @@ fn log_in(_: Anyone<NoLimit>, request: Request) -> Response {
 
 fn log_out(caller: SignedIn<Text>, request: Request) -> Response {
   members.log_out(request, caller, database)
+}
+
+data NewRole is Json { role: Role }
+
+// The library refuses to change the role of another teacher, or the caller's own.
+fn set_role(caller: Staff<Text>, request: Request, name: Str, new: NewRole) -> Response {
+  if caller.role < Role.teacher.rank { fail error.forbidden("only a teacher gives roles") }
+  database.write(request, caller, (_, tx) => {
+    member = error.found(tx.members.by_name(name))
+    members.set_role(edit tx, member.id, new.role.rank, members.as_staff(caller), database)
+    http.empty(204)
+  })
 }

@@ -22,3 +22,18 @@ test "only a teacher sets an assignment" with scenarios {
     expect anonymous().post("/assignments", body).status() == 401
   })
 }
+
+test "only a teacher gives roles" with scenarios {
+  with_server(() => {
+    (teacher, lina, omar) = (log_in("rania"), sign_up("lina"), sign_up("omar"))
+    expect omar.put("/members/omar/role", `{"role":"mentor"}`).status() == 403
+    expect teacher.put("/members/nobody/role", `{"role":"mentor"}`).status() == 404
+
+    expect teacher.put("/members/lina/role", `{"role":"mentor"}`).status() == 204
+    expect lina.put("/members/omar/role", `{"role":"mentor"}`).status() == 403
+
+    expect teacher.put("/members/lina/role", `{"role":"teacher"}`).status() == 204
+    expect lina.put("/members/omar/role", `{"role":"mentor"}`).status() == 204
+    expect lina.put("/members/rania/role", `{"role":"student"}`).status() == 403
+  })
+}
