@@ -32,6 +32,7 @@ pub table Fault  | message: Str {
   listed_twice   | "is listed twice"
   file_as_folder | "is listed both as a file and as a folder"
   bad_empty_file | "has size 0, but not the checksum of an empty file"
+  bad_pattern    | "is too long for a pattern"
 }
 
 pub data BadPath { path: Text, fault: Fault }
@@ -74,7 +75,7 @@ pub fn checked(given: [File]) -> List<File> {
   for at, file in files {
     path = file.path
     if at > 0 and files[at - 1].path == path { fail BadPath { path, fault: :listed_twice } }
-    if not below(files, "{path}/").is_empty() { fail BadPath { path, fault: :file_as_folder } }
+    if is_folder(files, path) { fail BadPath { path, fault: :file_as_folder } }
     if file.size == 0 and file.sha256 != empty_checksum {
       fail BadPath { path, fault: :bad_empty_file }
     }
@@ -88,3 +89,5 @@ pub fn below(files: [File], folder: Str) -> [File] {
   rest = files[files.partition_point(file => file.path < folder)..]
   rest[..rest.partition_point(file => file.path.starts_with(folder))]
 }
+
+pub fn is_folder(files: [File], path: Str) -> Bool { not below(files, "{path}/").is_empty() }

@@ -1,0 +1,45 @@
+// A teacher's starter kit, with the rules for what's handed in. Its paths are below the root.
+import unicode
+import ./ignoring { Pattern, Rules }
+import ./listing { BadPath, Content, File }
+
+pub data Kit { files: List<File>, required: List<Text>, ignore: List<Pattern> }
+
+// A required file needn't be in the starter, since the student may have to create it.
+pub fn checked(given_files: [File], given_required: [Text], given_ignore: [Pattern]) -> Kit {
+  files = listing.checked(given_files)
+
+  var required = given_required.map(path => listing.clean_path(path)).sorted()
+  required.dedup()
+  for path in required {
+    if listing.is_folder(files, path) { fail BadPath { path, fault: :file_as_folder } }
+  }
+
+  ignore = given_ignore.map(pattern => {
+    Pattern.of(unicode.nfc(pattern)) else fail BadPath { path: pattern, fault: :bad_pattern }
+  })
+
+  Kit { files, required, ignore }
+}
+
+// A kit in the form for looking up many paths.
+pub data Lookup { starter: Map<Text, Content>, required: Set<Text>, rules: Rules }
+
+pub fn Kit.lookup(self) -> Lookup {
+  Lookup {
+    starter: Map.of(@files, file => (file.path, file.content())),
+    required: Set.of(@required),
+    rules: Rules(@ignore),
+  }
+}
+
+pub fn Lookup.leaves_out(self, path: Str) -> Bool {
+  not @required.has(path) and @rules.ignores(path)
+}
+
+pub type Change = added | changed | unchanged
+
+pub fn Lookup.compare(self, path: Str, content: Content) -> Change {
+  original = @starter.get(path) else return :added
+  if original == content { :unchanged } else { :changed }
+}
