@@ -1,0 +1,72 @@
+// Finds the project inside a messy folder, by comparing each folder in it with the starter kit.
+import ./kit { Kit, Lookup }
+import ./listing { File }
+
+// A folder that may be the project's root.
+// - `fit` is how many of the kit's starter and required paths are below it. What the files hold
+//   doesn't count, or an untouched copy of the starter would beat the student's work.
+// - `has_work` is whether it would hand in any added or changed file.
+// - `is_buried` is whether a candidate above it would ignore it, as it would a package in
+//   node_modules.
+pub data Candidate { root: Text, fit: Int, has_work: Bool, is_buried: Bool }
+
+// Returns the folders that could be the project. Unless there's exactly one, ask the student.
+pub fn find(starter: Kit, listed: [File]) -> List<Candidate> {
+  shortlist(candidates(starter.lookup(), listed))
+}
+
+// The best fit alone could be an untouched copy of the starter, or someone else's package, when the
+// student has deleted a starter file. So the best that's neither is put beside it.
+fn shortlist(all: [Candidate]) -> List<Candidate> {
+  best = best_fit(all)
+  best_with_work = best_fit(all.filter(folder => folder.has_work))
+  best_in_the_open = best_fit(all.filter(folder => folder.has_work and not folder.is_buried))
+  all.filter(folder => {
+    folder.fit == best
+      or (folder.has_work and folder.fit == best_with_work)
+      or (folder.has_work and not folder.is_buried and folder.fit == best_in_the_open)
+  })
+}
+
+fn best_fit(among: [Candidate]) -> Int? { among.max_by(folder => folder.fit)?.fit }
+
+// Returns them in the order of their roots. A folder isn't a candidate if it's an ignored part of
+// one that has work in it and fits at least as well.
+fn candidates(lookup: Lookup, listed: [File]) -> List<Candidate> {
+  fits = count_fits(lookup, listed)
+  var found = Map<Text, Candidate>()
+
+  // A folder sorts after those above it, so they've been looked at by the time that it is.
+  for root in fits.keys().sorted() {
+    fit = fits.get(root) else panic("each key has a value")
+    ignoring = listing.folders_above(root)
+      .filter_map(above => found.get(above))
+      .filter(above => lookup.rules.ignores(root[above.root.size..]))
+    if ignoring.any(above => above.has_work and above.fit >= fit) { continue }
+
+    has_work = holds_work(lookup, listed, root)
+    found[root] = Candidate { root, fit, has_work, is_buried: not ignoring.is_empty() }
+  }
+
+  found.values()
+}
+
+// Returns the fit of each folder that has any of the kit's paths below it.
+fn count_fits(lookup: Lookup, listed: [File]) -> Map<Text, Int> {
+  var fits = Map<Text, Int>()
+  for file in listed {
+    for folder in listing.folders_above(file.path) {
+      path = file.path[folder.size..]
+      if lookup.starter.has(path) or lookup.required.has(path) { fits.increment(folder) }
+    }
+  }
+
+  fits
+}
+
+fn holds_work(lookup: Lookup, listed: [File], root: Str) -> Bool {
+  listing.below(listed, root).any(file => {
+    path = file.path[root.size..]
+    lookup.compare(path, file.content()) != :unchanged and not lookup.leaves_out(path)
+  })
+}
