@@ -1,0 +1,81 @@
+// The bytes of uploaded files, found by their holder and their checksum. A holder is a student, or
+// an assignment for its starter kit. Nothing is shared between holders, or a student could hand in
+// a classmate's file by knowing only its checksum.
+//
+// They're rows of the store, so a file is saved in the same change that counts it as received.
+import crc
+import server/saved_state { Tx }
+import server/store
+import ./listing { Content }
+
+const chunk_bytes = 256 << 10
+
+// The fields are private, so that bytes can only be stored under their own checksum.
+pub type Upload { pub readonly content: Content, crc32: u32, bytes: Frozen<List<u8>> }
+
+pub fn Upload.new(bytes: [u8]) -> Upload {
+  Upload { content: Content.of(bytes), crc32: crc.crc32(0, bytes), bytes: Frozen.of(copy bytes) }
+}
+
+// Stored bytes. The CRC is kept because a zip needs it before them.
+pub data Blob { id: Text, size: Size, crc32: u32 }
+
+pub fn Blob.chunk_count(self) -> Int { @size.ceil_div(chunk_bytes) }
+
+// `users` are the ids of the submissions, or the assignment, that this content is part of. `blob`
+// is none until it has arrived.
+data Slot { users: List<Text>, blob: Blob? }
+
+data Chunk { bytes: List<u8> }
+
+pub type Vault {
+  slots: store.Table<(Text, Content), Slot, store.OnDisk> = store.Table(),
+  chunks: store.Table<(Text, Int), Chunk, store.OnDisk> = store.Table(),  // by blob and position
+}
+
+pub Vault is store.Tables
+
+pub fn Vault.new() -> Vault { Vault {} }
+
+// Records that `user` needs these contents, which are all different. Returns how many of them have
+// yet to arrive.
+pub fn Vault.reserve(edit self, holder: Str, user: Str, contents: [Content]) -> Size {
+  var missing: Size = 0
+  for content in contents {
+    var slot = @slots.get((holder, content)) else Slot { users: [], blob: none }
+    if slot.blob is none { missing += 1 }
+    slot.users.push(user)
+    @slots.put((holder, content), slot)
+  }
+
+  missing
+}
+
+pub fn Vault.is_reserved(self, holder: Str, user: Str, content: Content) -> Bool {
+  @slots.get((holder, content)) is some(slot) and slot.users.has(user)
+}
+
+// Stores a content that's reserved, and returns the users that were waiting for it. If it had
+// already arrived, there are none.
+pub fn Vault.fill(edit self, edit tx: Tx, holder: Str, upload: Upload) -> List<Text> {
+  key = (holder, upload.content)
+  slot = @slots.get(key) else panic("the content was reserved")
+  if slot.blob is not none { return [] }
+
+  blob = Blob { id: tx.new_id(), size: upload.content.size, crc32: upload.crc32 }
+  for at in 0..blob.chunk_count() {
+    bytes = upload.bytes[at * chunk_bytes..].first_items(chunk_bytes)
+    @chunks.insert((blob.id, at), Chunk { bytes })
+  }
+
+  @slots.put(key, Slot { users: slot.users, blob })
+  slot.users
+}
+
+// Returns none if the content hasn't arrived. An empty file never has to.
+pub fn Vault.blob(self, holder: Str, content: Content) -> Blob? {
+  if content.size == 0 { return Blob { id: "", size: 0, crc32: 0 } }
+  @slots.get((holder, content))?.blob
+}
+
+pub fn Vault.chunk(self, blob: Blob, at: Int) -> List<u8>? { @chunks.get((blob.id, at))?.bytes }
