@@ -1,19 +1,88 @@
-// The routes by which a teacher sets an assignment.
+// The routes by which a teacher sets an assignment. They list its starter kit, and upload the files
+// that the reply asks for. It's open once those have all arrived.
+import error
 import json { Json }
-import server/http { Request, Response }
+import server/http { Request, Response, SignedIn }
 import server/verbs { Verbs }
+import ./ignoring { Pattern }
+import ./intake { Listing, Needed }
+import ./kit
 import ./roles { Teacher }
-import ./state { Assignment, database, Title }
+import ./state { Assignment, database, State, Title }
 
-pub fn add_routes(edit router: http.Router<Text>) { router.write("POST /assignments", create) }
+pub fn add_routes(edit router: http.Router<Text>) {
+  router.with(intake.for_listings, group => group.write("POST /assignments", create))
+  router.with(intake.for_files, group => group.write("PUT /assignments/:id/files/:sha256", upload))
+  router.read("GET /assignments/:id", show)
+}
 
-data NewAssignment is Json { title: Title }
-data AssignmentView is Json { id: Text, title: Text }
+type RequiredPaths = List<Text> where it.size <= 1_000, "must have at most 1,000 paths"
+type Patterns = List<Pattern> where it.size <= 500, "must have at most 500 patterns"
+
+data NewAssignment is Json {
+  title: Title,
+  starter: Listing,
+  required: RequiredPaths = [],
+  ignore: Patterns = [],
+}
+
+data AssignmentView is Json {
+  id: Text,
+  title: Text,
+  is_open: Bool,
+  required: List<Text>,
+  ignore: List<Pattern>,
+  needed: List<Needed>,
+}
+
+fn view(state: State, id: Str) -> AssignmentView {
+  assignment = error.found(state.assignments.get(id))
+  starter = state.kit_of(id)
+  needed = starter.to_send()
+    .filter(file => state.vault.blob(id, file.content()) is none)
+    .map(file => Needed { path: file.path, size: file.size, sha256: file.sha256 })
+
+  AssignmentView {
+    id,
+    title: assignment.title,
+    is_open: assignment.is_open(),
+    required: starter.required,
+    ignore: starter.ignore,
+    needed,
+  }
+}
 
 fn create(teacher: Teacher, request: Request, new: NewAssignment) -> Response {
+  starter = request.compute(() => {
+    kit.checked(new.starter, new.required, new.ignore) catch e { fail intake.refusal(e) }
+  })
+
+  intake.check_size(starter.files.map(file => (file.path[..], file.content())))
   database.write(request, teacher.caller, (state, tx) => {
     id = tx.new_id()
-    state.assignments.insert(id, Assignment { title: new.title })
-    http.json_of(201, AssignmentView { id, title: new.title })
+    missing = state.vault.reserve(id, id, starter.to_send().map(file => file.content()))
+    state.assignments.insert(id, Assignment { title: new.title, missing })
+    state.kits.insert(id, starter)
+    http.json_of(201, view(state, id))
   })
+}
+
+data Progress is Json { is_open: Bool, remaining: Int }
+
+fn upload(teacher: Teacher, request: Request, id: Str, sha256: Str, body: http.Body) -> Response {
+  file = intake.read_upload(request, body, sha256)
+  database.write(request, teacher.caller, (state, tx) => {
+    var assignment = error.found(state.assignments.get(id))
+    if not state.vault.is_reserved(id, id, file.content) { fail intake.not_needed() }
+    if state.vault.fill(edit tx, id, file).has(id) {
+      assignment.missing -= 1
+      state.assignments.put(id, assignment)
+    }
+
+    http.json_of(200, Progress { is_open: assignment.is_open(), remaining: assignment.missing })
+  })
+}
+
+fn show(_: SignedIn<Text>, request: Request, id: Str) -> AssignmentView {
+  database.read(request, state => view(state, id))
 }

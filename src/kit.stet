@@ -43,3 +43,13 @@ pub fn Lookup.compare(self, path: Str, content: Content) -> Change {
   original = @starter.get(path) else return :added
   if original == content { :unchanged } else { :changed }
 }
+
+// Returns the files that the teacher has to upload, with one for each content that isn't empty.
+pub fn Kit.to_send(self) -> List<File> {
+  var known = Set<Content>(), wanted = List<File>()
+  for file in @files {
+    if file.size > 0 and known.add(file.content()) { wanted.push(file) }
+  }
+
+  wanted
+}

@@ -4,7 +4,6 @@ import json { Json }
 import sha256
 import unicode
 
-pub const max_files = 100_000
 const max_path_bytes = 1_024
 const max_path_depth = 64
 
@@ -26,7 +25,7 @@ pub data File is Json { path: Text, size: Size, sha256: Checksum }
 
 pub fn File.content(self) -> Content { Content { sha256: @sha256, size: @size } }
 
-pub table Fault  | message: Str {
+pub table Fault  | message: Literal {
   unsafe_path    | "must be names joined by /, with no backslash, no NUL, and no name that's empty, . or .."
   long_path      | "must have at most 1,024 bytes and 64 names"
   listed_twice   | "is listed twice"

@@ -9,6 +9,7 @@ import server/config
 import server/http
 import server/members
 import server/saved_state
+import server/saved_state_disk
 import ./accounts
 import ./assignments
 import ./roles { Role }
@@ -37,7 +38,7 @@ fn main() {
 
   // Check the settings first, since opening the data may upgrade it, and that can't be undone.
   http_config.validate(host)
-  with saved_state.Store = database.open() {
+  with saved_state.Store = saved_state_disk.open(database) {
     members.add_admin_from_env("TEACHER_NAME", "TEACHER_PASSWORD", database, Role.teacher.rank)
     cores.each(config.core_count(port), _ => {
       http.serve(

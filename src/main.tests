@@ -1,23 +1,16 @@
 // These tests run the real server on a simulated network, disk and clock.
-import server/scenarios { TestClient, anonymous, as_user }
+import server/scenarios { anonymous }
+import ./client { assignment_body, column, log_in, send_file, set_quiz, sign_up }
+import ./listing { Content }
 
 fn with_server(scene: fn()) {
   scenarios.run(main, settings: ["TEACHER_NAME=rania", "TEACHER_PASSWORD=rania password"], scene)
 }
 
-fn sign_up(name: Str) -> TestClient {
-  as_user(name).with_login(anonymous().post("/join", "name={name}&password={name}+password", :form))
-}
-
-fn log_in(name: Str) -> TestClient {
-  as_user(name)
-    .with_login(anonymous().post("/login", "name={name}&password={name}+password", :form))
-}
-
 test "only a teacher sets an assignment" with scenarios {
   with_server(() => {
-    body = `{"title":"Week 1"}`
-    expect log_in("rania").post("/assignments", body).text_at("title") == "Week 1"
+    body = assignment_body()
+    expect log_in("rania").post("/assignments", body).text_at("title") == "Quiz"
     expect sign_up("omar").post("/assignments", body).status() == 403
     expect anonymous().post("/assignments", body).status() == 401
   })
@@ -35,5 +28,48 @@ test "only a teacher gives roles" with scenarios {
     expect teacher.put("/members/lina/role", `{"role":"teacher"}`).status() == 204
     expect lina.put("/members/omar/role", `{"role":"mentor"}`).status() == 204
     expect lina.put("/members/rania/role", `{"role":"student"}`).status() == 403
+  })
+}
+
+test "an assignment opens once its starter kit has arrived" with scenarios {
+  with_server(() => {
+    teacher = log_in("rania")
+    made =
+      teacher.post("/assignments", assignment_body([("a", "A"), ("b", "B"), ("c", "B"), ("d", "")]))
+    quiz = "/assignments/{made.text_at("id")}"
+    expect made.status() == 201 and column(made, "needed", "path") == ["a", "b"]
+
+    for _ in 0..2 {
+      expect send_file(teacher, quiz, "A").body == `{"is_open":false,"remaining":1}`
+    }
+
+    expect column(teacher.get(quiz), "needed", "path") == ["b"]
+    expect send_file(teacher, quiz, "B").body == `{"is_open":true,"remaining":0}`
+    expect teacher.get(quiz).json_at("is_open") == "true"
+  })
+}
+
+test "a starter kit takes only its own files, and only from a teacher" with scenarios {
+  with_server(() => {
+    teacher = log_in("rania")
+    quiz = set_quiz(teacher)
+    expect send_file(teacher, quiz, "other").text_at("error") == "not_needed"
+    expect send_file(teacher, "/assignments/none", "// TODO").status() == 404
+    expect send_file(sign_up("omar"), quiz, "// TODO").status() == 403
+
+    forged =
+      teacher.call_with_bytes("PUT", "{quiz}/files/{Content.of("// TODO").sha256}", "// DONE")
+    expect forged.text_at("error") == "wrong_checksum"
+  })
+}
+
+test "a bad starter kit is refused, with the place of its fault" with scenarios {
+  with_server(() => {
+    teacher = log_in("rania")
+    bad_path = teacher.post("/assignments", assignment_body([("../a", "A")]))
+    expect bad_path.status() == 400 and bad_path.text_at("field") == "../a"
+
+    bad_pattern = teacher.post("/assignments", assignment_body().replace("*.log", "[log"))
+    expect bad_pattern.status() == 400 and bad_pattern.text_at("field") == "ignore[1]"
   })
 }

@@ -1,0 +1,45 @@
+// What a teacher's or a student's client does, for the tests that run the server.
+import json
+import server/scenarios { Reply, TestClient, anonymous, as_user }
+import ./listing { Content }
+import ./samples { Folder }
+
+pub fn sign_up(name: Str) -> TestClient {
+  as_user(name).with_login(anonymous().post("/join", "name={name}&password={name}+password", :form))
+}
+
+pub fn log_in(name: Str) -> TestClient {
+  as_user(name)
+    .with_login(anonymous().post("/login", "name={name}&password={name}+password", :form))
+}
+
+// The folder as it's given, whether or not the server would accept it.
+pub fn listed(folder: Folder) -> List<listing.File> {
+  folder.map(((path, text)) => samples.file(path, text))
+}
+
+pub fn assignment_body(starter: Folder = samples.starter) -> Text {
+  json.object()
+    .put("title", "Quiz")
+    .put("starter", listed(starter))
+    .put("required", samples.required)
+    .put("ignore", samples.ignore)
+    .finish()
+}
+
+// `address` is that of an assignment or a submission.
+pub fn send_file(client: TestClient, address: Str, text: Str) -> Reply {
+  client.call_with_bytes("PUT", "{address}/files/{Content.of(text).sha256}", text)
+}
+
+// Returns one field of each item in a list.
+pub fn column(reply: Reply, list: Str, field: Str) -> List<Text> {
+  List.filled_by(reply.int_at("{list}.size"), at => reply.text_at("{list}.{at}.{field}"))
+}
+
+// Sets the sample assignment, and returns its address.
+pub fn set_quiz(teacher: TestClient) -> Text {
+  address = "/assignments/{teacher.post("/assignments", assignment_body()).text_at("id")}"
+  for (_, text) in samples.starter { expect send_file(teacher, address, text).status() == 200 }
+  address
+}

@@ -1,0 +1,61 @@
+// How listings and files come in, from teachers and students alike, and how large they may be.
+import error
+import json { Json }
+import server/http { Request }
+import ./listing { BadPath, Content, File }
+import ./vault { Upload }
+
+pub type Listing = List<File> where it.size <= 100_000, "must have at most 100,000 files"
+
+// These count only what's stored, so a listing may name larger files that are left out.
+const max_file_bytes = 32 << 20
+const max_project_bytes = 256 << 20
+const max_project_files = 10_000
+
+const max_listing_bytes = 32 << 20
+
+pub const for_listings = http.Options { max_body: max_listing_bytes, cpu: 10s }
+pub const for_files = http.Options { max_body: max_file_bytes, cpu: 10s }
+
+// A file that has yet to be uploaded.
+pub data Needed is Json { path: Text, size: Size, sha256: Text }
+
+pub fn refusal(bad: BadPath) -> error.Error {
+  error.with_field(error.bad_request("{bad.fault.message}", code: "bad_path"), bad.path)
+}
+
+// A project that's too large is refused whole, since leaving a file out would spoil it.
+pub fn check_size(files: [(Str, Content)]) {
+  if files.size > max_project_files {
+    fail error.new(413, "a project has at most {max_project_files} files", code: "too_many_files")
+  }
+
+  for (path, content) in files {
+    if content.size > max_file_bytes {
+      too_large = error.new(413, "is over {max_file_bytes} bytes", code: "file_too_large")
+      fail error.with_field(too_large, path)
+    }
+  }
+
+  if files.sum(((_, content)) => content.size) > max_project_bytes {
+    fail error.new(
+      413,
+      "a project has at most {max_project_bytes} bytes",
+      code: "project_too_large",
+    )
+  }
+}
+
+// Returns the body, if it's the file with this checksum.
+pub fn read_upload(request: Request, body: http.Body, sha256: Str) -> Upload {
+  upload = request.compute(() => Upload(body.bytes))
+  if upload.content.sha256 != sha256 {
+    fail error.new(422, "the body doesn't have this checksum", code: "wrong_checksum")
+  }
+
+  upload
+}
+
+pub fn not_needed() -> error.Error {
+  error.conflict("no file with this checksum and size was asked for", code: "not_needed")
+}
