@@ -43,3 +43,9 @@ pub fn set_quiz(teacher: TestClient) -> Text {
   for (_, text) in samples.starter { expect send_file(teacher, address, text).status() == 200 }
   address
 }
+
+pub fn submit(student: TestClient, assignment: Str, folder: Folder) -> Reply {
+  student.post("{assignment}/submissions", json.object().put("files", listed(folder)).finish())
+}
+
+pub fn address_of(submitted: Reply) -> Text { "/submissions/{submitted.text_at("id")}" }

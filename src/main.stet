@@ -8,16 +8,24 @@ import server/auth
 import server/config
 import server/http
 import server/members
+import server/private_rows
 import server/saved_state
 import server/saved_state_disk
+import ./access
 import ./accounts
 import ./assignments
+import ./handing_in
 import ./roles { Role }
 import ./state { database }
+
+// A submission's rows are only read for its student or a mentor. That takes this claim and those in
+// access.stet.
+claim never uses private_rows.read_as except [access.viewer_for, access.writer_for]
 
 fn add_routes(edit router: http.Router<Text>) {
   accounts.add_routes(edit router)
   assignments.add_routes(edit router)
+  handing_in.add_routes(edit router)
   router.health("/healthz", () => true)
 }
 

@@ -1,7 +1,11 @@
 // These tests run the real server on a simulated network, disk and clock.
+import json
 import server/scenarios { anonymous }
-import ./client { assignment_body, column, log_in, send_file, set_quiz, sign_up }
+import ./client {
+  assignment_body, column, log_in, send_file, set_quiz, sign_up, submit, address_of,
+}
 import ./listing { Content }
+import ./samples { Folder, homework, inside, starter }
 
 fn with_server(scene: fn()) {
   scenarios.run(main, settings: ["TEACHER_NAME=rania", "TEACHER_PASSWORD=rania password"], scene)
@@ -71,5 +75,59 @@ test "a bad starter kit is refused, with the place of its fault" with scenarios 
 
     bad_pattern = teacher.post("/assignments", assignment_body().replace("*.log", "[log"))
     expect bad_pattern.status() == 400 and bad_pattern.text_at("field") == "ignore[1]"
+  })
+}
+
+const messy: Folder = inside(
+  "Desktop/quiz/",
+  homework + [("node_modules/a/index.html", "a package")],
+) + [("Desktop/photo.jpg", "a photo")]
+
+test "a listing is answered with the root, and the new and changed files" with scenarios {
+  with_server(() => {
+    omar = sign_up("omar")
+    reply = submit(omar, set_quiz(log_in("rania")), messy)
+    expect reply.status() == 201 and reply.text_at("status") == "uploading"
+    expect reply.json_at("project")
+      == `{"root":"Desktop/quiz/","added":2,"changed":1,"unchanged":2,"removed":1,"missing_required":[]}`
+    expect column(reply, "needed", "path") == ["index.html", "src/أسئلة.js", "test.log"]
+
+    expect omar.get(address_of(reply)).body == reply.body
+    expect sign_up("huda").get(address_of(reply)).status() == 404
+  })
+}
+
+test "a project that needs no upload is handed in at once" with scenarios {
+  with_server(() => {
+    reply = submit(sign_up("omar"), set_quiz(log_in("rania")), starter)
+    expect reply.text_at("status") == "handed_in"
+    expect reply.json_at("project.missing_required") == `["test.log"]`
+  })
+}
+
+test "a listing is refused if it's bad, or the assignment isn't open" with scenarios {
+  with_server(() => {
+    (teacher, omar) = (log_in("rania"), sign_up("omar"))
+    quiz = set_quiz(teacher)
+    expect submit(omar, quiz, []).text_at("error") == "empty_listing"
+    expect submit(omar, quiz, homework + [("../a", "a")]).text_at("error") == "bad_path"
+    expect submit(omar, "/assignments/none", homework).status() == 404
+
+    unfinished = teacher.post("/assignments", assignment_body()).text_at("id")
+    expect submit(omar, "/assignments/{unfinished}", homework).text_at("error") == "not_open"
+  })
+}
+
+test "a file that's too large is refused only if it would be included" with scenarios {
+  with_server(() => {
+    (quiz, omar) = (set_quiz(log_in("rania")), sign_up("omar"))
+    path = each("film.mp4", "film.log")
+    files = client.listed(homework) + [listing.File { ..samples.file(path), size: 1 << 40 }]
+    reply = omar.post("{quiz}/submissions", json.object().put("files", files).finish())
+    if path == "film.log" {
+      expect reply.status() == 201
+    } else {
+      expect reply.status() == 413 and reply.text_at("field") == path
+    }
   })
 }

@@ -1,8 +1,12 @@
 // The stored data, and the rules that every change to it has to pass. What's large is on disk.
+import error
+import server/private_rows { Private }
 import server/saved_state { Tx }
 import server/store
 import ./kit { Kit }
+import ./plan { LeftOut, Project }
 import ./roles { Role }
+import ./submission { Question, Submission }
 import ./vault { Vault }
 
 pub type Title = Text where 1 <= it.char_count() <= 200
@@ -16,6 +20,13 @@ pub type State {
   pub assignments: store.Table<Text, Assignment> = store.Table(),
   pub kits: store.Table<Text, Kit, store.OnDisk> = store.Table(),  // by assignment
   pub vault: Vault = Vault(),
+
+  // These are by submission, and belong to its student. It has a question until its root is known,
+  // and from then on a project and a list of what was left out.
+  pub submissions: store.Table<Text, Private<Submission>> = store.Table(),
+  pub questions: store.Table<Text, Private<Question>, store.OnDisk> = store.Table(),
+  pub projects: store.Table<Text, Private<Project>, store.OnDisk> = store.Table(),
+  pub left_out: store.Table<Text, Private<List<LeftOut>>, store.OnDisk> = store.Table(),
 }
 
 pub State is store.Tables
@@ -26,12 +37,24 @@ pub fn State.kit_of(self, assignment_id: Str) -> Kit {
   @kits.get(assignment_id) else panic("an assignment has a kit")
 }
 
+pub fn State.open_kit(self, assignment_id: Str) -> Kit {
+  if not error.found(@assignments.get(assignment_id)).is_open() {
+    fail error.conflict("the starter kit hasn't all been uploaded", code: "not_open")
+  }
+
+  @kit_of(assignment_id)
+}
+
+fn is_own<T>(old_row: Private<T>?, new_row: Private<T>?, user_id: Str) -> Bool {
+  (old_row is none or old_row?.owner == user_id) and (new_row is none or new_row?.owner == user_id)
+}
+
 pub State is saved_state.Stored {
   keeps_members = true
 
   fn rules(before: State, after: State, edit tx: Tx) {
     // A new table won't compile until it's listed here.
-    State { assignments, kits, vault: _ } = after
+    State { assignments, kits, vault: _, submissions, questions, projects, left_out } = after
 
     is_teacher = tx.role >= Role.teacher.rank
     by_teacher = assignments.all_changes(before.assignments, (_, _, _) => is_teacher)
@@ -39,5 +62,12 @@ pub State is saved_state.Stored {
 
     // A submission takes its unchanged files from the kit, and was compared with it.
     tx.guard_rule("a starter kit never changes", kits.all_old_rows(before.kits, _ => false))
+
+    user = tx.user_id
+    own_work = submissions.all_changes(before.submissions, (_, was, now) => is_own(was, now, user))
+      and questions.all_changes(before.questions, (_, was, now) => is_own(was, now, user))
+      and projects.all_changes(before.projects, (_, was, now) => is_own(was, now, user))
+      and left_out.all_changes(before.left_out, (_, was, now) => is_own(was, now, user))
+    tx.guard_rule("only its student changes a submission", own_work)
   }
 }

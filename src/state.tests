@@ -26,3 +26,28 @@ test "a starter kit never changes" {
     ignore: [],
   }))
 }
+
+fn omars(stage: submission.Stage) -> Private<Submission> {
+  Private("omar", Submission { assignment: "a", started_at: Moment.epoch(), stage })
+}
+
+fn omars_project(root: Str) -> Private<Project> {
+  Private("omar", plan.make(quiz_kit(), [], root).project)
+}
+
+test "only its student changes a submission" {
+  var before = State {}
+  before.submissions.put("s", omars(:choosing_root))
+  (user, role) = each(("omar", Role.student), ("huda", Role.student), ("rania", Role.teacher))
+  kind = each(0..6)
+  allowed = is_allowed(before, user, role, state => match kind {
+    0 => state.submissions.remove("s")
+    1 => state.submissions.put("s", omars(:uploading(1)))
+    2 => state.submissions.put("t", omars(:choosing_root))
+    3 => state.questions.put("s", Private("omar", Question { listed: [], choices: [] }))
+    4 => state.projects.put("s", omars_project(""))
+    else => state.left_out.put("s", Private("omar", List<LeftOut>()))
+  })
+
+  expect allowed == (user == "omar")
+}

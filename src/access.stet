@@ -1,0 +1,34 @@
+// Who may see a student's work. Handlers look inside its rows only through a Viewer.
+import error
+import server/http { SignedIn }
+import server/private_rows { Private, Reader }
+import server/saved_state { Tx }
+import ./roles { Role }
+import ./state { State }
+
+// The right to read one student's rows.
+pub check Viewer { reader: Reader }
+
+// A submission is for its student and for the mentors. Others get 404, as if it didn't exist.
+pub fn viewer_for(state: State, caller: SignedIn<Text>, submission_id: Str) -> Viewer {
+  claim if succeeds { result.reader.owner == caller.id or caller.role >= 1 }
+
+  student = error.found(state.submissions.get(submission_id)).owner
+  if student != caller.id and caller.role < Role.mentor.rank { fail error.not_found() }
+  Viewer { reader: private_rows.read_as(student) }
+}
+
+// Only its student changes a submission, so a change sees only the rows of whoever makes it.
+pub fn writer_for(tx: Tx) -> Viewer {
+  claim result.reader.owner == tx.user_id
+
+  Viewer { reader: private_rows.read_as(tx.user_id) }
+}
+
+pub fn Viewer.student(self) -> Str { @reader.owner }
+
+// Fails with 404 if there's no such row, or it's another student's.
+pub fn Viewer.open<T: Copy + Owned>(self, stored: Private<T>?) -> T {
+  row = stored else fail error.not_found()
+  row.read(@reader) else fail error.not_found()
+}

@@ -1,0 +1,80 @@
+// The routes by which a student hands in a project.
+import error
+import json { Json }
+import server/http { Request, Response, SignedIn }
+import server/private_rows { Private }
+import server/saved_state { Tx }
+import server/verbs { Verbs }
+import ./access
+import ./intake { Listing }
+import ./kit { Kit }
+import ./listing { Content, File }
+import ./plan { Plan }
+import ./roots
+import ./state { database, State }
+import ./submission { Question, Stage, Submission }
+import ./views { NextStep }
+
+pub fn add_routes(edit router: http.Router<Text>) {
+  router.with(intake.for_listings, group => {
+    group.write("POST /assignments/:id/submissions", start)
+  })
+
+  router.read("GET /submissions/:id", show)
+}
+
+// A plan that's within the limits, and the contents that it needs from the student.
+data Accepted { plan: Plan, to_send: List<Content> }
+
+fn accept(starter: Kit, listed: [File], root: Str) -> Accepted {
+  made = plan.make(starter, listed, root)
+  intake.check_size(made.project.files.map(file => (file.path[..], file.content)))
+  Accepted { to_send: made.project.to_send(starter).map(file => file.content), plan: made }
+}
+
+// Saves the plan, and returns the stage that it puts the submission in.
+fn save_plan(edit state: State, tx: Tx, id: Str, accepted: Accepted) -> Stage {
+  state.projects.insert(id, Private(tx.user_id, accepted.plan.project))
+  state.left_out.insert(id, Private(tx.user_id, accepted.plan.left_out))
+  Stage.lacking(state.vault.reserve(tx.user_id, id, accepted.to_send), tx.now)
+}
+
+data NewSubmission is Json { files: Listing }
+
+type Decision = accepted(Accepted) | ask(Question)
+
+fn decide(starter: Kit, new: NewSubmission) -> Decision {
+  listed = listing.checked(new.files) catch e { fail intake.refusal(e) }
+  if listed.is_empty() {
+    fail error.bad_request("the listing has no files", code: "empty_listing")
+  }
+
+  choices = roots.find(starter, listed)
+  if choices is [only] { return :accepted(accept(starter, listed, only.root)) }
+  :ask(Question { listed, choices })
+}
+
+fn start(caller: SignedIn<Text>, request: Request, id: Str, new: NewSubmission) -> Response {
+  // An open assignment never changes, so the long work can be done before other writers wait.
+  starter = database.read(request, state => state.open_kit(id))
+  decision = request.compute(() => decide(starter, new))
+
+  database.write(request, caller, (state, tx) => {
+    new_id = tx.new_id()
+    stage: Stage = match decision {
+      :accepted(accepted) => save_plan(edit state, tx, new_id, accepted)
+      :ask(question) => {
+        state.questions.insert(new_id, Private(tx.user_id, question))
+        :choosing_root
+      }
+    }
+
+    submission = Submission { assignment: id, started_at: tx.now, stage }
+    state.submissions.insert(new_id, Private(tx.user_id, submission))
+    http.json_of(201, views.next_step(state, access.writer_for(tx), new_id))
+  })
+}
+
+fn show(caller: SignedIn<Text>, request: Request, id: Str) -> NextStep {
+  database.read(request, state => views.next_step(state, access.viewer_for(state, caller, id), id))
+}

@@ -1,0 +1,17 @@
+// One attempt by a student to hand in an assignment, and the stages that it goes through.
+import ./listing { File }
+import ./roots { Candidate }
+
+pub type Missing = Int where it >= 1
+
+pub type Stage = choosing_root | uploading(Missing) | handed_in(Moment)
+
+// Returns the stage of a submission whose root is known, and that lacks this many contents.
+pub fn Stage.lacking(missing: Size, now: Moment) -> Stage {
+  if missing == 0 { :handed_in(now) } else { :uploading(missing) }
+}
+
+pub data Submission { assignment: Text, started_at: Moment, stage: Stage }
+
+// What's kept while the student chooses a root, so that they needn't send the listing again.
+pub data Question { listed: List<File>, choices: List<Candidate> }
