@@ -18,6 +18,7 @@ import ./views { NextStep }
 pub fn add_routes(edit router: http.Router<Text>) {
   router.with(intake.for_listings, group => {
     group.write("POST /assignments/:id/submissions", start)
+    group.write("PUT /submissions/:id/root", choose_root)
   })
 
   router.read("GET /submissions/:id", show)
@@ -27,9 +28,17 @@ pub fn add_routes(edit router: http.Router<Text>) {
 data Accepted { plan: Plan, to_send: List<Content> }
 
 fn accept(starter: Kit, listed: [File], root: Str) -> Accepted {
+  if listing.below(listed, root).is_empty() {
+    fail error.new(422, "the listing has no such folder", code: "no_such_root")
+  }
+
   made = plan.make(starter, listed, root)
   intake.check_size(made.project.files.map(file => (file.path[..], file.content)))
   Accepted { to_send: made.project.to_send(starter).map(file => file.content), plan: made }
+}
+
+fn named_root(given: Str) -> Text {
+  listing.clean_folder(given) catch e { fail intake.refusal(e) }
 }
 
 // Saves the plan, and returns the stage that it puts the submission in.
@@ -39,7 +48,8 @@ fn save_plan(edit state: State, tx: Tx, id: Str, accepted: Accepted) -> Stage {
   Stage.lacking(state.vault.reserve(tx.user_id, id, accepted.to_send), tx.now)
 }
 
-data NewSubmission is Json { files: Listing }
+// With `root`, the student overrules the search.
+data NewSubmission is Json { files: Listing, root: Text? = none }
 
 type Decision = accepted(Accepted) | ask(Question)
 
@@ -48,6 +58,8 @@ fn decide(starter: Kit, new: NewSubmission) -> Decision {
   if listed.is_empty() {
     fail error.bad_request("the listing has no files", code: "empty_listing")
   }
+
+  if new.root is some(given) { return :accepted(accept(starter, listed, named_root(given))) }
 
   choices = roots.find(starter, listed)
   if choices is [only] { return :accepted(accept(starter, listed, only.root)) }
@@ -72,6 +84,35 @@ fn start(caller: SignedIn<Text>, request: Request, id: Str, new: NewSubmission) 
     submission = Submission { assignment: id, started_at: tx.now, stage }
     state.submissions.insert(new_id, Private(tx.user_id, submission))
     http.json_of(201, views.next_step(state, access.writer_for(tx), new_id))
+  })
+}
+
+data ChosenRoot is Json { root: Text }
+
+// Any folder in the listing may be chosen, and not only those that were offered.
+fn choose_root(caller: SignedIn<Text>, request: Request, id: Str, chosen: ChosenRoot) -> Response {
+  root = named_root(chosen.root)
+  accepted: Accepted? = database.read(request, state => {
+    viewer = access.viewer_for(state, caller, id)
+    submission = viewer.open(state.submissions.get(id))
+    if submission.stage is not :choosing_root { return none }
+    some(
+      accept(state.kit_of(submission.assignment), viewer.open(state.questions.get(id)).listed, root)
+    )
+  })
+
+  database.write(request, caller, (state, tx) => {
+    viewer = access.writer_for(tx)
+    submission = viewer.open(state.submissions.get(id))
+    if submission.stage is :choosing_root {
+      stage = save_plan(edit state, tx, id, accepted else panic("a root is never unchosen"))
+      state.questions.remove(id)
+      state.submissions.put(id, Private(tx.user_id, Submission { ..submission, stage }))
+    } else if viewer.open(state.projects.get(id)).root != root {
+      fail error.conflict("this submission already has another root", code: "root_is_chosen")
+    }
+
+    http.json_of(200, views.next_step(state, viewer, id))
   })
 }
 

@@ -55,7 +55,12 @@ fn stays_inside(path: Str) -> Bool {
     and path.split('/').all(name => name != "" and name != "." and name != "..")
 }
 
-// A folder is written as what the paths below it begin with: "" for the top, or as in "a/b/".
+// A folder is written as what the paths below it begin with: "" for the top, or as in "a/b/". A
+// caller may leave out the last slash.
+pub fn clean_folder(given: Str) -> Text {
+  if given == "" { "" } else { "{clean_path(given.trim_suffix("/"))}/" }
+}
+
 // Returns the folders that hold this path, from the top down.
 pub fn folders_above(path: Str) -> List<Str> {
   var folders: List<Str> = [""]

@@ -1,6 +1,7 @@
 // These tests run the real server on a simulated network, disk and clock.
 import json
-import server/scenarios { anonymous }
+import tasks
+import server/scenarios { Reply, TestClient, anonymous }
 import ./client {
   assignment_body, column, log_in, send_file, set_quiz, sign_up, submit, address_of,
 }
@@ -129,5 +130,55 @@ test "a file that's too large is refused only if it would be included" with scen
     } else {
       expect reply.status() == 413 and reply.text_at("field") == path
     }
+  })
+}
+
+const two_tries: Folder = inside("a/", homework) + inside("b/", homework + [("extra.js", "extra")])
+
+fn choose(student: TestClient, address: Str, root: Str) -> Reply {
+  student.put("{address}/root", json.object().put("root", root).finish())
+}
+
+test "when two roots fit equally well, the student chooses one" with scenarios {
+  with_server(() => {
+    (teacher, omar) = (log_in("rania"), sign_up("omar"))
+    asked = submit(omar, set_quiz(teacher), two_tries)
+    expect asked.text_at("status") == "choose_root" and asked.int_at("needed.size") == 0
+    expect column(asked, "choices", "root") == ["a/", "b/"]
+
+    address = address_of(asked)
+    expect choose(omar, address, "c").text_at("error") == "no_such_root"
+    expect choose(omar, address, "a/README.md").text_at("error") == "no_such_root"
+    expect choose(omar, address, "/").text_at("error") == "bad_path"
+    expect choose(teacher, address, "a").status() == 404
+
+    chosen = choose(omar, address, "b")
+    expect chosen.text_at("project.root") == "b/"
+    expect column(chosen, "needed", "path").has("extra.js")
+    expect choose(omar, address, "b/").body == chosen.body
+    expect choose(omar, address, "a/").text_at("error") == "root_is_chosen"
+  })
+}
+
+test "when two roots are chosen at once, only one is taken" with scenarios {
+  with_server(() => {
+    omar = sign_up("omar")
+    address = address_of(submit(omar, set_quiz(log_in("rania")), two_tries))
+    replies =
+      simulate(only: [], () => tasks.map_index(2, at => choose(omar, address, ["a", "b"][at])))
+    expect replies.map(reply => reply.status()).sorted() == [200, 409]
+    expect replies.any(reply => reply.body == omar.get(address).body)
+  })
+}
+
+test "a student can name a root that the search didn't find" with scenarios {
+  with_server(() => {
+    (quiz, omar) = (set_quiz(log_in("rania")), sign_up("omar"))
+    asked = submit(omar, quiz, [("mine/quiz.py", "my own way")])
+    expect asked.text_at("status") == "choose_root" and asked.int_at("choices.size") == 0
+    expect column(choose(omar, address_of(asked), "mine"), "needed", "path") == ["quiz.py"]
+
+    body = json.object().put("files", client.listed(messy)).put("root", "").finish()
+    expect omar.post("{quiz}/submissions", body).text_at("project.root") == ""
   })
 }
