@@ -49,3 +49,19 @@ pub fn submit(student: TestClient, assignment: Str, folder: Folder) -> Reply {
 }
 
 pub fn address_of(submitted: Reply) -> Text { "/submissions/{submitted.text_at("id")}" }
+
+// Uploads each file of the folder that a reply asks for.
+pub fn send_needed(student: TestClient, asking: Reply, folder: Folder) {
+  for sha256 in column(asking, "needed", "sha256") {
+    (_, text) = folder.first_where(((_, text)) => Content.of(text).sha256 == sha256)
+      else panic("only a listed file is asked for")
+    expect send_file(student, address_of(asking), text).status() == 200
+  }
+}
+
+// Returns the submission's address.
+pub fn hand_in(student: TestClient, assignment: Str, folder: Folder) -> Text {
+  asking = submit(student, assignment, folder)
+  send_needed(student, asking, folder)
+  address_of(asking)
+}

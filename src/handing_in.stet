@@ -13,7 +13,7 @@ import ./plan { Plan }
 import ./roots
 import ./state { database, State }
 import ./submission { Question, Stage, Submission }
-import ./views { NextStep }
+import ./views { NextStep, Status }
 
 pub fn add_routes(edit router: http.Router<Text>) {
   router.with(intake.for_listings, group => {
@@ -21,6 +21,7 @@ pub fn add_routes(edit router: http.Router<Text>) {
     group.write("PUT /submissions/:id/root", choose_root)
   })
 
+  router.with(intake.for_files, group => group.write("PUT /submissions/:id/files/:sha256", upload))
   router.read("GET /submissions/:id", show)
 }
 
@@ -113,6 +114,35 @@ fn choose_root(caller: SignedIn<Text>, request: Request, id: Str, chosen: Chosen
     }
 
     http.json_of(200, views.next_step(state, viewer, id))
+  })
+}
+
+data Progress is Json { status: Status, remaining: Int }
+
+// It's safe to send a file again, as when the reply was lost.
+fn upload(
+  caller: SignedIn<Text>,
+  request: Request,
+  id: Str,
+  sha256: Str,
+  body: http.Body,
+) -> Response {
+  file = intake.read_upload(request, body, sha256)
+  database.write(request, caller, (state, tx) => {
+    viewer = access.writer_for(tx)
+    _ = viewer.open(state.submissions.get(id))
+    if not state.vault.is_reserved(viewer.student(), id, file.content) { fail intake.not_needed() }
+
+    // The student's other submissions may be waiting for the same bytes.
+    for waiting in state.vault.fill(edit tx, viewer.student(), file) {
+      var submission = viewer.open(state.submissions.get(waiting))
+      submission.stage = submission.stage.after_an_arrival(tx.now)
+      state.submissions.put(waiting, Private(tx.user_id, submission))
+    }
+
+    stage = viewer.open(state.submissions.get(id)).stage
+    remaining = if stage is :uploading(missing) { missing } else { 0 }
+    http.json_of(200, Progress { status: views.status_of(stage), remaining })
   })
 }
 

@@ -20,7 +20,11 @@ import ./state { database }
 
 // A submission's rows are only read for its student or a mentor. That takes this claim and those in
 // access.stet.
-claim never uses private_rows.read_as except [access.viewer_for, access.writer_for]
+claim never uses private_rows.read_as except [
+  access.viewer_for,
+  access.writer_for,
+  state.State.rules,
+]
 
 fn add_routes(edit router: http.Router<Text>) {
   accounts.add_routes(edit router)

@@ -3,7 +3,8 @@ import json
 import tasks
 import server/scenarios { Reply, TestClient, anonymous }
 import ./client {
-  assignment_body, column, log_in, send_file, set_quiz, sign_up, submit, address_of,
+  assignment_body, column, log_in, send_file, send_needed, hand_in, set_quiz, sign_up, submit,
+  address_of,
 }
 import ./listing { Content }
 import ./samples { Folder, homework, inside, starter }
@@ -180,5 +181,75 @@ test "a student can name a root that the search didn't find" with scenarios {
 
     body = json.object().put("files", client.listed(messy)).put("root", "").finish()
     expect omar.post("{quiz}/submissions", body).text_at("project.root") == ""
+  })
+}
+
+test "a project is handed in when its last needed file arrives" with scenarios {
+  with_server(() => {
+    omar = sign_up("omar")
+    address = address_of(submit(omar, set_quiz(log_in("rania")), messy))
+    for _ in 0..2 {
+      expect send_file(omar, address, "ask()").body == `{"status":"uploading","remaining":2}`
+    }
+
+    expect column(omar.get(address), "needed", "path") == ["index.html", "test.log"]
+    expect send_file(omar, address, "3 passed").int_at("remaining") == 1
+    expect send_file(omar, address, "<h1>اختبار</h1>").body
+      == `{"status":"handed_in","remaining":0}`
+  })
+}
+
+test "only the bytes that were asked for are taken, and only from the student" with scenarios {
+  with_server(() => {
+    (teacher, omar) = (log_in("rania"), sign_up("omar"))
+    address = address_of(submit(omar, set_quiz(teacher), messy))
+    for text in ["// TODO", "a package", "a photo"] {
+      expect send_file(omar, address, text).text_at("error") == "not_needed"
+    }
+
+    cut_short = omar.call_with_bytes("PUT", "{address}/files/{Content.of("ask()").sha256}", "ask")
+    expect cut_short.text_at("error") == "wrong_checksum"
+    for other in [teacher, sign_up("huda")] {
+      expect send_file(other, address, "ask()").status() == 404
+    }
+
+    expect omar.get(address).int_at("needed.size") == 3
+  })
+}
+
+test "a student sends each content once, and gets no help from a classmate's" with scenarios {
+  with_server(() => {
+    (quiz, omar) = (set_quiz(log_in("rania")), sign_up("omar"))
+    abandoned = address_of(submit(omar, quiz, homework))
+    _ = hand_in(omar, quiz, homework)
+    expect omar.get(abandoned).text_at("status") == "handed_in"
+
+    expect column(submit(omar, quiz, homework + [("more.js", "more")]), "needed", "path")
+      == ["more.js"]
+    expect submit(sign_up("huda"), quiz, homework).int_at("needed.size") == 3
+  })
+}
+
+test "files that arrive at once, some of them twice, are each counted once" with scenarios {
+  with_server(() => {
+    omar = sign_up("omar")
+    address = address_of(submit(omar, set_quiz(log_in("rania")), homework))
+    texts = ["ask()", "ask()", "3 passed"]
+    statuses = simulate(
+      only: [],
+      () => tasks.map_index(3, at => send_file(omar, address, texts[at]).status()),
+    )
+    expect statuses == [200, 200, 200]
+    expect send_file(omar, address, "ask()").body == `{"status":"uploading","remaining":1}`
+  })
+}
+
+test "an upload may take many minutes on a slow phone" with scenarios {
+  with_server(() => {
+    omar = sign_up("omar")
+    text = "a".repeat(100_000)
+    address = address_of(submit(omar, set_quiz(log_in("rania")), starter + [("big", text)]))
+    slow = omar.with_slow_body(5m).with_timeout(10m)
+    expect send_file(slow, address, text).text_at("status") == "handed_in"
   })
 }

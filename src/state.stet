@@ -69,5 +69,16 @@ pub State is saved_state.Stored {
       and projects.all_changes(before.projects, (_, was, now) => is_own(was, now, user))
       and left_out.all_changes(before.left_out, (_, was, now) => is_own(was, now, user))
     tx.guard_rule("only its student changes a submission", own_work)
+
+    is_final = projects.all_changes(before.projects, (_, was, now) => was is none or now is none)
+      and left_out.all_changes(before.left_out, (_, was, now) => was is none or now is none)
+    tx.guard_rule("a submission's files are never edited", is_final)
+
+    stays_handed_in = submissions.all_changes(before.submissions, (_, was, now) => {
+      row = was else return true
+      now is none or row.read(private_rows.read_as(row.owner))?.stage is not some(:handed_in(_))
+    })
+
+    tx.guard_rule("a submission that's handed in is never edited", stays_handed_in)
   }
 }

@@ -51,3 +51,28 @@ test "only its student changes a submission" {
 
   expect allowed == (user == "omar")
 }
+
+test "a submission's files are never edited" {
+  var before = State {}
+  before.projects.put("s", omars_project("a/"))
+  before.left_out.put("s", Private("omar", [LeftOut { path: "b", size: 1, reason: :outside_root }]))
+  expect not is_allowed(
+    before,
+    "omar",
+    :student,
+    state => state.projects.put("s", omars_project("b/")),
+  )
+  expect not is_allowed(
+    before,
+    "omar",
+    :student,
+    state => state.left_out.put("s", Private("omar", List<LeftOut>())),
+  )
+}
+
+test "a submission that's handed in is never edited" {
+  var before = State {}
+  before.submissions.put("s", omars(:handed_in(Moment.epoch())))
+  stage = each(submission.Stage.uploading(1), submission.Stage.handed_in(Moment.epoch() + 1s))
+  expect not is_allowed(before, "omar", :student, state => state.submissions.put("s", omars(stage)))
+}

@@ -2,13 +2,18 @@
 import ./listing { File }
 import ./roots { Candidate }
 
-pub type Missing = Int where it >= 1
+pub type Missing = Size where it >= 1
 
 pub type Stage = choosing_root | uploading(Missing) | handed_in(Moment)
 
 // Returns the stage of a submission whose root is known, and that lacks this many contents.
 pub fn Stage.lacking(missing: Size, now: Moment) -> Stage {
   if missing == 0 { :handed_in(now) } else { :uploading(missing) }
+}
+
+pub fn Stage.after_an_arrival(self, now: Moment) -> Stage {
+  :uploading(missing) = self else panic("only a submission that's uploading waits for a content")
+  Stage.lacking(missing - 1, now)
 }
 
 pub data Submission { assignment: Text, started_at: Moment, stage: Stage }
