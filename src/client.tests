@@ -1,4 +1,5 @@
 // What a teacher's or a student's client does, for the tests that run the server.
+import crc
 import json
 import server/scenarios { Reply, TestClient, anonymous, as_user }
 import ./listing { Content }
@@ -64,4 +65,32 @@ pub fn hand_in(student: TestClient, assignment: Str, folder: Folder) -> Text {
   asking = submit(student, assignment, folder)
   send_needed(student, asking, folder)
   address_of(asking)
+}
+
+fn number_at(bytes: [u8], at: Int, size: Int) -> Int {
+  var number = 0
+  for byte in bytes[at..at + size].reversed() { number = number * 256 + byte }
+  number
+}
+
+// Reads an archive through its directory, as an unzip program does.
+pub fn unzip(reply: Reply) -> Folder {
+  archive = reply.bytes()
+  end = archive.size - 22
+  expect reply.status() == 200 and archive[end..].starts_with("PK\u{5}\u{6}")
+
+  var folder: Folder = [], at = number_at(archive, end + 16, 4)
+  for _ in 0..number_at(archive, end + 10, 2) {
+    path = archive[at + 46..][..number_at(archive, at + 28, 2)]
+    local = archive[number_at(archive, at + 42, 4)..]
+    expect local[4..30] == archive[at + 6..at + 32] and local[30..].starts_with(path)
+
+    bytes = local[30 + path.size..][..number_at(archive, at + 24, 4)]
+    expect crc.crc32(0, bytes) == number_at(archive, at + 16, 4)
+    folder.push((path.utf8_lossy(), bytes.utf8_lossy()))
+    at += 46 + path.size
+  }
+
+  expect at == end
+  folder
 }

@@ -3,8 +3,8 @@ import json
 import tasks
 import server/scenarios { Reply, TestClient, anonymous }
 import ./client {
-  assignment_body, column, log_in, send_file, send_needed, hand_in, set_quiz, sign_up, submit,
-  address_of,
+  assignment_body, column, log_in, send_file, send_needed, hand_in, set_quiz, sign_up, unzip,
+  submit, address_of,
 }
 import ./listing { Content }
 import ./samples { Folder, homework, inside, starter }
@@ -251,5 +251,56 @@ test "an upload may take many minutes on a slow phone" with scenarios {
     address = address_of(submit(omar, set_quiz(log_in("rania")), starter + [("big", text)]))
     slow = omar.with_slow_body(5m).with_timeout(10m)
     expect send_file(slow, address, text).text_at("status") == "handed_in"
+  })
+}
+
+fn appoint_mentor(teacher: TestClient, name: Str) -> TestClient {
+  mentor = sign_up(name)
+  expect teacher.put("/members/{name}/role", `{"role":"mentor"}`).status() == 204
+  mentor
+}
+
+test "a mentor downloads the project, without the starter file that was deleted" with scenarios {
+  with_server(() => {
+    (teacher, omar) = (log_in("rania"), sign_up("omar"))
+    archive = "{hand_in(omar, set_quiz(teacher), messy)}/project.zip"
+    lina = appoint_mentor(teacher, "lina")
+    expect unzip(lina.get(archive)) == homework
+    expect unzip(omar.get(archive)) == homework
+    expect sign_up("huda").get(archive).status() == 404
+
+    expect teacher.put("/members/lina/role", `{"role":"student"}`).status() == 204
+    expect lina.get(archive).status() == 404
+  })
+}
+
+test "moved, copied, empty and large files are all reproduced" with scenarios {
+  with_server(() => {
+    folder: Folder = [
+      ("README.md", "// TODO"),
+      ("a copy", "twice"),
+      ("empty", ""),
+      ("large", "0123456".repeat(100_000)),
+      ("lib/app.js", "// TODO"),
+      ("lib/copy", "twice"),
+    ]
+
+    omar = sign_up("omar")
+    expect unzip(omar.get("{hand_in(omar, set_quiz(log_in("rania")), folder)}/project.zip"))
+      == folder
+  })
+}
+
+test "a project can't be downloaded until all of it has arrived" with scenarios {
+  with_server(() => {
+    teacher = log_in("rania")
+    address = address_of(submit(sign_up("omar"), set_quiz(teacher), each(messy, two_tries)))
+    expect teacher.get("{address}/project.zip").text_at("error") == "not_handed_in"
+  })
+}
+
+test "a student downloads the starter kit" with scenarios {
+  with_server(() => {
+    expect unzip(sign_up("omar").get("{set_quiz(log_in("rania"))}/starter.zip")) == starter
   })
 }
