@@ -16,6 +16,7 @@ import ./accounts
 import ./assignments
 import ./downloads
 import ./handing_in
+import ./reviewing
 import ./roles { Role }
 import ./state { database }
 
@@ -32,6 +33,7 @@ fn add_routes(edit router: http.Router<Text>) {
   assignments.add_routes(edit router)
   handing_in.add_routes(edit router)
   downloads.add_routes(edit router)
+  reviewing.add_routes(edit router)
   router.health("/healthz", () => true)
 }
 

@@ -304,3 +304,39 @@ test "a student downloads the starter kit" with scenarios {
     expect unzip(sign_up("omar").get("{set_quiz(log_in("rania"))}/starter.zip")) == starter
   })
 }
+
+fn reasons(report: Reply, group: Str) -> List<Text> {
+  whys = column(report, group, "why")
+  paths = column(report, group, "path")
+  List.filled_by(paths.size, at => "{paths[at]}: {whys[at]}")
+}
+
+test "a mentor sees what was added, changed, removed or left out, and why" with scenarios {
+  with_server(() => {
+    (teacher, omar) = (log_in("rania"), sign_up("omar"))
+    quiz = set_quiz(teacher)
+    address = hand_in(omar, quiz, messy)
+    report = appoint_mentor(teacher, "lina").get("{address}/report")
+    expect report.text_at("root") == "Desktop/quiz/"
+    expect reasons(report, "added") == [
+      "src/أسئلة.js: not in the starter kit",
+      "test.log: not in the starter kit, and required, so kept despite the pattern *.log",
+    ]
+
+    expect reasons(report, "changed") == ["index.html: differs from the starter kit's"]
+    expect column(report, "unchanged", "path") == ["README.md", "src/app.js"]
+    expect reasons(report, "removed") == ["src/old.js: in the starter kit, but not in the project"]
+    expect reasons(report, "left_out") == [
+      "Desktop/photo.jpg: outside the project's root",
+      "Desktop/quiz/node_modules/a/index.html: ignored by the pattern node_modules/",
+    ]
+
+    expect omar.get("{address}/report").body == report.body
+    expect sign_up("huda").get("{address}/report").status() == 404
+
+    untouched = teacher.get("{hand_in(omar, quiz, starter)}/report")
+    expect untouched.json_at("missing_required") == `["test.log"]`
+    undecided = teacher.get("{address_of(submit(omar, quiz, two_tries))}/report")
+    expect undecided.text_at("error") == "no_root_yet"
+  })
+}
