@@ -9,12 +9,14 @@ import ./state { State }
 // The right to read one student's rows.
 pub check Viewer { reader: Reader }
 
+pub fn sees_everyone(caller: SignedIn<Text>) -> Bool { caller.role >= Role.mentor.rank }
+
 // A submission is for its student and for the mentors. Others get 404, as if it didn't exist.
 pub fn viewer_for(state: State, caller: SignedIn<Text>, submission_id: Str) -> Viewer {
   claim if succeeds { result.reader.owner == caller.id or caller.role >= 1 }
 
   student = error.found(state.submissions.get(submission_id)).owner
-  if student != caller.id and caller.role < Role.mentor.rank { fail error.not_found() }
+  if student != caller.id and not sees_everyone(caller) { fail error.not_found() }
   Viewer { reader: private_rows.read_as(student) }
 }
 

@@ -9,10 +9,12 @@ import ./intake { Listing, Needed }
 import ./kit
 import ./roles { Teacher }
 import ./state { Assignment, database, State, Title }
+import ./views { Paging }
 
 pub fn add_routes(edit router: http.Router<Text>) {
   router.with(intake.for_listings, group => group.write("POST /assignments", create))
   router.with(intake.for_files, group => group.write("PUT /assignments/:id/files/:sha256", upload))
+  router.read("GET /assignments", list)
   router.read("GET /assignments/:id", show)
 }
 
@@ -85,4 +87,18 @@ fn upload(teacher: Teacher, request: Request, id: Str, sha256: Str, body: http.B
 
 fn show(_: SignedIn<Text>, request: Request, id: Str) -> AssignmentView {
   database.read(request, state => view(state, id))
+}
+
+data Listed { id: Text, title: Text, is_open: Bool }
+data Assignments is Json { assignments: List<Listed>, next: Text? }
+
+// The newest come first.
+fn list(_: SignedIn<Text>, request: Request, paging: Paging) -> Assignments {
+  database.read(request, state => {
+    page = state.assignments.all().reversed().page(paging.from, paging.limit, (id, assignment) => {
+      Listed { id, title: assignment.title, is_open: assignment.is_open() }
+    })
+
+    Assignments { assignments: page.items, next: page.next }
+  })
 }

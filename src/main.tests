@@ -340,3 +340,31 @@ test "a mentor sees what was added, changed, removed or left out, and why" with 
     expect undecided.text_at("error") == "no_root_yet"
   })
 }
+
+test "a mentor lists everyone's submissions, and a student their own" with scenarios {
+  with_server(() => {
+    (teacher, omar, huda) = (log_in("rania"), sign_up("omar"), sign_up("huda"))
+    (quiz, other_quiz) = (set_quiz(teacher), set_quiz(teacher))
+    _ = hand_in(omar, quiz, homework)
+    _ = hand_in(omar, other_quiz, homework)
+    _ = submit(huda, quiz, homework)
+
+    everyones = appoint_mentor(teacher, "lina").get("{quiz}/submissions")
+    expect column(everyones, "submissions", "student") == ["huda", "omar"]
+    expect column(everyones, "submissions", "status") == ["uploading", "handed_in"]
+    expect everyones.is_time_near("submissions.1.handed_in_at", 0s)
+    expect column(omar.get("{quiz}/submissions"), "submissions", "student") == ["omar"]
+    expect omar.get("/assignments/none/submissions").status() == 404
+  })
+}
+
+test "assignments are listed a page at a time, with the newest first" with scenarios {
+  with_server(() => {
+    (teacher, omar) = (log_in("rania"), sign_up("omar"))
+    (older, newer) = (set_quiz(teacher), set_quiz(teacher))
+    first = omar.get("/assignments?limit=1")
+    second = omar.get("/assignments?limit=1&from={first.text_at("next")}")
+    expect newer.ends_with(first.text_at("assignments.0.id"))
+    expect older.ends_with(second.text_at("assignments.0.id")) and not second.contains("next")
+  })
+}

@@ -16,6 +16,15 @@ pub data Assignment { title: Title, missing: Size }
 
 pub fn Assignment.is_open(self) -> Bool { @missing == 0 }
 
+pub data SubmissionIndexes { student: store.Index<Text>, assignment: store.Index<Text> }
+
+pub SubmissionIndexes is store.Indexes<Text, Private<Submission>> {
+  fn add_keys(edit self, _id: Text, stored: Private<Submission>) {
+    @student.add(stored.owner)
+    @assignment.add(stored.read_for_index(@assignment).assignment)
+  }
+}
+
 pub type State {
   pub assignments: store.Table<Text, Assignment> = store.Table(),
   pub kits: store.Table<Text, Kit, store.OnDisk> = store.Table(),  // by assignment
@@ -23,7 +32,8 @@ pub type State {
 
   // These are by submission, and belong to its student. It has a question until its root is known,
   // and from then on a project and a list of what was left out.
-  pub submissions: store.Table<Text, Private<Submission>> = store.Table(),
+  pub submissions: store.Table<Text, Private<Submission>, store.InMemory, SubmissionIndexes> =
+    store.Table(),
   pub questions: store.Table<Text, Private<Question>, store.OnDisk> = store.Table(),
   pub projects: store.Table<Text, Private<Project>, store.OnDisk> = store.Table(),
   pub left_out: store.Table<Text, Private<List<LeftOut>>, store.OnDisk> = store.Table(),

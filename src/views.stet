@@ -1,10 +1,16 @@
 // What the service says about a submission. These are apart from the stored types, so that a field
 // that's added to a row isn't sent by accident.
 import json { Json }
+import server/http
 import ./access { Viewer }
 import ./intake { Needed }
 import ./state { State }
 import ./submission { Stage }
+
+pub type PageSize = Int where 1 <= it <= 200
+
+// `from` is the `next` of the page before.
+pub data Paging is http.Query { from: Text = "", limit: PageSize = 50 }
 
 pub type Status = choose_root | uploading | handed_in
 pub Status is Json
