@@ -2,6 +2,7 @@
 import error
 import json { Json }
 import server/http { Request, Response, SignedIn }
+import server/jobs
 import server/private_rows { Private }
 import server/saved_state { Tx }
 import server/verbs { Verbs }
@@ -23,6 +24,8 @@ pub fn add_routes(edit router: http.Router<Text>) {
 
   router.with(intake.for_files, group => group.write("PUT /submissions/:id/files/:sha256", upload))
   router.read("GET /submissions/:id", show)
+  router.write("DELETE /submissions/:id", withdraw)
+  router.background(() => jobs.when_due(database, state => state.vault.sweep_times(), sweep))
 }
 
 // A plan that's within the limits, and the contents that it needs from the student.
@@ -149,3 +152,22 @@ fn upload(
 fn show(caller: SignedIn<Text>, request: Request, id: Str) -> NextStep {
   database.read(request, state => views.next_step(state, access.viewer_for(state, caller, id), id))
 }
+
+fn withdraw(caller: SignedIn<Text>, request: Request, id: Str) -> Response {
+  database.write(request, caller, (state, tx) => {
+    viewer = access.writer_for(tx)
+    submission = viewer.open(state.submissions.get(id))
+    if submission.stage is not :choosing_root {
+      sent = viewer.open(state.projects.get(id)).to_send(state.kit_of(submission.assignment))
+      state.vault.release(viewer.student(), id, sent.map(file => file.content), tx.now)
+    }
+
+    state.submissions.remove(id)
+    state.questions.remove(id)
+    state.projects.remove(id)
+    state.left_out.remove(id)
+    http.empty(204)
+  })
+}
+
+fn sweep(edit state: State, edit _tx: Tx, blob_id: Str) { state.vault.sweep(blob_id) }

@@ -1,7 +1,7 @@
 // These tests run the real server on a simulated network, disk and clock.
 import json
 import tasks
-import server/scenarios { Reply, TestClient, anonymous }
+import server/scenarios { Reply, TestClient, anonymous, wait }
 import ./client {
   assignment_body, column, log_in, send_file, send_needed, hand_in, set_quiz, sign_up, unzip,
   submit, address_of,
@@ -366,5 +366,35 @@ test "assignments are listed a page at a time, with the newest first" with scena
     second = omar.get("/assignments?limit=1&from={first.text_at("next")}")
     expect newer.ends_with(first.text_at("assignments.0.id"))
     expect older.ends_with(second.text_at("assignments.0.id")) and not second.contains("next")
+  })
+}
+
+test "only its student withdraws a submission, at any stage" with scenarios {
+  with_server(() => {
+    (teacher, omar) = (log_in("rania"), sign_up("omar"))
+    quiz = set_quiz(teacher)
+    address = address_of(submit(omar, quiz, each(two_tries, homework, starter)))
+    for other in [teacher, sign_up("huda")] { expect other.delete(address).status() == 404 }
+    expect omar.delete(address).status() == 204
+    expect omar.get(address).status() == 404
+    expect teacher.get("{quiz}/submissions").int_at("submissions.size") == 0
+  })
+}
+
+test "withdrawing a submission leaves the files that another shares with it" with scenarios {
+  with_server(() => {
+    (quiz, omar) = (set_quiz(log_in("rania")), sign_up("omar"))
+    (first, second) = (hand_in(omar, quiz, homework), hand_in(omar, quiz, homework))
+    expect omar.delete(first).status() == 204
+    wait(1m)
+    expect unzip(omar.get("{second}/project.zip")) == homework
+
+    // The bytes are asked for again, and sweeping away the old ones doesn't take the new.
+    expect omar.delete(second).status() == 204
+    asking = submit(omar, quiz, homework)
+    expect asking.int_at("needed.size") == 3
+    send_needed(omar, asking, homework)
+    wait(1m)
+    expect unzip(omar.get("{address_of(asking)}/project.zip")) == homework
   })
 }

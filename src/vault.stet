@@ -9,6 +9,7 @@ import server/store
 import ./listing { Content }
 
 const chunk_bytes = 256 << 10
+const chunks_per_sweep = 16
 
 // The fields are private, so that bytes can only be stored under their own checksum.
 pub type Upload { pub readonly content: Content, crc32: u32, bytes: Frozen<List<u8>> }
@@ -28,9 +29,19 @@ data Slot { users: List<Text>, blob: Blob? }
 
 data Chunk { bytes: List<u8> }
 
+// A blob that nothing uses. Its chunks are removed in the background, since a project's would hold
+// up every other writer.
+data Discarded { chunks_left: Int, due: Moment }
+data DiscardedIndexes { due: store.Due }
+
+DiscardedIndexes is store.Indexes<Text, Discarded> {
+  fn add_keys(edit self, _blob_id: Text, discarded: Discarded) { @due.add(discarded.due) }
+}
+
 pub type Vault {
   slots: store.Table<(Text, Content), Slot, store.OnDisk> = store.Table(),
   chunks: store.Table<(Text, Int), Chunk, store.OnDisk> = store.Table(),  // by blob and position
+  discarded: store.Table<Text, Discarded, store.InMemory, DiscardedIndexes> = store.Table(),
 }
 
 pub Vault is store.Tables
@@ -78,4 +89,37 @@ pub fn Vault.blob(self, holder: Str, content: Content) -> Blob? {
   @slots.get((holder, content))?.blob
 }
 
+// Returns none if the blob has been discarded since it was looked up.
 pub fn Vault.chunk(self, blob: Blob, at: Int) -> List<u8>? { @chunks.get((blob.id, at))?.bytes }
+
+// Undoes `reserve`, and discards the contents that then have no user.
+pub fn Vault.release(edit self, holder: Str, user: Str, contents: [Content], now: Moment) {
+  for content in contents {
+    key = (holder, content)
+    var slot = @slots.get(key) else panic("the content was reserved")
+    slot.users.retain(other => other != user)
+    if not slot.users.is_empty() {
+      @slots.put(key, slot)
+      continue
+    }
+
+    @slots.remove(key)
+    if slot.blob is some(blob) {
+      @discarded.insert(blob.id, Discarded { chunks_left: blob.chunk_count(), due: now })
+    }
+  }
+}
+
+pub fn Vault.sweep_times(self) -> store.Times<Text> { @discarded.times(it => it.due) }
+
+// Removes some of a discarded blob's chunks, and has it fall due again if any are left.
+pub fn Vault.sweep(edit self, blob_id: Str) {
+  discarded = @discarded.get(blob_id) else panic("a row that's due is there")
+  chunks_left = max(discarded.chunks_left - chunks_per_sweep, 0)
+  for at in chunks_left..discarded.chunks_left { @chunks.remove((blob_id, at)) }
+  if chunks_left == 0 {
+    @discarded.remove(blob_id)
+  } else {
+    @discarded.put(blob_id, Discarded { chunks_left, due: discarded.due + 1ms })
+  }
+}

@@ -30,3 +30,18 @@ test "a content arrives once for all of its holder's users, and not for another 
   expect vault.reserve("huda", "fourth", [upload.content]) == 1
   expect not vault.is_reserved("omar", "fourth", upload.content)
 }
+
+test "bytes stay until their last user is released, and are then swept away" {
+  upload = Upload(List.filled(chunks_per_sweep * chunk_bytes + 1, u8(7)))
+  var vault = Vault(), tx = new_tx()
+  for user in ["first", "second"] { _ = vault.reserve("omar", user, [upload.content]) }
+  _ = vault.fill(edit tx, "omar", upload)
+
+  vault.release("omar", "first", [upload.content], tx.now)
+  expect vault.read_whole("omar", upload.content) is not none and vault.discarded.size() == 0
+
+  vault.release("omar", "second", [upload.content], tx.now)
+  [blob_id] = vault.discarded.all().keys() else panic("one blob is discarded")
+  for _ in 0..2 { vault.sweep(blob_id) }
+  expect vault.slots.size() == 0 and vault.chunks.size() == 0 and vault.discarded.size() == 0
+}
