@@ -11,6 +11,7 @@ import ./intake { Listing }
 import ./kit { Kit }
 import ./listing { Content, File }
 import ./plan { Plan }
+import ./quota
 import ./roots
 import ./state { database, State }
 import ./submission { Question, Stage, Submission }
@@ -45,6 +46,8 @@ fn named_root(given: Str) -> Text {
   listing.clean_folder(given) catch e { fail intake.refusal(e) }
 }
 
+fn Accepted.weight(self) -> Size { quota.plan_weight(@plan, @to_send) }
+
 // Saves the plan, and returns the stage that it puts the submission in.
 fn save_plan(edit state: State, tx: Tx, id: Str, accepted: Accepted) -> Stage {
   state.projects.insert(id, Private(tx.user_id, accepted.plan.project))
@@ -77,17 +80,20 @@ fn start(caller: SignedIn<Text>, request: Request, id: Str, new: NewSubmission) 
 
   database.write(request, caller, (state, tx) => {
     new_id = tx.new_id()
-    stage: Stage = match decision {
-      :accepted(accepted) => save_plan(edit state, tx, new_id, accepted)
+    (stage, weight) = match decision {
+      :accepted(accepted) => (save_plan(edit state, tx, new_id, accepted), accepted.weight())
       :ask(question) => {
         state.questions.insert(new_id, Private(tx.user_id, question))
-        :choosing_root
+        (Stage.choosing_root, quota.question_weight(question))
       }
     }
 
-    submission = Submission { assignment: id, started_at: tx.now, stage }
+    submission = Submission { assignment: id, started_at: tx.now, stage, weight }
     state.submissions.insert(new_id, Private(tx.user_id, submission))
-    http.json_of(201, views.next_step(state, access.writer_for(tx), new_id))
+
+    viewer = access.writer_for(tx)
+    quota.enforce(state, viewer)
+    http.json_of(201, views.next_step(state, viewer, new_id))
   })
 }
 
@@ -96,7 +102,7 @@ data ChosenRoot is Json { root: Text }
 // Any folder in the listing may be chosen, and not only those that were offered.
 fn choose_root(caller: SignedIn<Text>, request: Request, id: Str, chosen: ChosenRoot) -> Response {
   root = named_root(chosen.root)
-  accepted: Accepted? = database.read(request, state => {
+  planned: Accepted? = database.read(request, state => {
     viewer = access.viewer_for(state, caller, id)
     submission = viewer.open(state.submissions.get(id))
     if submission.stage is not :choosing_root { return none }
@@ -109,9 +115,11 @@ fn choose_root(caller: SignedIn<Text>, request: Request, id: Str, chosen: Chosen
     viewer = access.writer_for(tx)
     submission = viewer.open(state.submissions.get(id))
     if submission.stage is :choosing_root {
-      stage = save_plan(edit state, tx, id, accepted else panic("a root is never unchosen"))
+      accepted = planned else panic("a root is never unchosen")
+      (stage, weight) = (save_plan(edit state, tx, id, accepted), accepted.weight())
       state.questions.remove(id)
-      state.submissions.put(id, Private(tx.user_id, Submission { ..submission, stage }))
+      state.submissions.put(id, Private(tx.user_id, Submission { ..submission, stage, weight }))
+      quota.enforce(state, viewer)
     } else if viewer.open(state.projects.get(id)).root != root {
       fail error.conflict("this submission already has another root", code: "root_is_chosen")
     }

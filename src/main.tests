@@ -398,3 +398,40 @@ test "withdrawing a submission leaves the files that another shares with it" wit
     expect unzip(omar.get("{address_of(asking)}/project.zip")) == homework
   })
 }
+
+// A listing of two roots, each with 224 MiB of files.
+fn heavy_listing(root: Str?) -> Text {
+  var files = client.listed(two_tries)
+  for folder in ["a", "b"] {
+    for at in 0..7 {
+      files.push(listing.File { ..samples.file("{folder}/{at}", "{at}"), size: 32 << 20 })
+    }
+  }
+
+  body = json.object().put("files", files)
+  if root is some(given) { body.put("root", given).finish() } else { body.finish() }
+}
+
+test "a student who is over their quota is refused before any upload" with scenarios {
+  with_server(() => {
+    (quiz, omar) = (set_quiz(log_in("rania")), sign_up("omar"))
+    replies = tasks.map_index(5, _ => omar.post("{quiz}/submissions", heavy_listing("a")))
+    expect replies.map(reply => reply.status()).sorted() == [201, 201, 201, 201, 403]
+    expect sign_up("huda").post("{quiz}/submissions", heavy_listing("a")).status() == 201
+
+    undecided = address_of(omar.post("{quiz}/submissions", heavy_listing(none)))
+    expect choose(omar, undecided, "b").text_at("error") == "over_quota"
+    accepted = replies.first_where(reply => reply.status() == 201) else panic("four were accepted")
+    expect omar.delete(address_of(accepted)).status() == 204
+    expect choose(omar, undecided, "b").status() == 200
+  })
+}
+
+test "a student has at most 500 submissions" with scenarios {
+  set_time_limit(120s)
+  with_server(() => {
+    (quiz, omar) = (set_quiz(log_in("rania")), sign_up("omar"))
+    for _ in 0..500 { expect submit(omar, quiz, starter).status() == 201 }
+    expect submit(omar, quiz, starter).text_at("error") == "over_quota"
+  })
+}

@@ -28,7 +28,7 @@ test "a starter kit never changes" {
 }
 
 fn omars(stage: submission.Stage) -> Private<Submission> {
-  Private("omar", Submission { assignment: "a", started_at: Moment.epoch(), stage })
+  Private("omar", Submission { assignment: "a", started_at: Moment.epoch(), stage, weight: 0 })
 }
 
 fn omars_project(root: Str) -> Private<Project> {

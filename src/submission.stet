@@ -16,7 +16,8 @@ pub fn Stage.after_an_arrival(self, now: Moment) -> Stage {
   Stage.lacking(missing - 1, now)
 }
 
-pub data Submission { assignment: Text, started_at: Moment, stage: Stage }
+// `weight` is the bytes that it counts for in its student's quota.
+pub data Submission { assignment: Text, started_at: Moment, stage: Stage, weight: Size }
 
 // What's kept while the student chooses a root, so that they needn't send the listing again.
 pub data Question { listed: List<File>, choices: List<Candidate> }
