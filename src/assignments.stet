@@ -2,7 +2,7 @@
 // that the reply asks for. It's open once those have all arrived.
 import error
 import json { Json }
-import server/http { Request, Response, SignedIn }
+import server/http { Later, Request, Response, SignedIn }
 import server/verbs { Verbs }
 import ./ignoring { Pattern }
 import ./intake { Listing, Needed }
@@ -54,7 +54,8 @@ fn view(state: State, id: Str) -> AssignmentView {
   }
 }
 
-fn create(teacher: Teacher, request: Request, new: NewAssignment) -> Response {
+fn create(teacher: Teacher, request: Request, body: Later<NewAssignment>) -> Response {
+  new = intake.read_listing(body)
   starter = request.compute(() => {
     kit.checked(new.starter, new.required, new.ignore) catch e { fail intake.refusal(e) }
   })
@@ -71,7 +72,13 @@ fn create(teacher: Teacher, request: Request, new: NewAssignment) -> Response {
 
 data Progress is Json { is_open: Bool, remaining: Int }
 
-fn upload(teacher: Teacher, request: Request, id: Str, sha256: Str, body: http.Body) -> Response {
+fn upload(
+  teacher: Teacher,
+  request: Request,
+  id: Str,
+  sha256: Str,
+  body: Later<http.Body>,
+) -> Response {
   file = intake.read_upload(request, body, sha256)
   database.write(request, teacher.caller, (state, tx) => {
     var assignment = error.found(state.assignments.get(id))

@@ -1,7 +1,7 @@
 // The routes by which a student hands in a project.
 import error
 import json { Json }
-import server/http { Request, Response, SignedIn }
+import server/http { Later, Request, Response, SignedIn }
 import server/jobs
 import server/private_rows { Private }
 import server/saved_state { Tx }
@@ -73,9 +73,15 @@ fn decide(starter: Kit, new: NewSubmission) -> Decision {
   :ask(Question { listed, choices })
 }
 
-fn start(caller: SignedIn<Text>, request: Request, id: Str, new: NewSubmission) -> Response {
+fn start(
+  caller: SignedIn<Text>,
+  request: Request,
+  id: Str,
+  body: Later<NewSubmission>,
+) -> Response {
   // An open assignment never changes, so the long work can be done before other writers wait.
   starter = database.read(request, state => state.open_kit(id))
+  new = intake.read_listing(body)
   decision = request.compute(() => decide(starter, new))
 
   database.write(request, caller, (state, tx) => {
@@ -136,7 +142,7 @@ fn upload(
   request: Request,
   id: Str,
   sha256: Str,
-  body: http.Body,
+  body: Later<http.Body>,
 ) -> Response {
   file = intake.read_upload(request, body, sha256)
   database.write(request, caller, (state, tx) => {

@@ -1,7 +1,8 @@
 // How listings and files come in, from teachers and students alike, and how large they may be.
 import error
 import json { Json }
-import server/http { Request }
+import server/compression
+import server/http { Later, Request }
 import ./listing { BadPath, Content, File }
 import ./vault { Upload }
 
@@ -46,9 +47,17 @@ pub fn check_size(files: [(Str, Content)]) {
   }
 }
 
+// A listing or a file may be sent with `content-encoding: gzip`.
+pub fn read_listing<T: http.Input + Owned + Copy>(body: Later<T>) -> T {
+  compression.with_decompressed_body(body, max_listing_bytes, given => given)
+}
+
 // Returns the body, if it's the file with this checksum.
-pub fn read_upload(request: Request, body: http.Body, sha256: Str) -> Upload {
-  upload = request.compute(() => Upload(body.bytes))
+pub fn read_upload(request: Request, body: Later<http.Body>, sha256: Str) -> Upload {
+  upload = compression.with_decompressed_body(body, max_file_bytes, given => {
+    request.compute(() => Upload(given.bytes))
+  })
+
   if upload.content.sha256 != sha256 {
     fail error.new(422, "the body doesn't have this checksum", code: "wrong_checksum")
   }

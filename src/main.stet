@@ -5,6 +5,7 @@ import cores
 import settings
 import system
 import server/auth
+import server/compression
 import server/config
 import server/http
 import server/members
@@ -65,6 +66,7 @@ fn main() {
         http.coded_errors,
         add_routes,
         store: database.upkeep(),
+        order: compression.Gzipped(),
       )
     })
   }

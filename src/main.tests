@@ -1,4 +1,5 @@
 // These tests run the real server on a simulated network, disk and clock.
+import gzip
 import json
 import tasks
 import server/scenarios { Reply, TestClient, anonymous, wait }
@@ -433,5 +434,30 @@ test "a student has at most 500 submissions" with scenarios {
     (quiz, omar) = (set_quiz(log_in("rania")), sign_up("omar"))
     for _ in 0..500 { expect submit(omar, quiz, starter).status() == 201 }
     expect submit(omar, quiz, starter).text_at("error") == "over_quota"
+  })
+}
+
+fn send_gzipped(client: TestClient, method: Str, path: Str, body: Str) -> Reply {
+  var packed = List<u8>()
+  gzip.Compressor.new(:gzip).compress_to(chunk => packed.extend(chunk), pack => pack(body))
+  client
+    .with_header("content-encoding", "gzip")
+    .with_header("content-type", "application/json")
+    .call_with_bytes(method, path, packed)
+}
+
+test "listings, files and replies may all be gzipped" with scenarios {
+  with_server(() => {
+    (quiz, omar) = (set_quiz(log_in("rania")), sign_up("omar"))
+    folder = starter + [("z.js", "zzz")]
+    body = json.object().put("files", client.listed(folder)).finish()
+    address = address_of(send_gzipped(omar, "POST", "{quiz}/submissions", body))
+    expect send_gzipped(omar, "PUT", "{address}/files/{Content.of("zzz").sha256}", "zzz").status()
+      == 200
+    expect unzip(omar.get("{address}/project.zip")) == folder
+
+    many = starter + List.filled_by(20, at => ("{at}.js", "{at}"))
+    asking = submit(omar.with_header("accept-encoding", "gzip"), quiz, many)
+    expect asking.header("content-encoding") == "gzip"
   })
 }
