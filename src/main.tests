@@ -2,7 +2,10 @@
 import gzip
 import json
 import tasks
-import server/scenarios { Reply, TestClient, anonymous, wait }
+import server/access_test { Customer }
+import server/request_search
+import server/scenarios { power_loss, start, Reply, TestClient, anonymous, wait }
+import server/two_worlds
 import ./client {
   assignment_body, column, log_in, send_file, send_needed, hand_in, set_quiz, sign_up, unzip,
   submit, address_of,
@@ -459,5 +462,178 @@ test "listings, files and replies may all be gzipped" with scenarios {
     many = starter + List.filled_by(20, at => ("{at}.js", "{at}"))
     asking = submit(omar.with_header("accept-encoding", "gzip"), quiz, many)
     expect asking.header("content-encoding") == "gzip"
+  })
+}
+
+table Place  | root: Str {
+  top        | ""
+  quiz       | "Desktop/quiz/"
+  copy_of_it | "Desktop/quiz (1)/"
+}
+
+table Name     | path: Str                 | is_kept: Bool {
+  readme       | "README.md"               | true
+  page         | "index.html"              | true
+  app          | "src/app.js"              | true
+  old_code     | "src/old.js"              | true
+  required_log | "test.log"                | true
+  kept_log     | "src/keep.log"            | true
+  other_log    | "debug.log"               | false
+  package      | "node_modules/a/index.js" | false
+}
+
+table Words | text: Str {
+  nothing   | ""
+  readme    | "Build a quiz."
+  todo      | "// TODO"
+  done      | "// DONE"
+  arabic    | "مرحبا"
+}
+
+// What's expected is worked out from the tables above, with none of the server's code.
+test "any folder comes back as its kept files below the root, with no needless upload" (
+  first: (Place, Name, Words),
+  more: List<(Place, Name, Words)>,
+) with scenarios {
+  set_time_limit(120s)
+  picks = Map.of([first] + more, ((place, name, words)) => ((place, name), words))
+  folder: Folder = picks.map(((place, name), words) => ("{place.root}{name.path}", copy words.text))
+  with_server(() => {
+    (teacher, omar) = (log_in("rania"), sign_up("omar"))
+    var asking = submit(omar, set_quiz(teacher), folder)
+    if asking.text_at("status") == "choose_root" {
+      asking = choose(omar, address_of(asking), first.0.root)
+    }
+
+    root = asking.text_at("project.root")
+    var kept: Folder = []
+    for (place, name), words in picks {
+      if name.is_kept and "{place.root}{name.path}".strip_prefix(root) is some(path) {
+        kept.push((path, words.text))
+      }
+    }
+
+    unseen = ["// DONE", "مرحبا"].filter(text => kept.any(file => file.1 == text))
+    expect column(asking, "needed", "sha256").sorted()
+      == unseen.map(text => copy Content.of(text).sha256).sorted()
+
+    send_needed(omar, asking, folder)
+    expect unzip(teacher.get("{address_of(asking)}/project.zip")) == kept.sorted()
+  })
+}
+
+// This runs many times, each with a different crash, power loss or disk fault inside `simulate`.
+test "whatever fails, a file that was acknowledged is kept, and the project can be finished"
+    with scenarios {
+  set_time_limit(120s)
+  with_server(() => {
+    (teacher, omar) = (log_in("rania"), sign_up("omar"))
+    quiz = set_quiz(teacher)
+    address = address_of(submit(omar, quiz, messy))
+    texts = ["ask()", "3 passed", "<h1>اختبار</h1>"]
+    replies = simulate(() => tasks.map_index(3, at => send_file(omar, address, texts[at])))
+
+    asking = omar.get(address)
+    needed = column(asking, "needed", "sha256")
+    expect (asking.text_at("status") == "handed_in") == needed.is_empty()
+    for at, reply in replies {
+      if reply.end is :status(200) { expect not needed.has(Content.of(texts[at]).sha256) }
+    }
+
+    send_needed(omar, asking, messy)
+    power_loss()
+    start([])
+    expect unzip(teacher.get("{address}/project.zip")) == homework
+  })
+}
+
+test "whatever fails, a listing that's sent again with its idempotency key is saved once"
+    with scenarios {
+  set_time_limit(120s)
+  with_server(() => {
+    quiz = set_quiz(log_in("rania"))
+    omar = sign_up("omar").with_header("idempotency-key", "first try")
+    _ = simulate(() => submit(omar, quiz, messy))
+    expect submit(omar, quiz, messy).int_at("needed.size") == 3
+    expect omar.get("{quiz}/submissions").int_at("submissions.size") == 1
+  })
+}
+
+test "a withdrawal that races an upload leaves another submission whole" with scenarios {
+  with_server(() => {
+    (quiz, omar) = (set_quiz(log_in("rania")), sign_up("omar"))
+    folder = starter + [("z.js", "zzz")]
+    (first, second) = (submit(omar, quiz, folder), submit(omar, quiz, folder))
+    statuses = simulate(only: [], () => tasks.map_index(2, at => {
+      if at == 0 {
+        omar.delete(address_of(first)).status()
+      } else {
+        send_file(omar, address_of(first), "zzz").status()
+      }
+    }))
+
+    asking = omar.get(address_of(second))
+    expect (statuses, asking.int_at("needed.size")) is ([204, 200], 0) | ([204, 404], 1)
+    send_needed(omar, asking, folder)
+    wait(1m)
+    expect unzip(omar.get("{address_of(second)}/project.zip")) == folder
+  })
+}
+
+// The whole school shares its assignments, and each student is a customer of their own.
+fn with_school(scene: fn()) {
+  with_server(() => {
+    _ = set_quiz(log_in("rania"))
+    scene()
+  })
+}
+
+// That's the oldest assignment, since the tests below have the teacher set others.
+fn school_quiz(client: TestClient) -> Text {
+  ids = column(client.get("/assignments?limit=200"), "assignments", "id")
+  "/assignments/{ids.last() else panic("the quiz has been set")}"
+}
+
+fn set_up_student(name: Str) -> Customer {
+  (student, spare) = (sign_up(name), log_in(name))
+  quiz = school_quiz(student)
+  _ = hand_in(student, quiz, homework + [("by {name}.txt", "written by {name}")])
+  _ = choose(student, address_of(submit(student, quiz, two_tries)), "b")
+  _ = submit(student, quiz, inside("{name}/", two_tries))
+  named =
+    json.object().put("files", client.listed(inside("{name}/", homework + [(name, "unsent")])))
+  _ = student.post("{quiz}/submissions", named.put("root", name).finish())
+  Customer {
+    people: [student],
+    staff: [log_in("rania")],
+    staff_only: [
+      "POST /assignments",
+      "PUT /assignments/:id/files/:sha256",
+      "PUT /members/:name/role",
+    ],
+    leavers: [(spare, spare.new_request("POST", "/logout", ""))],
+  }
+}
+
+test "each route keeps students apart" with scenarios {
+  set_time_limit(5m)
+  access_test.run(with_school, set_up_student, [:shared_reply("GET /assignments/:id")])
+}
+
+test "no sequence of requests breaks a rule" (seed: request_search.Seed) with scenarios {
+  request_search.run(with_school, seed, set_up_student)
+}
+
+test "a classmate can't tell what Omar has handed in" with scenarios {
+  two_worlds.run(with_school, worlds => {
+    (omar, huda) = (sign_up("omar"), sign_up("huda"))
+    quiz = school_quiz(omar)
+    _ = submit(huda, quiz, homework)
+    _ = choose(huda, address_of(submit(huda, quiz, two_tries)), "a")
+    _ = worlds.secretly(
+      owner: omar,
+      outsiders: [huda, anonymous()],
+      () => omar.get(hand_in(omar, quiz, homework)),
+    )
   })
 }
