@@ -597,7 +597,7 @@ fn school_quiz(client: TestClient) -> Text {
 fn set_up_student(name: Str) -> Customer {
   (student, spare) = (sign_up(name), log_in(name))
   quiz = school_quiz(student)
-  _ = hand_in(student, quiz, homework + [("by {name}.txt", "written by {name}")])
+  _ = hand_in(student, quiz, inside("{name}/", homework + [("by {name}.txt", "written by {name}")]))
   _ = choose(student, address_of(submit(student, quiz, two_tries)), "b")
   _ = submit(student, quiz, inside("{name}/", two_tries))
   named =

@@ -1,0 +1,134 @@
+#!/usr/bin/env python3
+"""Hands in the largest project that the limits allow to the built server, kills the server, and
+reads the project back with a zip reader that isn't ours."""
+import contextlib
+import gzip
+import hashlib
+import http.client
+import io
+import json
+import os
+import random
+import subprocess
+import time
+import zipfile
+from concurrent.futures import ThreadPoolExecutor
+
+MIB = 1 << 20
+
+
+def start_server():
+    settings = {**os.environ, "TEACHER_NAME": "rania", "TEACHER_PASSWORD": "rania password"}
+    with open("server.log", "a") as log:
+        server = subprocess.Popen([os.environ["PROGRAM"]], env=settings, stdout=subprocess.PIPE, stderr=log)
+    assert server.stdout.readline().startswith(b"ready"), open("server.log").read()
+    return server
+
+
+def call(token, method, path, body=None, status=200, headers=None):
+    headers = {**(headers or {}), **({"authorization": f"Bearer {token}"} if token else {})}
+    if isinstance(body, dict):
+        body = gzip.compress(json.dumps(body).encode(), 1)
+        headers.update({"content-type": "application/json", "content-encoding": "gzip"})
+    with contextlib.closing(http.client.HTTPConnection("127.0.0.1", os.environ["PORT"], timeout=120)) as link:
+        link.request(method, path, body, headers)
+        reply = link.getresponse()
+        data = reply.read()
+    assert reply.status == status, (method, path, reply.status, data[:300])
+    return json.loads(data) if "json" in reply.getheader("content-type", "") else data
+
+
+def sign_in(route, name):
+    form = {"content-type": "application/x-www-form-urlencoded"}
+    return call(None, "POST", route, f"name={name}&password={name}+password", 200, form)["token"]
+
+
+def listing(folder):
+    return [
+        {"path": path, "size": len(data), "sha256": hashlib.sha256(data).hexdigest()}
+        for path, data in folder.items()
+    ]
+
+
+def upload(token, address, needed, folder):
+    def send(file):
+        call(token, "PUT", f"{address}/files/{file['sha256']}", folder[file["path"]])
+
+    with ThreadPoolExecutor(4) as pool:
+        list(pool.map(send, needed))
+
+
+def unzip(data):
+    archive = zipfile.ZipFile(io.BytesIO(data))
+    return {path: archive.read(path) for path in archive.namelist()}
+
+
+@contextlib.contextmanager
+def timed(step):
+    began = time.monotonic()
+    yield
+    print(f"{time.monotonic() - began:6.2f} s  {step}", flush=True)
+
+
+# The starter has 10,000 files, with 100 contents between them.
+starter = {f"src/{n // 100}/{n}.js": b"// %d" % (n % 100) for n in range(10_000)}
+patterns = [f"**/cache{n}/*.tmp" for n in range(499)] + ["node_modules/"]
+
+# The project has 10,000 files and exactly 256 MiB, of which one file has 32 MiB.
+noise = random.Random(1)
+project = dict(list(starter.items())[208:])
+project.update({f"حل/{n}.js": noise.randbytes(1000) for n in range(200)})
+project.update({f"films/{n}.mp4": noise.randbytes(32 * MIB) for n in range(7)})
+project["films/last.mp4"] = noise.randbytes(256 * MIB - sum(map(len, project.values())))
+
+# The listing has 100,000 files in nearly 32 MiB: the project twice, and its packages.
+files = [{**file, "path": f"{root}/{file['path']}"} for file in listing(project) for root in "ab"]
+files += listing({f"b/node_modules/{n // 10}/{'folder/' * 35}{n}.js": b"x" for n in range(80_000)})
+
+server = start_server()
+try:
+    teacher, omar = sign_in("/login", "rania"), sign_in("/join", "omar")
+    with timed("set the assignment"):
+        body = {"title": "Largest", "starter": listing(starter), "ignore": patterns}
+        made = call(teacher, "POST", "/assignments", body, 201)
+        assignment = f"/assignments/{made['id']}"
+        upload(teacher, assignment, made["needed"], starter)
+    with timed("download the starter"):
+        assert unzip(call(omar, "GET", f"{assignment}/starter.zip")) == starter
+
+    with timed("send the listing"):
+        asked = call(omar, "POST", f"{assignment}/submissions", {"files": files}, 201)
+        submission = f"/submissions/{asked['id']}"
+        assert [choice["root"] for choice in asked["choices"]] == ["a/", "b/"]
+    with timed("choose the root"):
+        as_json = {"content-type": "application/json"}
+        needed = call(omar, "PUT", f"{submission}/root", '{"root":"b"}', 200, as_json)["needed"]
+        assert len(needed) == 208
+    with timed("upload the files"):
+        upload(omar, submission, needed, project)
+
+    server.kill()
+    server.wait()
+    server = start_server()
+    with timed("read the report"):
+        report = call(teacher, "GET", f"{submission}/report")
+        sizes = [len(report[group]) for group in ["added", "changed", "removed", "left_out"]]
+        assert sizes == [208, 0, 208, 90_000], sizes
+    with timed("download the project"):
+        assert unzip(call(teacher, "GET", f"{submission}/project.zip")) == project
+
+    with timed("send the listing again, with its root"):
+        again = call(omar, "POST", f"{assignment}/submissions", {"files": files, "root": "b"}, 201)
+        assert again["status"] == "handed_in"
+    with timed("ask for 10,000 new files"):
+        body = {"files": listing({path: path.encode() for path in starter})}
+        fresh = call(omar, "POST", f"{assignment}/submissions", body, 201, {"idempotency-key": "k"})
+        assert len(fresh["needed"]) == 10_000
+    with timed("withdraw them all"):
+        for each in [asked, again, fresh]:
+            call(omar, "DELETE", f"/submissions/{each['id']}", status=204)
+
+    server.terminate()
+    assert server.wait(30) == 0
+finally:
+    server.kill()
