@@ -15,7 +15,7 @@ const max_project_files = 10_000
 
 const max_listing_bytes = 32 << 20
 
-pub const for_listings = http.Options { max_body: max_listing_bytes, cpu: 10s }
+pub const for_listings = http.Options { max_body: max_listing_bytes, cpu: 10s, memory: 768 << 20 }
 pub const for_files = http.Options { max_body: max_file_bytes, cpu: 10s }
 
 // A file that has yet to be uploaded.

@@ -124,8 +124,12 @@ try:
         body = {"files": listing({path: path.encode() for path in starter})}
         fresh = call(omar, "POST", f"{assignment}/submissions", body, 201, {"idempotency-key": "k"})
         assert len(fresh["needed"]) == 10_000
+    with timed("list 100,000 possible roots, at the greatest depth"):
+        body = {"files": listing({f"{n}/{'a/' * 60}src/0/0.js": b"x" for n in range(100_000)})}
+        deep = call(omar, "POST", f"{assignment}/submissions", body, 201)
+        assert len(deep["choices"]) == 100_000
     with timed("withdraw them all"):
-        for each in [asked, again, fresh]:
+        for each in [asked, again, fresh, deep]:
             call(omar, "DELETE", f"/submissions/{each['id']}", status=204)
 
     server.terminate()
