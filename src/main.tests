@@ -603,9 +603,15 @@ fn set_up_student(name: Str) -> Customer {
   named =
     json.object().put("files", client.listed(inside("{name}/", homework + [(name, "unsent")])))
   _ = student.post("{quiz}/submissions", named.put("root", name).finish())
+
+  teacher = log_in("rania")
+  for role in ["mentor", "student"] {
+    _ = teacher.put("/members/{name}/role", json.object().put("role", role).finish())
+  }
+
   Customer {
     people: [student],
-    staff: [log_in("rania")],
+    staff: [teacher],
     staff_only: [
       "POST /assignments",
       "PUT /assignments/:id/files/:sha256",

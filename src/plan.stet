@@ -1,5 +1,5 @@
 // Decides what becomes of each listed file, once the project's root is known.
-import ./ignoring { Pattern }
+import ./ignoring { Pattern, Rules }
 import ./kit { Change, Kit }
 import ./listing { Content, File }
 
@@ -22,7 +22,40 @@ pub data Project {
 
 pub data Plan { project: Project, left_out: List<LeftOut> }
 
+spec fn is_copy_of(kept: Included, file: File, root: Str) -> Bool {
+  file.path.strip_prefix(root) == some(kept.path[..])
+    and kept.content.sha256 == file.sha256
+    and kept.content.size == file.size
+}
+
+spec fn must_keep(starter: Kit, file: File, root: Str) -> Bool {
+  file.path.strip_prefix(root) is some(path) and starter.required.has(path)
+}
+
 pub fn make(starter: Kit, listed: [File], root: Str) -> Plan {
+  // The project has only what the student listed, at its path below the root. So a starter file
+  // that they deleted can't come back.
+  claim every kept in result.project.files {
+    any file in listed { is_copy_of(kept, file, root) }
+  }
+
+  // A file below the root is in the project if it's required, whatever the patterns say.
+  claim every file in listed {
+    if must_keep(starter, file, root) {
+      any kept in result.project.files { is_copy_of(kept, file, root) }
+    }
+  }
+
+  // Any other file below the root is in it too, unless the patterns ignore it.
+  claim every file in listed {
+    if file.path.strip_prefix(root) is some(path) and not Rules(starter.ignore).ignores(path) {
+      any kept in result.project.files { is_copy_of(kept, file, root) }
+    }
+  }
+
+  // No file goes unreported.
+  claim result.project.files.size + result.left_out.size == listed.size
+
   lookup = starter.lookup()
   var files = List<Included>(), left_out = List<LeftOut>()
   for file in listed {
@@ -51,11 +84,37 @@ pub fn make(starter: Kit, listed: [File], root: Str) -> Plan {
   Plan { project: Project { root, files, removed, missing_required }, left_out }
 }
 
+spec fn in_kit(starter: Kit, content: Content) -> Bool {
+  any file in starter.files { file.content() == content }
+}
+
 // Returns the files whose bytes have to come from the student, with one for each content. So a
 // starter file that was only moved isn't here, and nor is a second copy of a file, or an empty one.
 pub fn Project.to_send(self, starter: Kit) -> List<Included> {
+  // Nothing is asked for that the starter kit has, and nothing twice.
+  claim every wanted in result { not in_kit(starter, wanted.content) }
+
+  claim every i in 0..result.size {
+    every j in 0..i { result[i].content != result[j].content }
+  }
+
+  // With the starter kit, it's enough to rebuild the project.
+  claim every file in @files {
+    file.content.size == 0
+      or in_kit(starter, file.content)
+      or result.any(wanted => wanted.content == file.content)
+  }
+
   var known = Set.of(starter.files.map(file => file.content())), wanted = List<Included>()
-  for file in @files {
+  for at, file in @files {
+    invariant every content: Content {
+      known.has(content)
+        == (in_kit(starter, content) or wanted.any(sent => sent.content == content))
+    }
+
+    invariant every sent in wanted { not in_kit(starter, sent.content) }
+    invariant every done in @files[..at] { done.content.size == 0 or known.has(done.content) }
+
     if file.content.size > 0 and known.add(file.content) { wanted.push(file) }
   }
 

@@ -18,6 +18,21 @@ pub fn find(starter: Kit, listed: [File]) -> List<Candidate> {
 // The best fit alone could be an untouched copy of the starter, or someone else's package, when the
 // student has deleted a starter file. So the best that's neither is put beside it.
 fn shortlist(all: [Candidate]) -> List<Candidate> {
+  // No tie is broken for the student: every folder that fits best is offered.
+  claim every folder in all {
+    if all.all(other => other.fit <= folder.fit) { result.has(folder) }
+  }
+
+  // An untouched folder is never the only one offered while another has the student's work.
+  claim if all.any(folder => folder.has_work) { result.any(folder => folder.has_work) }
+
+  // If one folder fits best, and there's no doubt about it, the student isn't asked about another.
+  claim every folder in all {
+    if folder.has_work and not folder.is_buried and all.all(other => other.fit <= folder.fit) {
+      result.all(offered => offered.fit == folder.fit)
+    }
+  }
+
   best = best_fit(all)
   best_with_work = best_fit(all.filter(folder => folder.has_work))
   best_in_the_open = best_fit(all.filter(folder => folder.has_work and not folder.is_buried))

@@ -71,7 +71,9 @@ pub State is saved_state.Stored {
     tx.guard_rule("only a teacher changes an assignment", by_teacher)
 
     // A submission takes its unchanged files from the kit, and was compared with it.
-    tx.guard_rule("a starter kit never changes", kits.all_old_rows(before.kits, _ => false))
+    kept_kits =
+      tx.keeps_rule("a starter kit never changes", kits.all_old_rows(before.kits, _ => false))
+    proved require kept_kits
 
     user = tx.user_id
     own_work = submissions.all_changes(before.submissions, (_, was, now) => is_own(was, now, user))
@@ -82,13 +84,16 @@ pub State is saved_state.Stored {
 
     is_final = projects.all_changes(before.projects, (_, was, now) => was is none or now is none)
       and left_out.all_changes(before.left_out, (_, was, now) => was is none or now is none)
-    tx.guard_rule("a submission's files are never edited", is_final)
+    kept_is_final = tx.keeps_rule("a submission's files are never edited", is_final)
+    proved require kept_is_final
 
     stays_handed_in = submissions.all_changes(before.submissions, (_, was, now) => {
       row = was else return true
       now is none or row.read(private_rows.read_as(row.owner))?.stage is not some(:handed_in(_))
     })
 
-    tx.guard_rule("a submission that's handed in is never edited", stays_handed_in)
+    kept_stays_handed_in =
+      tx.keeps_rule("a submission that's handed in is never edited", stays_handed_in)
+    proved require kept_stays_handed_in
   }
 }
