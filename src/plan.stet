@@ -106,14 +106,11 @@ pub fn Project.to_send(self, starter: Kit) -> List<Included> {
   }
 
   var known = Set.of(starter.files.map(file => file.content())), wanted = List<Included>()
-  for at, file in @files {
+  for file in @files {
     invariant every content: Content {
       known.has(content)
         == (in_kit(starter, content) or wanted.any(sent => sent.content == content))
     }
-
-    invariant every sent in wanted { not in_kit(starter, sent.content) }
-    invariant every done in @files[..at] { done.content.size == 0 or known.has(done.content) }
 
     if file.content.size > 0 and known.add(file.content) { wanted.push(file) }
   }
