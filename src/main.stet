@@ -22,7 +22,7 @@ import ./roles { Role }
 import ./state { database }
 
 // A submission's rows are only read for its student or a mentor. That takes this claim and those in
-// access.stet.
+// access.stet. The rules read every student's stage, but show it to nobody.
 claim never uses private_rows.read_as except [
   access.viewer_for,
   access.writer_for,
