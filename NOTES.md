@@ -13,3 +13,19 @@
 5. I never pay to send a file that the starter kit has, that's left out, or that I've already sent.
 6. My work counts as handed in only once all of it is stored, and then it doesn't change.
 7. No other student can see or change my work.
+
+## Other rules
+- An assignment can't be edited or deleted. To correct one, the teacher sets another.
+- A student may hand in many times, and mentors see every attempt. There are no deadlines, but the time at which the last file arrived is recorded.
+- A submission's root is chosen once. To correct it, or if a file has changed since it was listed, the student sends a new listing. Files that they've already sent aren't asked for again, unless every submission that had them was withdrawn.
+- An upload that breaks off starts that one file again.
+- A starter file that was moved shows as removed and added, and isn't uploaded. Nor is an empty file.
+- A starter file that a pattern ignores is left out of the project, and isn't shown as removed.
+- Only the teacher's patterns apply. A student's own .gitignore is an ordinary file.
+- Paths are compared with their case, and are stored in Unicode's NFC, so that a Mac's spelling of an Arabic name matches the kit's.
+- A path has at most 1,024 bytes and 64 names, joined by `/`. One that could lead out of its folder gets the whole listing refused, even if it's outside the project.
+- A project that's over a limit is refused whole, before any upload.
+- An assignment has at most 1,000 required paths, and 500 patterns of 256 bytes each.
+- A zip has only files, with no empty folders, links, dates or permissions to run.
+- Each submission counts toward the quota for its listing and for all of its files that the kit lacks, even those that it shares with another.
+- A teacher can't change another teacher's role, or their own.
