@@ -471,12 +471,12 @@ table Place  | root: Str {
   copy_of_it | "Desktop/quiz (1)/"
 }
 
-table Name     | path: Str                 | is_kept: Bool {
+table Name     | path: Str                 | passes_patterns: Bool {
   readme       | "README.md"               | true
   page         | "index.html"              | true
   app          | "src/app.js"              | true
   old_code     | "src/old.js"              | true
-  required_log | "test.log"                | true
+  required_log | "test.log"                | false
   kept_log     | "src/keep.log"            | true
   other_log    | "debug.log"               | false
   package      | "node_modules/a/index.js" | false
@@ -508,9 +508,8 @@ test "any folder comes back as its kept files below the root, with no needless u
     root = asking.text_at("project.root")
     var kept: Folder = []
     for (place, name), words in picks {
-      if name.is_kept and "{place.root}{name.path}".strip_prefix(root) is some(path) {
-        kept.push((path, words.text))
-      }
+      path = "{place.root}{name.path}".strip_prefix(root) else continue
+      if name.passes_patterns or samples.required.has(path) { kept.push((path, words.text)) }
     }
 
     unseen = ["// DONE", "مرحبا"].filter(text => kept.any(file => file.1 == text))

@@ -62,3 +62,9 @@ test "only bytes that the starter kit lacks are asked for, and only once" {
   // The size alone doesn't show a change.
   expect paths_to_send([("src/app.js", "// DONE")]) == ["src/app.js"]
 }
+
+test "a file isn't required just because it has a required file's name" {
+  made = plan_of([("test.log", "a"), ("old/test.log", "b")])
+  expect made.project.files.map(file => file.path) == ["test.log"]
+  expect made.left_out.map(file => file.path) == ["old/test.log"]
+}
