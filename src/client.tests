@@ -2,6 +2,7 @@
 import crc
 import json
 import server/scenarios { Reply, TestClient, anonymous, as_user }
+import ./ignoring { Pattern }
 import ./listing { Content }
 import ./samples { Folder }
 
@@ -19,12 +20,16 @@ pub fn listed(folder: Folder) -> List<listing.File> {
   folder.map(((path, text)) => samples.file(path, text))
 }
 
-pub fn assignment_body(starter: Folder = samples.starter) -> Text {
+pub fn assignment_body(
+  starter: Folder = samples.starter,
+  required: [Text] = samples.required,
+  ignore: [Pattern] = samples.ignore,
+) -> Text {
   json.object()
     .put("title", "Quiz")
     .put("starter", listed(starter))
-    .put("required", samples.required)
-    .put("ignore", samples.ignore)
+    .put("required", required)
+    .put("ignore", ignore)
     .finish()
 }
 
@@ -38,11 +43,21 @@ pub fn column(reply: Reply, list: Str, field: Str) -> List<Text> {
   List.filled_by(reply.int_at("{list}.size"), at => reply.text_at("{list}.{at}.{field}"))
 }
 
-// Sets the sample assignment, and returns its address.
-pub fn set_quiz(teacher: TestClient) -> Text {
-  address = "/assignments/{teacher.post("/assignments", assignment_body()).text_at("id")}"
-  for (_, text) in samples.starter { expect send_file(teacher, address, text).status() == 200 }
+// Returns the assignment's address.
+pub fn set_assignment(
+  teacher: TestClient,
+  starter: Folder,
+  required: [Text],
+  ignore: [Pattern],
+) -> Text {
+  made = teacher.post("/assignments", assignment_body(starter, required, ignore))
+  address = "/assignments/{made.text_at("id")}"
+  for (_, text) in starter { expect send_file(teacher, address, text).status() == 200 }
   address
+}
+
+pub fn set_quiz(teacher: TestClient) -> Text {
+  set_assignment(teacher, samples.starter, samples.required, samples.ignore)
 }
 
 pub fn submit(student: TestClient, assignment: Str, folder: Folder) -> Reply {

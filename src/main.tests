@@ -188,6 +188,86 @@ test "a student can name a root that the search didn't find" with scenarios {
   })
 }
 
+// A second assignment, whose six files make room for spare copies that fit more or less well.
+const site: Folder = [
+  ("README.md", "Build a site."),
+  ("index.html", "<main></main>"),
+  ("logo.svg", "<svg/>"),
+  ("package.json", `{"name":"site"}`),
+  ("src/app.js", "// TODO"),
+  ("src/style.css", "/* TODO */"),
+]
+
+fn set_site(teacher: TestClient) -> Text {
+  client.set_assignment(teacher, site, ["src/app.js"], ["node_modules/"])
+}
+
+fn without(folder: Folder, path: Str) -> Folder { folder.filter(file => file.0 != path) }
+
+const site_try: Folder = without(site, "src/app.js") + [("src/app.js", "first_try()")]
+
+const site_work: Folder =
+  without(without(site, "logo.svg"), "src/app.js") + [("src/app.js", "done()")]
+
+const other_site: Folder = [("README.md", "Other."), ("index.html", "<p>"), ("package.json", "[]")]
+
+// Returns each choice's root, its matching files and whether it has work.
+fn choices_in(asked: Reply) -> List<(Text, Int, Bool)> {
+  expect asked.text_at("status") == "choose_root"
+  List.filled_by(
+    asked.int_at("choices.size"),
+    at => (
+      asked.text_at("choices.{at}.root"),
+      asked.int_at("choices.{at}.matching_files"),
+      asked.json_at("choices.{at}.has_work") == "true",
+    ),
+  )
+}
+
+test "a starter whose packages were installed isn't taken in place of the work" with scenarios {
+  with_server(() => {
+    (teacher, omar) = (log_in("rania"), sign_up("omar"))
+    folder =
+      inside("starter/", site + [("package-lock.json", "locked")]) + inside("mine/", site_work)
+    asked = submit(omar, set_site(teacher), folder)
+    expect choices_in(asked) == [("mine/", 5, true), ("starter/", 6, true)]
+
+    chosen = choose(omar, address_of(asked), "mine/")
+    expect column(chosen, "needed", "path") == ["src/app.js"]
+    send_needed(omar, chosen, folder)
+    expect unzip(teacher.get("{address_of(asked)}/project.zip")) == site_work.sorted()
+  })
+}
+
+test "an earlier try isn't taken in place of the work" with scenarios {
+  with_server(() => {
+    folder = inside("try1/", site_try) + inside("final/", site_work)
+    asked = submit(sign_up("omar"), set_site(log_in("rania")), folder)
+    expect choices_in(asked) == [("final/", 5, true), ("try1/", 6, true)]
+  })
+}
+
+test "a folder with work is offered at half of the best fit, and not below" with scenarios {
+  with_server(() => {
+    assignment = set_site(log_in("rania"))
+    folder = inside("try1/", site_try) + inside("other/", other_site)
+    expect choices_in(submit(sign_up("omar"), assignment, folder))
+      == [("other/", 3, true), ("try1/", 6, true)]
+
+    taken = submit(sign_up("huda"), assignment, without(folder, "other/package.json"))
+    expect taken.text_at("status") == "uploading" and taken.text_at("project.root") == "try1/"
+  })
+}
+
+test "a package or an untouched spare that fits less well raises no question" with scenarios {
+  with_server(() => {
+    spare = site.filter(file => not file.0.starts_with("src/"))
+    beside = each(inside("mine/node_modules/p/", other_site), inside("spare/", spare))
+    taken = submit(sign_up("omar"), set_site(log_in("rania")), inside("mine/", site_work) + beside)
+    expect taken.text_at("status") == "uploading" and taken.text_at("project.root") == "mine/"
+  })
+}
+
 test "a project is handed in when its last needed file arrives" with scenarios {
   with_server(() => {
     omar = sign_up("omar")
