@@ -15,6 +15,10 @@ pub fn find(starter: Kit, listed: [File]) -> List<Candidate> {
   shortlist(candidates(starter.lookup(), listed))
 }
 
+spec fn may_be_the_work(folder: Candidate, all: [Candidate]) -> Bool {
+  folder.has_work and not folder.is_buried and every other in all { other.fit <= 2 * folder.fit }
+}
+
 // The best fit alone could be an untouched copy of the starter, or someone else's package, when the
 // student has deleted a starter file. So the best that's neither is put beside it.
 fn shortlist(all: [Candidate]) -> List<Candidate> {
@@ -25,6 +29,11 @@ fn shortlist(all: [Candidate]) -> List<Candidate> {
 
   // An untouched folder is never the only one offered while another has the student's work.
   claim if all.any(folder => folder.has_work) { result.any(folder => folder.has_work) }
+
+  // Work that looks like the assignment is never passed over, unless it's in an ignored folder.
+  claim every folder in all {
+    if may_be_the_work(folder, all) { result.has(folder) }
+  }
 
   // If one folder fits best, and there's no doubt about it, the student isn't asked about another.
   claim every folder in all {

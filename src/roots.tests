@@ -105,3 +105,31 @@ test "a root that's taken without asking is the only best fit, and has work if a
     if hands_in_work(folder, other) { expect hands_in_work(folder, chosen) }
   }
 }
+
+// For each place and name, whether the file is edited, or none if it isn't there. This fills
+// several places at once, so folders that nearly tie are common.
+type Copies = [[Bool?; 6]; 5]
+
+fn picks_of(copies: Copies) -> List<(Place, Name, Bool)> {
+  var picks = List<(Place, Name, Bool)>()
+  for place in Place.all {
+    for name in Name.all {
+      if copies[Int(place)][Int(name)] is some(is_edited) { picks.push((place, name, is_edited)) }
+    }
+  }
+
+  picks
+}
+
+test "wherever the student worked, it's offered if it has half of the best fit" (copies: Copies) {
+  folder = folder_of(picks_of(copies))
+  best = Place.all.map(place => plain_fit(folder, place.root)).max() else panic("there are places")
+  offered = roots_in(folder)
+  for place in Place.all {
+    fit = plain_fit(folder, place.root)
+    is_ignored = place == :package and plain_fit(folder, "") > 0
+    if fit > 0 and 2 * fit >= best and hands_in_work(folder, place.root) and not is_ignored {
+      expect offered.has(place.root)
+    }
+  }
+}
