@@ -13,6 +13,8 @@
 5. I never pay to send a file that the starter kit has, that's left out, or that I've already sent.
 6. My work counts as handed in only once all of it is stored, and then it doesn't change.
 7. No other student can see or change my work.
+8. If two folders both hold work and both look like the assignment, I'm asked which is my project. README.md's rule for what's on offer says which folders look like it.
+9. If only one folder looks like the assignment and my work is in it, I'm not asked.
 
 ## Other rules
 - An assignment can't be edited or deleted. To correct one, the teacher sets another.
@@ -22,6 +24,7 @@
 - A starter file that was moved shows as removed and added, and isn't uploaded. Nor is an empty file.
 - A starter file that a pattern ignores is left out of the project, and isn't shown as removed.
 - Only the teacher's patterns apply. A student's own .gitignore is an ordinary file.
+- In the search for the root, `dist/` makes the folder dist an ignored part of a candidate. As in git, `dist/*` only does that to what's inside it, so dist itself can be on offer.
 - Paths are compared with their case, and are stored in Unicode's NFC, so that a Mac's spelling of an Arabic name matches the kit's.
 - A path has at most 1,024 bytes and 64 names, joined by `/`. One that could lead out of its folder gets the whole listing refused, even if it's outside the project.
 - A project that's over a limit is refused whole, before any upload.

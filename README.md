@@ -71,7 +71,16 @@ Send the token from `/join` or `/login` as `Authorization: Bearer`. A listing is
 
 Teachers may do all that mentors may. The two lists take `?limit=` and `?from=`, which is the last page's `next`. An upload or a choice of root is safe to repeat, and so is a POST of a listing with an `Idempotency-Key`.
 
-**The root** is the folder below which most of the kit's starter and required paths are found, whatever those files hold. The student is asked if there's a tie, or no such folder. They're also asked if the best fit has nothing added or changed while another folder has, or if it's inside an ignored folder such as node_modules. A folder that the project itself ignores doesn't compete with it, unless it fits better or the project is untouched.
+**The root.** A folder's *fit* is how many of the kit's starter and required paths are below it, whatever those files hold, and one with any is a *candidate*. It has *work* if it would hand in an added or changed file. These candidates are on offer:
+- Those with the best fit.
+- Every one that has work and at least half of the best fit, unless it lies in an ignored part of another candidate, as a package in node_modules does.
+- However poorly they fit, the best of those with work, and the best of those with work that lie in no such part.
+
+A folder that a candidate with work ignores is never on offer, unless it fits better than that one.
+
+The student is asked if there's more than one folder on offer, or none. Otherwise that folder is the root.
+
+So a folder with under half of the best fit can still be passed over. The reply shows which root was taken, and if it's wrong, the student sends the listing again and names the right one with `root`.
 
 **Ignore patterns** are the lines of a .gitignore at the root, so the last match wins and `!` takes a file back. `required` has exact paths, which no pattern ignores.
 
@@ -83,7 +92,7 @@ Proved:
 - Given a listing and a root, the planned project has only listed files, each with its listed checksum at its path below the root. So a deleted starter file is never in it.
 - It has every listed file below the root that's required, and every other one that the patterns don't ignore. The included and left-out files add up to the number listed.
 - The files chosen for upload and the starter kit together cover the project. None of them is in the kit, and no two have the same contents.
-- Among the candidate roots, every one that fits best is offered, and an untouched one is never offered alone while another has work in it. Finding the candidates, scoring them and asking the student are only tested.
+- Among the candidate roots, every one that fits best is offered, and so is every one with work and at least half of the best fit that's not in an ignored part of another. An untouched one is never offered alone while another has work in it. Finding the candidates, scoring them and asking the student are only tested.
 - No route edits a starter kit, a submission's list of files, or a submission that's been handed in. Its student can still withdraw it.
 - A submission's rows are only opened for its student or for a mentor or teacher, given that sign-in is right. The stored bytes aren't covered by that, and are only tested.
 

@@ -20,7 +20,8 @@ spec fn may_be_the_work(folder: Candidate, all: [Candidate]) -> Bool {
 }
 
 // The best fit alone could be an untouched copy of the starter, or someone else's package, when the
-// student has deleted a starter file. So the best that's neither is put beside it.
+// student has deleted a starter file. So the best that's neither is put beside it. It could also be
+// an earlier try, which no listing can tell from the real one, so all work that comes close is too.
 fn shortlist(all: [Candidate]) -> List<Candidate> {
   // No tie is broken for the student: every folder that fits best is offered.
   claim every folder in all {
@@ -35,20 +36,22 @@ fn shortlist(all: [Candidate]) -> List<Candidate> {
     if may_be_the_work(folder, all) { result.has(folder) }
   }
 
-  // If one folder fits best, and there's no doubt about it, the student isn't asked about another.
+  // If the best fit has work and isn't in an ignored folder, the student is asked about no other,
+  // unless that ties with it or may be the work.
   claim every folder in all {
     if folder.has_work and not folder.is_buried and all.all(other => other.fit <= folder.fit) {
-      result.all(offered => offered.fit == folder.fit)
+      every offered in result { offered.fit == folder.fit or may_be_the_work(offered, all) }
     }
   }
 
-  best = best_fit(all)
+  best = best_fit(all) else return []
   best_with_work = best_fit(all.filter(folder => folder.has_work))
   best_in_the_open = best_fit(all.filter(folder => folder.has_work and not folder.is_buried))
   all.filter(folder => {
     folder.fit == best
       or (folder.has_work and folder.fit == best_with_work)
       or (folder.has_work and not folder.is_buried and folder.fit == best_in_the_open)
+      or (folder.has_work and not folder.is_buried and 2 * folder.fit >= best)
   })
 }
 
