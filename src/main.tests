@@ -268,6 +268,40 @@ test "a package or an untouched spare that fits less well raises no question" wi
   })
 }
 
+const from_scratch: Folder = inside("starter/", site) + [("mine/main.js", "my own way")]
+
+test "an untouched starter isn't handed in unasked while files are listed outside it"
+    with scenarios {
+  with_server(() => {
+    omar = sign_up("omar")
+    asked = submit(omar, set_site(log_in("rania")), from_scratch)
+    expect choices_in(asked) == [("starter/", 6, false)]
+
+    root = each("mine/", "starter/")
+    chosen = choose(omar, address_of(asked), root)
+    expect chosen.text_at("project.root") == root
+    if root == "mine/" {
+      expect column(chosen, "needed", "path") == ["main.js"]
+      expect chosen.json_at("project.missing_required") == `["src/app.js"]`
+    } else {
+      expect chosen.text_at("status") == "handed_in"
+    }
+  })
+}
+
+test "an untouched starter is handed in if it's all that's listed, or if it's named"
+    with scenarios {
+  with_server(() => {
+    assignment = set_site(log_in("rania"))
+    alone = submit(sign_up("omar"), assignment, inside("starter/", site))
+    body = json.object().put("files", client.listed(from_scratch)).put("root", "starter").finish()
+    named = sign_up("huda").post("{assignment}/submissions", body)
+    for reply in [alone, named] {
+      expect reply.text_at("status") == "handed_in" and reply.text_at("project.root") == "starter/"
+    }
+  })
+}
+
 test "a project is handed in when its last needed file arrives" with scenarios {
   with_server(() => {
     omar = sign_up("omar")
