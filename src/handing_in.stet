@@ -61,6 +61,27 @@ data NewSubmission is Json { files: Listing, root: Text? = none }
 type Decision = accepted(Accepted) | ask(Question)
 
 fn decide(starter: Kit, new: NewSubmission) -> Decision {
+  // A root that the student didn't name is only taken if the project has something added or
+  // changed, or if no listed file is outside it.
+  claim if succeeds and new.root is none and result is :accepted(taken) {
+    taken.plan.project.files.any(file => file.change != :unchanged)
+      or taken.plan.left_out.all(file => file.reason is not :outside_root)
+  }
+
+  // Nor is it taken unless it's the only folder on offer.
+  claim if succeeds and new.root is none and result is :accepted(taken) {
+    roots.find(starter, listing.checked(new.files)) is [only]
+      and only.root == taken.plan.project.root
+  }
+
+  // A question has all that's on offer. If that's one folder, it has no work and a file outside it.
+  claim if succeeds and result is :ask(question) {
+    question.choices == roots.find(starter, listing.checked(new.files))
+      and if question.choices is [only] {
+        not only.has_work and question.listed.any(file => not file.path.starts_with(only.root))
+      }
+  }
+
   listed = listing.checked(new.files) catch e { fail intake.refusal(e) }
   if listed.is_empty() {
     fail error.bad_request("the listing has no files", code: "empty_listing")

@@ -44,6 +44,12 @@ pub fn Lookup.compare(self, path: Str, content: Content) -> Change {
   if original == content { :unchanged } else { :changed }
 }
 
+// Whether this file would be handed in as added or changed, if `root` were the project's.
+pub fn Lookup.is_work(self, file: File, root: Str) -> Bool {
+  path = file.path.strip_prefix(root) else return false
+  @compare(path, file.content()) != :unchanged and not @leaves_out(path)
+}
+
 // Returns the files that the teacher has to upload, with one for each content that isn't empty.
 pub fn Kit.to_send(self) -> List<File> {
   var known = Set<Content>(), wanted = List<File>()

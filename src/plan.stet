@@ -33,6 +33,8 @@ spec fn must_keep(starter: Kit, file: File, root: Str) -> Bool {
 }
 
 pub fn make(starter: Kit, listed: [File], root: Str) -> Plan {
+  claim result.project.root == root
+
   // The project has only what the student listed, at its path below the root. So a starter file
   // that they deleted can't come back.
   claim every kept in result.project.files {
@@ -55,6 +57,17 @@ pub fn make(starter: Kit, listed: [File], root: Str) -> Plan {
 
   // No file goes unreported.
   claim result.project.files.size + result.left_out.size == listed.size
+
+  // What the search for the root counts as work is in the project as added or changed.
+  claim every file in listed {
+    if starter.lookup().is_work(file, root) {
+      result.project.files.any(kept => kept.change != :unchanged)
+    }
+  }
+
+  // Something is left out for being outside the root just when a listed file is.
+  claim result.left_out.any(file => file.reason is :outside_root)
+    == listed.any(file => not file.path.starts_with(root))
 
   lookup = starter.lookup()
   var files = List<Included>(), left_out = List<LeftOut>()

@@ -60,6 +60,11 @@ fn best_fit(among: [Candidate]) -> Int? { among.max_by(folder => folder.fit)?.fi
 // Returns them in the order of their roots. A folder isn't a candidate if it's an ignored part of
 // one that has work in it and fits at least as well.
 fn candidates(lookup: Lookup, listed: [File]) -> List<Candidate> {
+  // A folder is only said to have work if a listed file below it is.
+  claim every folder in result {
+    if folder.has_work { listed.any(file => lookup.is_work(file, folder.root)) }
+  }
+
   fits = count_fits(lookup, listed)
   var found = Map<Text, Candidate>()
 
@@ -92,8 +97,5 @@ fn count_fits(lookup: Lookup, listed: [File]) -> Map<Text, Int> {
 }
 
 fn holds_work(lookup: Lookup, listed: [File], root: Str) -> Bool {
-  listing.below(listed, root).any(file => {
-    path = file.path[root.size..]
-    lookup.compare(path, file.content()) != :unchanged and not lookup.leaves_out(path)
-  })
+  listing.below(listed, root).any(file => lookup.is_work(file, root))
 }
