@@ -15,6 +15,7 @@
 7. No other student can see or change my work.
 8. If two folders both hold work and both look like the assignment, I'm asked which is my project. README.md's rule for what's on offer says which folders look like it.
 9. If only one folder looks like the assignment and my work is in it, I'm not asked.
+10. An untouched starter is never handed in for me, unasked, while I've listed files outside it.
 
 ## Other rules
 - An assignment can't be edited or deleted. To correct one, the teacher sets another.
@@ -24,6 +25,7 @@
 - A starter file that was moved shows as removed and added, and isn't uploaded. Nor is an empty file.
 - A starter file that a pattern ignores is left out of the project, and isn't shown as removed.
 - Only the teacher's patterns apply. A student's own .gitignore is an ordinary file.
+- A starter with files deleted, and none added or changed, counts as untouched. Any file outside it gets the student asked, even one that a pattern would ignore, such as .DS_Store.
 - In the search for the root, `dist/` makes the folder dist an ignored part of a candidate. As in git, `dist/*` only does that to what's inside it, so dist itself can be on offer.
 - Paths are compared with their case, and are stored in Unicode's NFC, so that a Mac's spelling of an Arabic name matches the kit's.
 - A path has at most 1,024 bytes and 64 names, joined by `/`. One that could lead out of its folder gets the whole listing refused, even if it's outside the project.

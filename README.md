@@ -78,7 +78,7 @@ Teachers may do all that mentors may. The two lists take `?limit=` and `?from=`,
 
 A folder that a candidate with work ignores is never on offer, unless it fits better than that one.
 
-The student is asked if there's more than one folder on offer, or none. Otherwise that folder is the root.
+The student is asked if there's more than one folder on offer, or none. They're also asked if the one folder on offer has no work and the listing has any file outside it. That folder is then the only choice shown, but they may choose any folder in the listing. Otherwise the one on offer is the root.
 
 So a folder with under half of the best fit can still be passed over. The reply shows which root was taken, and if it's wrong, the student sends the listing again and names the right one with `root`.
 
@@ -92,7 +92,8 @@ Proved:
 - Given a listing and a root, the planned project has only listed files, each with its listed checksum at its path below the root. So a deleted starter file is never in it.
 - It has every listed file below the root that's required, and every other one that the patterns don't ignore. The included and left-out files add up to the number listed.
 - The files chosen for upload and the starter kit together cover the project. None of them is in the kit, and no two have the same contents.
-- Among the candidate roots, every one that fits best is offered, and so is every one with work and at least half of the best fit that's not in an ignored part of another. An untouched one is never offered alone while another has work in it. Finding the candidates, scoring them and asking the student are only tested.
+- Among the candidate roots, every one that fits best is offered, and so is every one with work and at least half of the best fit that's not in an ignored part of another. An untouched one is never offered alone while another has work in it. Finding the candidates, counting their fit, telling which lie in an ignored part, and never overlooking a candidate's work are only tested.
+- When a listing without a `root` is accepted, its root is the only folder on offer, and either the planned project has an added or changed file, or no listed file is outside it. A student is asked about a single folder only if no work was found in it and a listed file is outside it. Saving that decision and replying with it are only tested.
 - No route edits a starter kit, a submission's list of files, or a submission that's been handed in. Its student can still withdraw it.
 - A submission's rows are only opened for its student or for a mentor or teacher, given that sign-in is right. The stored bytes aren't covered by that, and are only tested.
 

@@ -90,7 +90,12 @@ fn decide(starter: Kit, new: NewSubmission) -> Decision {
   if new.root is some(given) { return :accepted(accept(starter, listed, named_root(given))) }
 
   choices = roots.find(starter, listed)
-  if choices is [only] { return :accepted(accept(starter, listed, only.root)) }
+
+  // If the folder is untouched, the work may be in any file outside it, whatever that's called.
+  if choices is [only] and (only.has_work or listed.all(file => file.path.starts_with(only.root))) {
+    return :accepted(accept(starter, listed, only.root))
+  }
+
   :ask(Question { listed, choices })
 }
 

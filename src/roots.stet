@@ -10,7 +10,7 @@ import ./listing { File }
 //   node_modules.
 pub data Candidate { root: Text, fit: Int, has_work: Bool, is_buried: Bool }
 
-// Returns the folders that could be the project. Unless there's exactly one, ask the student.
+// Returns the folders that could be the project, which are those to offer the student.
 pub fn find(starter: Kit, listed: [File]) -> List<Candidate> {
   shortlist(candidates(starter.lookup(), listed))
 }
