@@ -1,9 +1,7 @@
 # Notes
 
 ## Open questions
-- **Does a project that lacks a required file count as handed in?** The spec only says that required files are never ignored. Today it's accepted, and both the student and the mentors are told what's missing.
-- **May mentors see the names of files outside the project?** They're "left out", so today the report lists them, with their sizes. Their contents are never asked for. A student who lists their whole desktop shows its file names.
-- **Who may join?** Today anyone who can reach the service can sign up as a student, and sees every assignment.
+None.
 
 ## Rules that must always hold
 1. My mentor gets every included file of mine, byte for byte, at its path below the chosen root.

@@ -2,12 +2,14 @@
 
 An HTTP service that finds the real project in a student's messy folder, and asks only for the files that differ from the teacher's starter kit. Mentors download the reconstructed project as a zip, and see what was added, changed, removed or left out, and why.
 
+**Students: your mentors and teachers see the name and size of every file that you list,** even outside your project, since that's how they spot a wrong folder. The contents of files outside it are never asked for. If you list your whole desktop, they see all its file names, so leave out what's private.
+
 ## Run it
 
     stet build
     TEACHER_NAME=rania TEACHER_PASSWORD='a long password' tmp/main
 
-It listens on 127.0.0.1:8080 (`HOST`, `PORT`) and keeps its data in data/ (`DATA`). The two settings above create the first teacher. Behind a proxy, put the service's names in `HOSTS`.
+It listens on 127.0.0.1:8080 (`HOST`, `PORT`) and keeps its data in data/ (`DATA`). The two settings above create the first teacher. Anyone who can reach the service may join as a student, and see every assignment. Behind a proxy, put the service's names in `HOSTS`.
 
 ## Try it
 
@@ -82,7 +84,7 @@ The student is asked if there's more than one folder on offer, or none. They're 
 
 So a folder with under half of the best fit can still be passed over. The reply shows which root was taken, and if it's wrong, the student sends the listing again and names the right one with `root`.
 
-**Ignore patterns** are the lines of a .gitignore at the root, so the last match wins and `!` takes a file back. `required` has exact paths, which no pattern ignores.
+**Ignore patterns** are the lines of a .gitignore at the root, so the last match wins and `!` takes a file back. `required` has exact paths, which no pattern ignores. A project that lacks one is accepted, and flagged to its student and the mentors in `missing_required`.
 
 **Limits.** A listing has at most 100,000 files in 32 MiB of JSON. A project or a kit has at most 10,000 files and 256 MiB, with 32 MiB in one file, not counting what's left out. A student has at most 500 submissions and 1 GiB.
 
