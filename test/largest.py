@@ -128,8 +128,19 @@ try:
         body = {"files": listing({f"{n}/{'a/' * 60}src/0/0.js": b"x" for n in range(100_000)})}
         deep = call(omar, "POST", f"{assignment}/submissions", body, 201)
         assert len(deep["choices"]) == 100_000
+    with timed("list 99,998 roots that have half of the best fit"):
+        halves = {f"{n}/{'a/' * 60}src/0/0.js": b"x" for n in range(99_998)}
+        body = {"files": listing({**halves, "best/src/0/0.js": b"x", "best/src/0/1.js": b"x"})}
+        close = call(omar, "POST", f"{assignment}/submissions", body, 201)
+        assert len(close["choices"]) == 99_999
+    with timed("list the untouched starter, and 90,000 files outside it"):
+        untouched = {f"kit/{path}": data for path, data in starter.items()}
+        outside = {f"mine/{'folder/' * 33}{n}.js": b"x" for n in range(90_000)}
+        body = {"files": listing({**untouched, **outside})}
+        lone = call(omar, "POST", f"{assignment}/submissions", body, 201)
+        assert lone["choices"] == [{"root": "kit/", "matching_files": 10_000, "has_work": False}]
     with timed("withdraw them all"):
-        for each in [asked, again, fresh, deep]:
+        for each in [asked, again, fresh, deep, close, lone]:
             call(omar, "DELETE", f"/submissions/{each['id']}", status=204)
 
     server.terminate()
