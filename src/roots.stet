@@ -21,7 +21,8 @@ spec fn may_be_the_work(folder: Candidate, all: [Candidate]) -> Bool {
 
 // The best fit alone could be an untouched copy of the starter, or someone else's package, when the
 // student has deleted a starter file. So the best that's neither is put beside it. It could also be
-// an earlier try, which no listing can tell from the real one, so all work that comes close is too.
+// an earlier try, which no listing can tell from the real one. So all work that fits at least half
+// as well is offered too.
 fn shortlist(all: [Candidate]) -> List<Candidate> {
   // No tie is broken for the student: every folder that fits best is offered.
   claim every folder in all {
@@ -70,6 +71,10 @@ fn candidates(lookup: Lookup, listed: [File]) -> List<Candidate> {
 
   // A folder sorts after those above it, so they've been looked at by the time that it is.
   for root in fits.keys().sorted() {
+    invariant every _, folder in found {
+      if folder.has_work { listed.any(file => lookup.is_work(file, folder.root)) }
+    }
+
     fit = fits.get(root) else panic("each key has a value")
     ignoring = listing.folders_above(root)
       .filter_map(above => found.get(above))
