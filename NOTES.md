@@ -1,7 +1,7 @@
 # Notes
 
 ## Open questions
-None.
+- **Should the student be asked when the only folder on offer is a package?** If they list just `mine/main.js` and `mine/node_modules/p/README.md`, and the kit has a README.md, then only the package has any fit. It has work, so today it's taken with no question, as rule 9 says. The same happens to a package that fits better than an untouched folder around it, if no other candidate has work.
 
 ## Rules that must always hold
 1. My mentor gets every included file of mine, byte for byte, at its path below the chosen root.
