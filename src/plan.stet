@@ -55,6 +55,11 @@ pub fn make(starter: Kit, listed: [File], root: Str) -> Plan {
     }
   }
 
+  // A file that the patterns ignore stays out, unless it's required.
+  claim every kept in result.project.files {
+    starter.required.has(kept.path) or not Rules(starter.ignore).ignores(kept.path)
+  }
+
   // No file goes unreported.
   claim result.project.files.size + result.left_out.size == listed.size
 
@@ -104,6 +109,9 @@ spec fn in_kit(starter: Kit, content: Content) -> Bool {
 // Returns the files whose bytes have to come from the student, with one for each content. So a
 // starter file that was only moved isn't here, and nor is a second copy of a file, or an empty one.
 pub fn Project.to_send(self, starter: Kit) -> List<Included> {
+  // Only the project's own files are asked for, so none that's left out, and none that's empty.
+  claim every wanted in result { @files.has(wanted) and wanted.content.size > 0 }
+
   // Nothing is asked for that the starter kit has, and nothing twice.
   claim every wanted in result { not in_kit(starter, wanted.content) }
 
