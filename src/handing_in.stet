@@ -33,6 +33,8 @@ pub fn add_routes(edit router: http.Router<Text>) {
 data Accepted { plan: Plan, to_send: List<Content> }
 
 fn accept(starter: Kit, listed: [File], root: Str) -> Accepted {
+  proved require listing.is_in_order(listed)
+
   if listing.below(listed, root).is_empty() {
     fail error.new(422, "the listing has no such folder", code: "no_such_root")
   }
@@ -138,9 +140,10 @@ fn choose_root(caller: SignedIn<Text>, request: Request, id: Str, chosen: Chosen
     viewer = access.viewer_for(state, caller, id)
     submission = viewer.open(state.submissions.get(id))
     if submission.stage is not :choosing_root { return none }
-    some(
-      accept(state.kit_of(submission.assignment), viewer.open(state.questions.get(id)).listed, root)
-    )
+
+    listed = viewer.open(state.questions.get(id)).listed
+    if not listed.map(file => file.path[..]).is_sorted() { panic("a saved listing is sorted") }
+    some(accept(state.kit_of(submission.assignment), listed, root))
   })
 
   database.write(request, caller, (state, tx) => {

@@ -7,6 +7,14 @@ pub data Kit { files: List<File>, required: List<Text>, ignore: List<Pattern> }
 
 // A required file needn't be in the starter, since the student may have to create it.
 pub fn checked(given_files: [File], given_required: [Text], given_ignore: [Pattern]) -> Kit {
+  claim if succeeds { result.files == listing.checked(given_files) }
+
+  // The required paths are the teacher's, spelled as a listing's are.
+  claim if succeeds {
+    (every path in given_required { result.required.has(listing.clean_path(path)) })
+      and every path in result.required { listing.is_safe(path) }
+  }
+
   files = listing.checked(given_files)
 
   var required = given_required.map(path => listing.clean_path(path)).sorted()

@@ -36,9 +36,20 @@ pub table Fault  | message: Literal {
 
 pub data BadPath { path: Text, fault: Fault }
 
+pub spec fn is_safe(path: [u8]) -> Bool {
+  not path.has('\\')
+    and not path.has(0)
+    and every name in path.parts('/') { name != "" and name != "." and name != ".." }
+}
+
+spec fn is_short(path: [u8]) -> Bool { path.size <= 1_024 and path.parts('/').size <= 64 }
+
 // Returns the one spelling of a path that's stored and compared. A Mac may list the letter أ as two
 // characters where other systems list one, and the starter's file has to be found either way.
 pub fn clean_path(given: Str) -> Text {
+  claim succeeds == (is_safe(unicode.nfc(given)) and is_short(unicode.nfc(given)))
+  claim if succeeds { result == unicode.nfc(given) }
+
   path = unicode.nfc(given)
   if path.size > max_path_bytes or path.count("/") >= max_path_depth {
     fail BadPath { path: path.first_bytes(max_path_bytes), fault: :long_path }
@@ -71,8 +82,39 @@ pub fn folders_above(path: Str) -> List<Str> {
   folders
 }
 
+pub spec fn is_in_order(files: [File]) -> Bool {
+  every i in 0..files.size {
+    every j in 0..i { files[j].path <= files[i].path }
+  }
+}
+
+pub spec fn has_no_path_twice(files: [File]) -> Bool { files.all_distinct(file => file.path) }
+
+spec fn is_respelled(file: File, original: File) -> Bool {
+  file.path == unicode.nfc_spec(original.path) and file.content() == original.content()
+}
+
 // Returns the files with clean paths, sorted by them. Fails unless one real folder could hold them.
 pub fn checked(given: [File]) -> List<File> {
+  // No file is lost or made up, and none gets another's checksum.
+  claim if succeeds {
+    result.size == given.size
+      and (every original in given { result.any(file => is_respelled(file, original)) })
+      and (every file in result { given.any(original => is_respelled(file, original)) })
+  }
+
+  // When they're unpacked, none lands outside the folder, on another, or inside another.
+  claim if succeeds { is_in_order(result) and has_no_path_twice(result) }
+  claim if succeeds {
+    every file in result { is_safe(file.path) and is_short(file.path) }
+  }
+
+  claim if succeeds {
+    every file in result {
+      every other in result { not other.path.starts_with(file.path + "/") }
+    }
+  }
+
   var files = given.map(file => File { ..file, path: clean_path(file.path) })
   files.sort_by(file => file.path[..])
 
@@ -88,10 +130,54 @@ pub fn checked(given: [File]) -> List<File> {
   files
 }
 
-// Returns the files that are below a folder, at any depth. They have to be sorted by path.
+// Returns the files that are below a folder, at any depth.
 pub fn below(files: [File], folder: Str) -> [File] {
+  proved require is_in_order(files)
+  claim every file in result { files.has(file) and file.path.starts_with(folder) }
+  claim every file in files {
+    if file.path.starts_with(folder) { result.has(file) }
+  }
+
   rest = files[files.partition_point(file => file.path < folder)..]
+  prove every file in files {
+    if file.path.starts_with(folder) { not (file.path < folder) }
+  } by {
+    folder_sorts_first(folder, file.path)
+  }
+
+  prove every file in rest { not (file.path < folder) }
+  prove every i in 0..rest.size {
+    every j in 0..i {
+      rest[j].path.starts_with(folder) or not rest[i].path.starts_with(folder)
+    }
+  } by {
+    folder_stays_together(folder, rest[j].path, rest[i].path)
+  }
+
   rest[..rest.partition_point(file => file.path.starts_with(folder))]
 }
 
-pub fn is_folder(files: [File], path: Str) -> Bool { not below(files, "{path}/").is_empty() }
+proof fn folder_sorts_first(folder: [u8], path: [u8]) {
+  claim if path.starts_with(folder) { not path.less(folder) }
+
+  if path.starts_with(folder) { less_past(path, folder, folder.size) }
+}
+
+// Whatever sorts between a folder and a path below it is below it too.
+proof fn folder_stays_together(folder: [u8], between: [u8], path: [u8]) {
+  decreases folder.size
+  claim if path.starts_with(folder) and not between.less(folder) and between.less(path) {
+    between.starts_with(folder)
+  }
+
+  if folder.size > 0 and between.size > 0 and path.size > 0 {
+    folder_stays_together(folder[1..], between[1..], path[1..])
+  }
+}
+
+pub fn is_folder(files: [File], path: Str) -> Bool {
+  proved require is_in_order(files)
+  claim result == files.any(file => file.path.starts_with(path + "/"))
+
+  not below(files, "{path}/").is_empty()
+}

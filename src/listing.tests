@@ -44,3 +44,29 @@ test "a folder's files don't include those of a folder with a longer name" {
 }
 
 expect folders_above("a/b/c.txt") == ["", "a/", "a/b/"]
+
+// The dash and the dot sort before the slash, and the digit after it.
+table Piece | text: Str {
+  letter    | "a"
+  slash     | "/"
+  dot       | "."
+  dash      | "-"
+  digit     | "0"
+  folder    | "a/"
+}
+
+type Pieces = List<Piece> where it.size <= 3
+type FewPaths = List<Pieces> where it.size <= 5
+
+test "a listing is refused only if it has a bad name, or two paths clash" (drawn: FewPaths) {
+  paths = drawn.map(pieces => "a" + pieces.map(piece => piece.text).join(""))
+  has_bad_name = paths.any(path => ["//", "/./", "/../"].any(bad => "/{path}/".contains(bad)))
+  has_clash = paths.any(path => paths.count(other => "{other}/".starts_with("{path}/")) > 1)
+
+  given = paths.map(path => path[..])
+  if has_bad_name or has_clash {
+    expect checked_paths(given) fails BadPath { .. }
+  } else {
+    expect checked_paths(given) == paths.sorted()
+  }
+}

@@ -12,6 +12,8 @@ pub data Candidate { root: Text, fit: Int, has_work: Bool, is_buried: Bool }
 
 // Returns the folders that could be the project, which are those to offer the student.
 pub fn find(starter: Kit, listed: [File]) -> List<Candidate> {
+  proved require listing.is_in_order(listed)
+
   shortlist(candidates(starter.lookup(), listed))
 }
 
@@ -61,6 +63,8 @@ fn best_fit(among: [Candidate]) -> Int? { among.max_by(folder => folder.fit)?.fi
 // Returns them in the order of their roots. A folder isn't a candidate if it's an ignored part of
 // one that has work in it and fits at least as well.
 fn candidates(lookup: Lookup, listed: [File]) -> List<Candidate> {
+  proved require listing.is_in_order(listed)
+
   // A folder is only said to have work if a listed file below it is.
   claim every folder in result {
     if folder.has_work { listed.any(file => lookup.is_work(file, folder.root)) }
@@ -102,5 +106,7 @@ fn count_fits(lookup: Lookup, listed: [File]) -> Map<Text, Int> {
 }
 
 fn holds_work(lookup: Lookup, listed: [File], root: Str) -> Bool {
+  proved require listing.is_in_order(listed)
+
   listing.below(listed, root).any(file => lookup.is_work(file, root))
 }
