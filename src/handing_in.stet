@@ -70,6 +70,16 @@ fn decide(starter: Kit, new: NewSubmission) -> Decision {
       or taken.plan.left_out.all(file => file.reason is not :outside_root)
   }
 
+  // The same, without trusting the plan's labels: some file isn't the kit's, or all are inside.
+  claim if succeeds
+      and new.root is none
+      and result is :accepted(taken)
+      and listing.has_no_path_twice(starter.files) {
+    project = taken.plan.project
+    project.files.any(file => not starter.has_file(file.path, file.content))
+      or listing.checked(new.files).all(file => file.path.starts_with(project.root))
+  }
+
   // Nor is it taken unless it's the only folder on offer.
   claim if succeeds and new.root is none and result is :accepted(taken) {
     roots.find(starter, listing.checked(new.files)) is [only]

@@ -37,6 +37,8 @@ pub fn Rules.ignores(self, path: Str) -> Bool { @together.ignores(path, false) }
 // Returns the pattern that ignores this file, or none if it's kept. That's the last one to match
 // the topmost ignored folder above it, or else the file itself.
 pub fn Rules.pattern_ignoring(self, path: Str) -> Pattern? {
+  claim (result is not none) == @ignores(path)
+
   if not @ignores(path) { return none }
 
   folder = listing.folders_above(path)[1..]

@@ -34,6 +34,14 @@ pub fn checked(given_files: [File], given_required: [Text], given_ignore: [Patte
 pub data Lookup { starter: Map<Text, Content>, required: Set<Text>, rules: Rules }
 
 pub fn Kit.lookup(self) -> Lookup {
+  claim every path: Text { result.starter.has(path) == @has_path(path) }
+  claim every path: Text { result.required.has(path) == @required.has(path) }
+  claim if listing.has_no_path_twice(@files) {
+    every path: Text {
+      every content: Content { result.compare(path, content) == @change_of(path, content) }
+    }
+  }
+
   Lookup {
     starter: Map.of(@files, file => (file.path, file.content())),
     required: Set.of(@required),
@@ -46,6 +54,19 @@ pub fn Lookup.leaves_out(self, path: Str) -> Bool {
 }
 
 pub type Change = added | changed | unchanged
+
+// These say what the kit means for a file, without the Lookup that the code uses.
+pub spec fn Kit.has_path(self, path: Str) -> Bool { @files.any(file => file.path == path) }
+
+pub spec fn Kit.has_file(self, path: Str, content: Content) -> Bool {
+  @files.any(
+    file => file.path == path and file.sha256 == content.sha256 and file.size == content.size
+  )
+}
+
+pub spec fn Kit.change_of(self, path: Str, content: Content) -> Change {
+  if @has_file(path, content) { :unchanged } else if @has_path(path) { :changed } else { :added }
+}
 
 pub fn Lookup.compare(self, path: Str, content: Content) -> Change {
   original = @starter.get(path) else return :added

@@ -157,6 +157,13 @@ pub fn below(files: [File], folder: Str) -> [File] {
   rest[..rest.partition_point(file => file.path.starts_with(folder))]
 }
 
+// A folder never ends in the middle of one of a path's characters.
+pub proof fn prefix_strips(path: Str, folder: Str) {
+  claim if path.starts_with(folder) { path.is_boundary(folder.size) }
+
+  utf8_match(path, folder, 0)
+}
+
 proof fn folder_sorts_first(folder: [u8], path: [u8]) {
   claim if path.starts_with(folder) { not path.less(folder) }
 

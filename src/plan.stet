@@ -32,6 +32,10 @@ spec fn must_keep(starter: Kit, file: File, root: Str) -> Bool {
   file.path.strip_prefix(root) is some(path) and starter.required.has(path)
 }
 
+pub spec fn is_listed(listed: [File], root: Str, path: Str) -> Bool {
+  listed.any(file => file.path.strip_prefix(root) == some(path))
+}
+
 pub fn make(starter: Kit, listed: [File], root: Str) -> Plan {
   claim result.project.root == root
 
@@ -62,6 +66,42 @@ pub fn make(starter: Kit, listed: [File], root: Str) -> Plan {
 
   // No file goes unreported.
   claim result.project.files.size + result.left_out.size == listed.size
+  claim every file in listed {
+    result.project.files.any(kept => is_copy_of(kept, file, root))
+      or result.left_out.any(line => line.path == file.path)
+  }
+
+  // A file is unchanged if the kit has the same one at its path, changed if the kit has another
+  // there, and otherwise added.
+  claim if listing.has_no_path_twice(starter.files) {
+    every kept in result.project.files { kept.change == starter.change_of(kept.path, kept.content) }
+  }
+
+  // A starter file is removed, and a required one is missing, just when it isn't below the root.
+  claim every file: File {
+    result.project.removed.has(file)
+      == (starter.files.has(file) and not is_listed(listed, root, file.path))
+  }
+
+  claim every path: Text {
+    result.project.missing_required.has(path)
+      == (starter.required.has(path) and not is_listed(listed, root, path))
+  }
+
+  // What's left out was listed, and its reason is true.
+  claim every line in result.left_out {
+    any file in listed { file.path == line.path and file.size == line.size }
+  }
+
+  claim every line in result.left_out {
+    (line.reason is :outside_root) == not line.path.starts_with(root)
+  }
+
+  claim every line in result.left_out {
+    if line.path.strip_prefix(root) is some(path) {
+      not starter.required.has(path) and Rules(starter.ignore).ignores(path)
+    }
+  }
 
   // What the search for the root counts as work is in the project as added or changed.
   claim every file in listed {
@@ -77,6 +117,11 @@ pub fn make(starter: Kit, listed: [File], root: Str) -> Plan {
   lookup = starter.lookup()
   var files = List<Included>(), left_out = List<LeftOut>()
   for file in listed {
+    invariant every line in left_out {
+      (line.reason is :outside_root) == not line.path.starts_with(root)
+    }
+
+    proof listing.prefix_strips(file.path, root)
     path = file.path.strip_prefix(root) else {
       left_out.push(LeftOut { path: file.path, size: file.size, reason: :outside_root })
       continue
@@ -97,6 +142,7 @@ pub fn make(starter: Kit, listed: [File], root: Str) -> Plan {
   }
 
   present = Set.of(listed.filter_map(file => file.path.strip_prefix(root)))
+  prove every path: Text { present.has(path) == is_listed(listed, root, path) }
   removed = starter.files.filter(file => not present.has(file.path))
   missing_required = starter.required.filter(path => not present.has(path))
   Plan { project: Project { root, files, removed, missing_required }, left_out }

@@ -16,7 +16,23 @@ pub data Report is Json {
   missing_required: List<Text>,
 }
 
+spec fn shows_just(lines: [Line], files: [Included], change: Change) -> Bool {
+  lines.map(line => (line.path, line.size))
+    == files.filter(file => file.change == change).map(file => (file.path, file.content.size))
+}
+
 pub fn of(made: Plan) -> Report {
+  // Each of the plan's files is shown once, under its own heading, with its path and its size.
+  claim shows_just(result.added, made.project.files, :added)
+  claim shows_just(result.changed, made.project.files, :changed)
+  claim shows_just(result.unchanged, made.project.files, :unchanged)
+  claim result.removed.map(line => (line.path, line.size))
+    == made.project.removed.map(file => (file.path, file.size))
+  claim result.left_out.map(line => (line.path, line.size))
+    == made.left_out.map(file => (file.path, file.size))
+  claim result.root == made.project.root
+    and result.missing_required == made.project.missing_required
+
   project = made.project
   Report {
     root: project.root,
