@@ -1,3 +1,4 @@
+import ./ignoring
 import ./plan
 import ./samples { Folder, files, homework, inside, quiz_kit, starter }
 
@@ -132,4 +133,124 @@ test "wherever the student worked, it's offered if it has half of the best fit" 
       expect offered.has(place.root)
     }
   }
+}
+
+// Names that sort on both sides of the slash, and that the patterns below can match.
+table Subfolder | text: Str {
+  plain         | "a/"
+  dashed        | "a-b/"
+  arabic        | "aب/"
+  source        | "src/"
+  built         | "dist/"
+}
+
+table Leaf      | text: Str {
+  page          | "index.html"
+  app           | "app.js"
+  app_in_source | "src/app.js"
+  built_page    | "dist/index.html"
+  log           | "test.log"
+}
+
+const kit_patterns: List<ignoring.Pattern> = [
+  "dist/", "dist/*", "/a/", "a*/", "*.log", "!dist/", "*/", "src", "*", "!*.js",
+]
+
+type PatternIndex = Int where 0 <= it < kit_patterns.size
+type PatternPicks = List<PatternIndex> where it.size <= 3
+type Nesting = List<Subfolder> where it.size <= 3
+
+// Each array has an item for each Leaf.
+data DrawnKit { is_in_starter: [Bool; 5], is_required: [Bool; 5], patterns: PatternPicks }
+data DrawnCopy { nesting: Nesting, is_edited: [Bool?; 5] }
+type DrawnCopies = List<DrawnCopy> where it.size <= 6
+
+fn DrawnKit.kit(self) -> Kit {
+  in_starter = Leaf.all.filter(leaf => @is_in_starter[Int(leaf)])
+  kit.checked(
+    in_starter.map(leaf => samples.file(leaf.text, "TODO")),
+    Leaf.all.filter(leaf => @is_required[Int(leaf)]).map(leaf => copy leaf.text),
+    @patterns.map(at => kit_patterns[at]),
+  )
+}
+
+fn listing_of(copies: [DrawnCopy]) -> List<File> {
+  var texts = Map<Text, Text>()
+  for drawn in copies {
+    root = drawn.nesting.map(folder => folder.text).join("")
+    for leaf in Leaf.all {
+      is_edited = drawn.is_edited[Int(leaf)] else continue
+      texts["{root}{leaf.text}"] = if is_edited { "DONE" } else { "TODO" }
+    }
+  }
+
+  files(texts.map((path, text) => (copy path, copy text)))
+}
+
+fn is_ignored_part(made: Kit, inner: Str, outer: Str) -> Bool {
+  inner.strip_prefix(outer) is some(part)
+    and part != ""
+    and ignoring.Rules(made.ignore).ignores(part)
+}
+
+// This and `plain_offer` follow README.md. They share only the patterns with the real search.
+fn plain_candidates(made: Kit, listed: [File]) -> List<Candidate> {
+  var folders = Set<Text>()
+  for file in listed {
+    var folder = ""
+    for name in file.path.split('/') {
+      folders.add(folder)
+      folder.add("{name}/")
+    }
+  }
+
+  kit_paths = Set.of(made.files.map(file => file.path) + made.required).keys()
+  rules = ignoring.Rules(made.ignore)
+  fitting = folders.keys()
+    .sorted()
+    .map(root => Candidate {
+      root,
+      fit: kit_paths.count(path => listed.any(file => file.path == "{root}{path}")),
+      has_work: listed.any(file => {
+        path = file.path.strip_prefix(root) else return false
+        not made.files.has(File { ..file, path })
+          and (made.required.has(path) or not rules.ignores(path))
+      }),
+      is_buried: false,
+    })
+    .filter(folder => folder.fit > 0)
+
+  fitting.map(folder => Candidate {
+    ..folder,
+    is_buried: fitting.any(outer => is_ignored_part(made, folder.root, outer.root)),
+  })
+}
+
+fn is_best_of(folder: Candidate, among: [Candidate]) -> Bool {
+  among.has(folder) and among.all(other => other.fit <= folder.fit)
+}
+
+fn plain_offer(left: [Candidate]) -> List<Candidate> {
+  with_work = left.filter(folder => folder.has_work)
+  in_the_open = with_work.filter(folder => not folder.is_buried)
+  left.filter(folder => {
+    is_best_of(folder, left)
+      or (in_the_open.has(folder) and left.all(other => other.fit <= 2 * folder.fit))
+      or is_best_of(folder, with_work)
+      or is_best_of(folder, in_the_open)
+  })
+}
+
+test "for any kit and any nesting, the search agrees with a plain one" (
+  drawn: DrawnKit,
+  copies: DrawnCopies,
+) {
+  (made, listed) = (drawn.kit(), listing_of(copies))
+  all = plain_candidates(made, listed)
+  left = all.filter(folder => not all.any(outer => {
+    outer.has_work and outer.fit >= folder.fit and is_ignored_part(made, folder.root, outer.root)
+  }))
+
+  expect candidates(made.lookup(), listed) == left
+  expect find(made, listed) == plain_offer(left)
 }
