@@ -72,10 +72,31 @@ pub fn clean_folder(given: Str) -> Text {
   if given == "" { "" } else { "{clean_path(given.trim_suffix("/"))}/" }
 }
 
+pub spec fn names_a_folder(text: Str) -> Bool { text.size == 0 or text[text.size - 1] == '/' }
+
 // Returns the folders that hold this path, from the top down.
 pub fn folders_above(path: Str) -> List<Str> {
+  claim every folder in result { names_a_folder(folder) and path.starts_with(folder) }
+  claim every folder: Text {
+    if names_a_folder(folder) and path.starts_with(folder) { result.has(folder) }
+  }
+
+  claim result.all_distinct(folder => folder.size)
+
   var folders: List<Str> = [""]
   for at, byte in path.bytes {
+    invariant every folder in folders {
+      names_a_folder(folder) and path.starts_with(folder) and folder.size <= at
+    }
+
+    invariant every folder: Text {
+      if names_a_folder(folder) and path.starts_with(folder) and folder.size <= at {
+        folders.has(folder)
+      }
+    }
+
+    invariant folders.all_distinct(folder => folder.size)
+
     if byte == '/' { folders.push(path[..at + 1]) }
   }
 

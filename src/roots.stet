@@ -10,6 +10,21 @@ import ./listing { File }
 //   node_modules.
 pub data Candidate { root: Text, fit: Int, has_work: Bool, is_buried: Bool }
 
+// Whether this file is at one of the kit's starter or required paths below the folder `root`.
+spec fn adds_to_fit(lookup: Lookup, file: File, root: Str) -> Bool {
+  listing.names_a_folder(root)
+    and file.path.strip_prefix(root) is some(path)
+    and (lookup.starter.has(path) or lookup.required.has(path))
+}
+
+pub spec fn fit_of(lookup: Lookup, listed: [File], root: Str) -> Int {
+  listed.count(file => adds_to_fit(lookup, file, root))
+}
+
+pub spec fn has_work_in(lookup: Lookup, listed: [File], root: Str) -> Bool {
+  listed.any(file => lookup.is_work(file, root))
+}
+
 // Returns the folders that could be the project, which are those to offer the student.
 pub fn find(starter: Kit, listed: [File]) -> List<Candidate> {
   proved require listing.is_in_order(listed)
@@ -94,19 +109,53 @@ fn candidates(lookup: Lookup, listed: [File]) -> List<Candidate> {
 
 // Returns the fit of each folder that has any of the kit's paths below it.
 fn count_fits(lookup: Lookup, listed: [File]) -> Map<Text, Int> {
+  claim every root: Text { (result.get(root) else 0) == fit_of(lookup, listed, root) }
+  claim every _, fit in result { fit > 0 }
+
   var fits = Map<Text, Int>()
-  for file in listed {
-    for folder in listing.folders_above(file.path) {
-      path = file.path[folder.size..]
-      if lookup.starter.has(path) or lookup.required.has(path) { fits.increment(folder) }
+  for done, file in listed {
+    invariant every root: Text {
+      (fits.get(root) else 0) == fit_of(lookup, listed[..done], root)
     }
+
+    invariant every _, fit in fits { fit > 0 }
+
+    count_file(edit fits, lookup, file)
   }
 
   fits
 }
 
+fn count_file(edit fits: Map<Text, Int>, lookup: Lookup, file: File) {
+  claim every root: Text {
+    fits.get(root)
+      == if adds_to_fit(lookup, file, root) {
+        some(min(((old fits).get(root) else 0) + 1, Int.max_value()))
+      } else {
+        (old fits).get(root)
+      }
+  }
+
+  folders = listing.folders_above(file.path)
+  for done, folder in folders {
+    invariant every root: Text {
+      fits.get(root)
+        == if adds_to_fit(lookup, file, root) and folders[..done].has(root) {
+          some(min(((old fits).get(root) else 0) + 1, Int.max_value()))
+        } else {
+          (old fits).get(root)
+        }
+    }
+
+    prove not folders[..done].has(folder)
+    path = file.path[folder.size..]
+    if lookup.starter.has(path) or lookup.required.has(path) { fits.increment(folder) }
+  }
+}
+
 fn holds_work(lookup: Lookup, listed: [File], root: Str) -> Bool {
   proved require listing.is_in_order(listed)
+  claim result == has_work_in(lookup, listed, root)
 
   listing.below(listed, root).any(file => lookup.is_work(file, root))
 }
