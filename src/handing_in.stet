@@ -86,6 +86,36 @@ fn decide(starter: Kit, new: NewSubmission) -> Decision {
       and only.root == taken.plan.project.root
   }
 
+  // It's never taken over another folder that ties with it, or that looks like the work.
+  claim if succeeds and new.root is none and result is :accepted(taken) {
+    (lookup, files) = (starter.lookup(), listing.checked(new.files))
+    every root: Text {
+      if roots.fits_best(lookup, files, root) or roots.looks_like_the_work(lookup, files, root) {
+        root == taken.plan.project.root
+      }
+    }
+  }
+
+  // If one folder stands out, the student isn't asked.
+  claim if succeeds and new.root is none {
+    (lookup, files) = (starter.lookup(), listing.checked(new.files))
+    every root: Text {
+      if roots.stands_out(lookup, files, root) {
+        result is :accepted(taken) and taken.plan.project.root == root
+      }
+    }
+  }
+
+  // Nor are they if they name the root.
+  claim if succeeds and new.root is some(given) {
+    result is :accepted(taken) and taken.plan.project.root == listing.clean_folder(given)
+  }
+
+  // The plan is for the whole of the listing that they sent.
+  claim if succeeds and result is :accepted(taken) {
+    taken.plan == plan.make(starter, listing.checked(new.files), taken.plan.project.root)
+  }
+
   // A question has all that's on offer. If that's one folder, it has no work and a file outside it.
   claim if succeeds and result is :ask(question) {
     question.choices == roots.find(starter, listing.checked(new.files))

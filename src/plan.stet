@@ -103,12 +103,9 @@ pub fn make(starter: Kit, listed: [File], root: Str) -> Plan {
     }
   }
 
-  // What the search for the root counts as work is in the project as added or changed.
-  claim every file in listed {
-    if starter.lookup().is_work(file, root) {
-      result.project.files.any(kept => kept.change != :unchanged)
-    }
-  }
+  // The search for the root sees work just when the project has something added or changed.
+  claim listed.any(file => starter.lookup().is_work(file, root))
+    == result.project.files.any(kept => kept.change != :unchanged)
 
   // Something is left out for being outside the root just when a listed file is.
   claim result.left_out.any(file => file.reason is :outside_root)

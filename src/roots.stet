@@ -25,15 +25,120 @@ pub spec fn has_work_in(lookup: Lookup, listed: [File], root: Str) -> Bool {
   listed.any(file => lookup.is_work(file, root))
 }
 
+// Whether `outer` is a candidate that would ignore the folder `root`.
+pub spec fn buries(lookup: Lookup, listed: [File], outer: Str, root: Str) -> Bool {
+  fit_of(lookup, listed, outer) > 0
+    and outer != root
+    and root.strip_prefix(outer) is some(part)
+    and lookup.rules.ignores(part)
+}
+
+pub spec fn is_buried(lookup: Lookup, listed: [File], root: Str) -> Bool {
+  any outer: Text { buries(lookup, listed, outer, root) }
+}
+
+// A candidate can't be offered if it's an ignored part of one that has work and fits as well.
+pub spec fn is_eligible(lookup: Lookup, listed: [File], root: Str) -> Bool {
+  fit_of(lookup, listed, root) > 0 and not any outer: Text {
+    buries(lookup, listed, outer, root)
+      and has_work_in(lookup, listed, outer)
+      and fit_of(lookup, listed, outer) >= fit_of(lookup, listed, root)
+  }
+}
+
+spec fn is_described(lookup: Lookup, listed: [File], folder: Candidate) -> Bool {
+  folder.fit == fit_of(lookup, listed, folder.root)
+    and folder.has_work == has_work_in(lookup, listed, folder.root)
+    and folder.is_buried == is_buried(lookup, listed, folder.root)
+}
+
+pub spec fn fits_best(lookup: Lookup, listed: [File], root: Str) -> Bool {
+  is_eligible(lookup, listed, root) and every other: Text {
+    fit_of(lookup, listed, other) <= fit_of(lookup, listed, root)
+  }
+}
+
+pub spec fn is_open_work(lookup: Lookup, listed: [File], root: Str) -> Bool {
+  fit_of(lookup, listed, root) > 0
+    and has_work_in(lookup, listed, root)
+    and not is_buried(lookup, listed, root)
+}
+
+pub spec fn looks_like_the_work(lookup: Lookup, listed: [File], root: Str) -> Bool {
+  is_open_work(lookup, listed, root) and every other: Text {
+    fit_of(lookup, listed, other) <= 2 * fit_of(lookup, listed, root)
+  }
+}
+
+// Whether this is the only folder that looks like the assignment, and the work is in it.
+pub spec fn stands_out(lookup: Lookup, listed: [File], root: Str) -> Bool {
+  is_open_work(lookup, listed, root) and every other: Text {
+    if other != root and is_eligible(lookup, listed, other) {
+      margin = if is_open_work(lookup, listed, other) { 2 } else { 1 }
+      margin * fit_of(lookup, listed, other) < fit_of(lookup, listed, root)
+    }
+  }
+}
+
 // Returns the folders that could be the project, which are those to offer the student.
 pub fn find(starter: Kit, listed: [File]) -> List<Candidate> {
+  spec lookup = starter.lookup()
   proved require listing.is_in_order(listed)
 
-  shortlist(candidates(starter.lookup(), listed))
+  // What the student is told about each choice is true, and none comes twice.
+  claim every folder in result {
+    is_eligible(lookup, listed, folder.root) and is_described(lookup, listed, folder)
+  }
+
+  claim result.all_distinct(folder => folder.root)
+
+  // These are about every folder there could be, and not only those that the search came across.
+  claim every root: Text {
+    if fits_best(lookup, listed, root) { result.any(folder => folder.root == root) }
+  }
+
+  claim every root: Text {
+    if looks_like_the_work(lookup, listed, root) { result.any(folder => folder.root == root) }
+  }
+
+  claim every root: Text {
+    if stands_out(lookup, listed, root) { result is [only] and only.root == root }
+  }
+
+  // If any candidate has work, however poorly it fits, then so does a folder on offer.
+  claim every root: Text {
+    if is_eligible(lookup, listed, root) and has_work_in(lookup, listed, root) {
+      result.any(folder => folder.has_work)
+    }
+  }
+
+  all = candidates(starter.lookup(), listed)
+  prove every root: Text {
+    if stands_out(lookup, listed, root) {
+      all.any(folder => folder.root == root and is_far_ahead(folder, all))
+    }
+  } by {
+    prove is_eligible(lookup, listed, root)
+    prove every folder in all {
+      if folder.root == root { is_far_ahead(folder, all) }
+    }
+  }
+
+  offered = shortlist(all)
+  prove if offered.size > 1 { offered[0].root != offered[1].root }
+  offered
 }
 
 spec fn may_be_the_work(folder: Candidate, all: [Candidate]) -> Bool {
   folder.has_work and not folder.is_buried and every other in all { other.fit <= 2 * folder.fit }
+}
+
+spec fn is_far_ahead(folder: Candidate, all: [Candidate]) -> Bool {
+  folder.has_work and not folder.is_buried and every other in all {
+    other == folder
+      or (other.fit < folder.fit
+        and (2 * other.fit < folder.fit or other.is_buried or not other.has_work))
+  }
 }
 
 // The best fit alone could be an untouched copy of the starter, or someone else's package, when the
@@ -41,6 +146,9 @@ spec fn may_be_the_work(folder: Candidate, all: [Candidate]) -> Bool {
 // an earlier try, which no listing can tell from the real one. So all work that fits at least half
 // as well is offered too.
 fn shortlist(all: [Candidate]) -> List<Candidate> {
+  claim every folder in result { all.has(folder) }
+  claim if all.all_distinct(folder => folder.root) { result.all_distinct(folder => folder.root) }
+
   // No tie is broken for the student: every folder that fits best is offered.
   claim every folder in all {
     if all.all(other => other.fit <= folder.fit) { result.has(folder) }
@@ -62,6 +170,12 @@ fn shortlist(all: [Candidate]) -> List<Candidate> {
     }
   }
 
+  claim every folder in all {
+    if is_far_ahead(folder, all) {
+      result.has(folder) and result.all(offered => offered == folder)
+    }
+  }
+
   best = best_fit(all) else return []
   best_with_work = best_fit(all.filter(folder => folder.has_work))
   best_in_the_open = best_fit(all.filter(folder => folder.has_work and not folder.is_buried))
@@ -75,36 +189,75 @@ fn shortlist(all: [Candidate]) -> List<Candidate> {
 
 fn best_fit(among: [Candidate]) -> Int? { among.max_by(folder => folder.fit)?.fit }
 
-// Returns them in the order of their roots. A folder isn't a candidate if it's an ignored part of
-// one that has work in it and fits at least as well.
+// Returns those that are eligible, in the order of their roots.
 fn candidates(lookup: Lookup, listed: [File]) -> List<Candidate> {
   proved require listing.is_in_order(listed)
-
-  // A folder is only said to have work if a listed file below it is.
   claim every folder in result {
-    if folder.has_work { listed.any(file => lookup.is_work(file, folder.root)) }
+    is_eligible(lookup, listed, folder.root) and is_described(lookup, listed, folder)
   }
+
+  claim every root: Text {
+    if is_eligible(lookup, listed, root) { result.any(folder => folder.root == root) }
+  }
+
+  claim result.all_distinct(folder => folder.root)
 
   fits = count_fits(lookup, listed)
-  var found = Map<Text, Candidate>()
-
-  // A folder sorts after those above it, so they've been looked at by the time that it is.
-  for root in fits.keys().sorted() {
-    invariant every _, folder in found {
-      if folder.has_work { listed.any(file => lookup.is_work(file, folder.root)) }
-    }
-
-    fit = fits.get(root) else panic("each key has a value")
-    ignoring = listing.folders_above(root)
-      .filter_map(above => found.get(above))
-      .filter(above => lookup.rules.ignores(root[above.root.size..]))
-    if ignoring.any(above => above.has_work and above.fit >= fit) { continue }
-
-    has_work = holds_work(lookup, listed, root)
-    found[root] = Candidate { root, fit, has_work, is_buried: not ignoring.is_empty() }
+  roots = fits.keys().sorted()
+  with_work = those_with_work(lookup, listed, roots)
+  prove every root: Text { roots.has(root) == fits.has(root) }
+  prove every root: Text {
+    if fits.has(root) { with_work.has(root) == has_work_in(lookup, listed, root) }
   }
 
-  found.values()
+  prove roots.all_distinct(root => root)
+
+  var found = List<Candidate>()
+  for done, root in roots {
+    invariant every folder in found {
+      is_eligible(lookup, listed, folder.root) and is_described(lookup, listed, folder)
+    }
+
+    invariant every earlier in roots[..done] {
+      if is_eligible(lookup, listed, earlier) { found.any(folder => folder.root == earlier) }
+    }
+
+    invariant every folder in found { roots[..done].has(folder.root) }
+    invariant found.all_distinct(folder => folder.root)
+
+    fit = fits[root]
+    burying = candidates_burying(lookup, fits, root)
+    prove every outer: Text { burying.has(outer) == buries(lookup, listed, outer, root) }
+    is_absorbed = burying.any(outer => with_work.has(outer) and fits[outer] >= fit)
+    prove is_absorbed == not is_eligible(lookup, listed, root)
+    if is_absorbed { continue }
+
+    prove if burying.size > 0 { buries(lookup, listed, burying[0], root) }
+    prove burying.is_empty() == not is_buried(lookup, listed, root)
+    found.push(Candidate {
+      root,
+      fit,
+      has_work: with_work.has(root),
+      is_buried: not burying.is_empty(),
+    })
+  }
+
+  found
+}
+
+fn candidates_burying(lookup: Lookup, fits: Map<Text, Int>, root: Str) -> List<Str> {
+  claim every outer: Text {
+    result.has(outer)
+      == (fits.has(outer)
+        and listing.names_a_folder(outer)
+        and outer != root
+        and root.strip_prefix(outer) is some(part)
+        and lookup.rules.ignores(part))
+  }
+
+  listing.folders_above(root).filter(outer => {
+    outer != root and fits.has(outer) and lookup.rules.ignores(root[outer.size..])
+  })
 }
 
 // Returns the fit of each folder that has any of the kit's paths below it.
@@ -151,6 +304,22 @@ fn count_file(edit fits: Map<Text, Int>, lookup: Lookup, file: File) {
     path = file.path[folder.size..]
     if lookup.starter.has(path) or lookup.required.has(path) { fits.increment(folder) }
   }
+}
+
+fn those_with_work(lookup: Lookup, listed: [File], roots: [Text]) -> Set<Text> {
+  proved require listing.is_in_order(listed)
+  claim every root in roots { result.has(root) == has_work_in(lookup, listed, root) }
+
+  var with_work = Set<Text>()
+  for done, root in roots {
+    invariant every other: Text {
+      with_work.has(other) == (roots[..done].has(other) and has_work_in(lookup, listed, other))
+    }
+
+    if holds_work(lookup, listed, root) { with_work.add(root) }
+  }
+
+  with_work
 }
 
 fn holds_work(lookup: Lookup, listed: [File], root: Str) -> Bool {
