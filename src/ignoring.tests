@@ -48,3 +48,107 @@ test "the reason is a pattern that would ignore the file by itself" (
 }
 
 test "a pattern can't begin with a byte order mark" { expect Pattern.of("\u{feff}a") is none }
+
+// A model of git's manual. It works on a line's parts, where the real code parses the line's text.
+table Letter | text: Str {
+  a          | "a"
+  b          | "b"
+  capital_a  | "A"
+  dot        | "."
+  star       | "*"
+}
+
+table Token    | text: Str {
+  a            | "a"
+  any_run      | "*"
+  b            | "b"
+  any_one      | "?"
+  a_to_b       | "[a-b]"
+  not_a        | "[!a]"
+  escaped_star | `\*`
+}
+
+table fits_letter(token: Token, letter: Letter) -> Bool {
+  :any_run or :any_one | _     => true
+  :not_a               | :a    => false
+  :not_a               | _     => true
+  :a or :a_to_b        | :a    => true
+  :b or :a_to_b        | :b    => true
+  :escaped_star        | :star => true
+  _                    | _     => false
+}
+
+type Word = List<Letter> where 1 <= it.size <= 2 and it.any(letter => letter != :dot)
+type Words = List<Word> where 1 <= it.size <= 4
+
+// Two stars by themselves are the other case of Segment.
+type Tokens = List<Token> where 1 <= it.size <= 2 and it.count(token => token == :any_run) <= 1
+type Segment = name(Tokens) | any_folders
+type Segments = List<Segment> where 1 <= it.size <= 3
+
+data Line { takes_back: Bool, has_leading_slash: Bool, segments: Segments, is_for_folders: Bool }
+type Lines = List<Line> where it.size <= 6
+
+fn Line.pattern(self) -> Pattern {
+  var text = if @takes_back { "!" } else { "" }
+  if @has_leading_slash { text.add("/") }
+  text.add(
+    @segments
+      .map(segment => match segment {
+        :name(tokens) => tokens.map(token => token.text).join("")
+        :any_folders => "**"
+      })
+      .join("/")
+  )
+
+  if @is_for_folders { text.add("/") }
+  Pattern.of(text) else panic("git accepts {text}")
+}
+
+fn fits_word(tokens: [Token], word: [Letter]) -> Bool {
+  token = tokens.first() else return word.is_empty()
+  if token == :any_run {
+    return fits_word(tokens[1..], word) or (not word.is_empty() and fits_word(tokens, word[1..]))
+  }
+
+  word.first() is some(letter) and fits_letter(token, letter) and fits_word(tokens[1..], word[1..])
+}
+
+fn fits_path(segments: [Segment], path: [Word]) -> Bool {
+  segment = segments.first() else return path.is_empty()
+  word = path.first() else return false
+  rest = segments[1..]
+  match segment {
+    :name(tokens) => fits_word(tokens, word) and fits_path(rest, path[1..])
+    :any_folders => rest.is_empty() or fits_path(rest, path) or fits_path(segments, path[1..])
+  }
+}
+
+fn Line.matches(self, path: [Word], is_folder: Bool) -> Bool {
+  is_tied_to_root = @has_leading_slash or @segments.size > 1
+  (is_folder or not @is_for_folders)
+    and fits_path(@segments, if is_tied_to_root { path } else { path.last_items(1) })
+}
+
+// Walks down from the root, and doesn't enter a folder that's ignored.
+fn plain_reason(lines: [Line], path: [Word], is_folder: Bool) -> Pattern? {
+  for depth in 1..=path.size {
+    line = lines.last_where(line => line.matches(path[..depth], is_folder or depth < path.size))
+      else continue
+    if not line.takes_back { return line.pattern() }
+  }
+
+  none
+}
+
+test "files and folders are ignored as git's manual says, and for the same reason" (
+  lines: Lines,
+  paths: [Words; 8],
+) {
+  rules = Rules(lines.map(line => line.pattern()))
+  for path in paths {
+    text = path.map(word => word.map(letter => letter.text).join("")).join("/")
+    expect rules.pattern_ignoring(text) == plain_reason(lines, path, false)
+    expect rules.ignores("{text}/") == (plain_reason(lines, path, true) is not none)
+  }
+}
