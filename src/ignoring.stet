@@ -14,9 +14,13 @@ fn is_one_line(text: Str) -> Bool {
 
 // Git would skip a line such as "[abc" in silence, and the teacher wouldn't find out.
 fn is_well_formed(line: Str) -> Bool {
-  line.is_blank()
-    or line.starts_with("#")
-    or glob.GitPattern.parse(line.trim_prefix("!")) is not none
+  if line.is_blank() or line.starts_with("#") { return true }
+
+  // Only the first ! takes a file back. A second is part of its name, which GitPattern needs
+  // escaped.
+  rest = line.trim_prefix("!")
+  escape = if rest.starts_with("!") { `\` } else { "" }
+  glob.GitPattern.parse("{escape}{rest}") is not none
 }
 
 data Rule { pattern: Pattern, parsed: Gitignore }

@@ -28,6 +28,12 @@ test "a pattern that git would skip, or that has two lines, is refused" {
   expect Pattern.of(each("[abc", "!", "a\nb", "a\r", `a\`, "a".repeat(257))) is none
 }
 
+test "a file whose name begins with ! can be taken back" {
+  rules = Rules(["*.txt", "!!read me.txt"])
+  expect not rules.ignores("!read me.txt") and rules.ignores("read me.txt")
+  expect Pattern.of("!![abc") is none
+}
+
 const sample_patterns: List<Pattern> = [
   "a", "!a", "a/", "!a/", "/b", "*", "!*/", "a/*", "!a/b", "**/b", "b/**", "a ", "#a", "",
 ]
