@@ -635,6 +635,127 @@ test "any folder comes back as its kept files below the root, with no needless u
   })
 }
 
+type Student = omar | huda
+
+// Each kit has one file, so what one assignment never asks for, the other does.
+table Course | words: Words {
+  first      | :readme
+  second     | :todo
+}
+
+// A project has an item of `files` for each of these.
+const attempt_paths: List<Text> = ["a.js", "b.js", "main.js"]
+
+data Attempt { student: Student, course: Course, files: [Words; 3], is_tied: Bool }
+
+// A number picks one of the submissions that there are by then, or one of its files.
+type Pick = Int where 0 <= it < 3
+
+type Action =
+  | submit(Attempt)
+  | choose(Pick)
+  | send(Pick, Pick)
+  | send_all(Pick)
+  | withdraw(Pick)
+  | restart
+
+type Actions = List<Action> where it.size <= 12
+
+data Model { attempts: List<(Text, Attempt)> = [], sent: Set<(Student, Words)> = Set() }
+
+fn Attempt.folder(self) -> Folder {
+  List.filled_by(3, at => (attempt_paths[at], copy @files[at].text))
+}
+
+fn Attempt.uses(self, words: Words) -> Bool {
+  not @is_tied and @files.has(words) and words != :nothing and words != @course.words
+}
+
+fn Model.send(edit self, students: [TestClient], at: Int, file: Int) {
+  (address, attempt) = @attempts[at]
+  words = attempt.files[file]
+  reply = send_file(students[Int(attempt.student)], address, words.text)
+  if attempt.uses(words) {
+    @sent.add((attempt.student, words))
+    expect reply.int_at("remaining") == @needed(attempt).size
+  } else {
+    expect reply.text_at("error") == "not_needed"
+  }
+}
+
+fn Model.needed(self, attempt: Attempt) -> List<Text> {
+  Words.all
+    .filter(words => attempt.uses(words) and not @sent.has((attempt.student, words)))
+    .map(words => copy Content.of(words.text).sha256)
+}
+
+fn Model.act(edit self, students: [TestClient], courses: [Text], action: Action) {
+  count = @attempts.size
+  match action {
+    :submit(attempt) => {
+      twin: Folder = if attempt.is_tied { inside("twin/", attempt.folder()) } else { [] }
+      folder = inside("mine/", attempt.folder()) + twin
+      reply = submit(students[Int(attempt.student)], courses[Int(attempt.course)], folder)
+      @attempts.push((address_of(reply), attempt))
+    }
+    :choose(pick) => if count > 0 {
+      (address, attempt) = @attempts[pick % count]
+      expect choose(students[Int(attempt.student)], address, "mine").status() == 200
+      @attempts[pick % count].1.is_tied = false
+    }
+    :send(pick, file) => if count > 0 { @send(students, pick % count, file) }
+    :send_all(pick) => if count > 0 {
+      for file in 0..3 { @send(students, pick % count, file) }
+    }
+    :withdraw(pick) => if count > 0 {
+      (address, attempt) = @attempts.remove(pick % count)
+      expect students[Int(attempt.student)].delete(address).status() == 204
+      left = @attempts.map(((_, other)) => other)
+      @sent.retain(
+        ((student, words)) => left.any(other => other.student == student and other.uses(words))
+      )
+      wait(1s)  // for the sweep
+    }
+    :restart => {
+      power_loss()
+      start([])
+    }
+  }
+}
+
+fn Model.compare(self, teacher: TestClient) {
+  for (address, attempt) in @attempts {
+    (shown, needed) = (teacher.get(address), @needed(attempt))
+    expect column(shown, "needed", "sha256").sorted() == needed.sorted()
+
+    archive = teacher.get("{address}/project.zip")
+    if attempt.is_tied or not needed.is_empty() {
+      expect shown.text_at("status") == if attempt.is_tied { "choose_root" } else { "uploading" }
+      expect archive.text_at("error") == "not_handed_in"
+    } else {
+      expect shown.text_at("status") == "handed_in" and unzip(archive) == attempt.folder()
+    }
+  }
+}
+
+test "what's asked for and what's handed in agree with a plain model, after any steps" (
+  first: [Attempt; 2],
+  actions: Actions,
+) with scenarios {
+  set_time_limit(120s)
+  with_server(() => {
+    (teacher, students) = (log_in("rania"), Student.all.map(student => sign_up(student.name)))
+    courses = Course.all.map(
+      course => client.set_assignment(teacher, [("main.js", course.words.text)], [], [])
+    )
+    var model = Model {}
+    for action in first.map(attempt => Action.submit(attempt)) + actions {
+      model.act(students, courses, action)
+      model.compare(teacher)
+    }
+  })
+}
+
 // This runs many times, each with a different crash, power loss or disk fault inside `simulate`.
 test "whatever fails, a file that was acknowledged is kept, and the project can be finished"
     with scenarios {
