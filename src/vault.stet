@@ -48,14 +48,57 @@ pub Vault is store.Tables
 
 pub fn Vault.new() -> Vault { Vault {} }
 
+// A holder, and one of their contents.
+pub type Key = (Text, Content)
+
+pub spec fn Vault.is_used_by(self, key: Key, user: Str) -> Bool {
+  @slots.row(key) is some(slot) and slot.users.has(user)
+}
+
+pub spec fn Vault.has_arrived(self, key: Key) -> Bool {
+  @slots.row(key) is some(slot) and slot.blob is not none
+}
+
+// So one arrival is never counted twice.
+pub spec fn Vault.has_no_user_twice(self) -> Bool {
+  every key: Key {
+    if @slots.row(key) is some(slot) { slot.users.all_distinct(user => user) }
+  }
+}
+
 // Records that `user` needs these contents, which are all different. Returns how many of them have
 // yet to arrive.
 pub fn Vault.reserve(edit self, holder: Str, user: Str, contents: [Content]) -> Size {
+  claim result == contents.count(content => not (old self).has_arrived((holder, content)))
+  claim every key: Key { @has_arrived(key) == (old self).has_arrived(key) }
+  claim every key: Key {
+    every other: Text {
+      @is_used_by(key, other)
+        == ((old self).is_used_by(key, other)
+          or (other == user and key.0 == holder and contents.has(key.1)))
+    }
+  }
+
+  claim if (old self).has_no_user_twice() { @has_no_user_twice() }
+
   var missing: Size = 0
-  for content in contents {
+  for done, content in contents {
+    invariant missing
+      == contents[..done].count(earlier => not (old self).has_arrived((holder, earlier)))
+    invariant every key: Key { @has_arrived(key) == (old self).has_arrived(key) }
+    invariant every key: Key {
+      every other: Text {
+        @is_used_by(key, other)
+          == ((old self).is_used_by(key, other)
+            or (other == user and key.0 == holder and contents[..done].has(key.1)))
+      }
+    }
+
+    invariant if (old self).has_no_user_twice() { @has_no_user_twice() }
+
     var slot = @slots.get((holder, content)) else Slot { users: [], blob: none }
     if slot.blob is none { missing += 1 }
-    slot.users.push(user)
+    slot.users.push_unique(user)
     @slots.put((holder, content), slot)
   }
 
@@ -69,6 +112,23 @@ pub fn Vault.is_reserved(self, holder: Str, user: Str, content: Content) -> Bool
 // Stores a content that's reserved, and returns the users that were waiting for it. If it had
 // already arrived, there are none.
 pub fn Vault.fill(edit self, edit tx: Tx, holder: Str, upload: Upload) -> List<Text> {
+  spec filled = (holder, upload.content)
+  claim every key: Key {
+    @has_arrived(key) == (key == filled or (old self).has_arrived(key))
+  }
+
+  claim every key: Key {
+    every user: Text { @is_used_by(key, user) == (old self).is_used_by(key, user) }
+  }
+
+  claim every user: Text {
+    result.has(user) == ((old self).is_used_by(filled, user) and not (old self).has_arrived(filled))
+  }
+
+  claim if (old self).has_no_user_twice() {
+    @has_no_user_twice() and result.all_distinct(user => user)
+  }
+
   key = (holder, upload.content)
   slot = @slots.get(key) else panic("the content was reserved")
   if slot.blob is not none { return [] }
@@ -92,9 +152,32 @@ pub fn Vault.blob(self, holder: Str, content: Content) -> Blob? {
 // Returns none if the blob has been discarded since it was looked up.
 pub fn Vault.chunk(self, blob: Blob, at: Int) -> List<u8>? { @chunks.get((blob.id, at))?.bytes }
 
+// Only this user's reservations have ended, and a content is only lost if nobody else uses it.
+pub spec fn Vault.is_released(
+  self,
+  before: Vault,
+  holder: Str,
+  user: Str,
+  contents: [Content],
+) -> Bool {
+  every key: Key {
+    every other: Text {
+      has_ended = other == user and key.0 == holder and contents.has(key.1)
+      @is_used_by(key, other) == (before.is_used_by(key, other) and not has_ended)
+        and if @is_used_by(key, other) { @has_arrived(key) == before.has_arrived(key) }
+    }
+  }
+}
+
 // Undoes `reserve`, and discards the contents that then have no user.
 pub fn Vault.release(edit self, holder: Str, user: Str, contents: [Content], now: Moment) {
-  for content in contents {
+  claim @is_released(old self, holder, user, contents)
+  claim if (old self).has_no_user_twice() { @has_no_user_twice() }
+
+  for done, content in contents {
+    invariant @is_released(old self, holder, user, contents[..done])
+    invariant if (old self).has_no_user_twice() { @has_no_user_twice() }
+
     key = (holder, content)
     var slot = @slots.get(key) else panic("the content was reserved")
     slot.users.retain(other => other != user)
