@@ -4,7 +4,7 @@ import server/http { SignedIn }
 import server/private_rows { Private, Reader }
 import server/saved_state { Tx }
 import ./roles { Role }
-import ./state { State }
+import ./state { opened, State }
 
 // The right to read one student's rows.
 pub check Viewer { reader: Reader }
@@ -31,6 +31,10 @@ pub fn Viewer.student(self) -> Str { @reader.owner }
 
 // Fails with 404 if there's no such row, or it's another student's.
 pub fn Viewer.open<T: Copy + Owned>(self, stored: Private<T>?) -> T {
+  claim if succeeds {
+    stored?.owner == @reader.owner and identical(opened(stored), some(result))
+  }
+
   row = stored else fail error.not_found()
   row.read(@reader) else fail error.not_found()
 }

@@ -3,12 +3,14 @@
 import error
 import json { Json }
 import server/http { Later, Request, Response, SignedIn }
+import server/saved_state { Tx }
 import server/verbs { Verbs }
 import ./ignoring { Pattern }
 import ./intake { Listing, Needed }
-import ./kit
+import ./kit { Kit }
 import ./roles { Teacher }
 import ./state { Assignment, database, State, Title }
+import ./vault { Upload }
 import ./views { Paging }
 
 pub fn add_routes(edit router: http.Router<Text>) {
@@ -62,12 +64,19 @@ fn create(teacher: Teacher, request: Request, body: Later<NewAssignment>) -> Res
 
   intake.check_size(starter.files.map(file => (file.path[..], file.content())))
   database.write(request, teacher.caller, (state, tx) => {
-    id = tx.new_id()
-    missing = state.vault.reserve(id, id, starter.to_send().map(file => file.content()))
-    state.assignments.insert(id, Assignment { title: new.title, missing })
-    state.kits.insert(id, starter)
+    id = save(edit state, edit tx, new.title, starter)
     http.json_of(201, view(state, id))
   })
+}
+
+fn save(edit state: State, edit tx: Tx, title: Title, starter: Kit) -> Text {
+  claim if (old state).is_valid() { state.is_valid() }
+
+  id = state.unused_id(edit tx)
+  missing = state.vault.reserve(id, id, starter.to_send().map(file => file.content()))
+  state.assignments.insert(id, Assignment { title, missing })
+  state.kits.insert(id, starter)
+  id
 }
 
 data Progress is Json { is_open: Bool, remaining: Int }
@@ -81,15 +90,25 @@ fn upload(
 ) -> Response {
   file = intake.read_upload(request, body, sha256)
   database.write(request, teacher.caller, (state, tx) => {
-    var assignment = error.found(state.assignments.get(id))
-    if not state.vault.is_reserved(id, id, file.content) { fail intake.not_needed() }
-    if state.vault.fill(edit tx, id, file).has(id) {
-      assignment.missing -= 1
-      state.assignments.put(id, assignment)
-    }
-
+    assignment = receive(edit state, edit tx, id, file)
     http.json_of(200, Progress { is_open: assignment.is_open(), remaining: assignment.missing })
   })
+}
+
+fn receive(edit state: State, edit tx: Tx, id: Str, file: Upload) -> Assignment {
+  claim if succeeds and (old state).is_valid() { state.is_valid() }
+
+  var assignment = error.found(state.assignments.get(id))
+  if not state.vault.is_reserved(id, id, file.content) { fail intake.not_needed() }
+
+  waiting = state.vault.fill(edit tx, id, file)
+  if waiting.any(user => user != id) { panic("only its assignment waits for a starter file") }
+  if waiting.has(id) {
+    assignment.missing -= 1
+    state.assignments.put(id, assignment)
+  }
+
+  assignment
 }
 
 fn show(_: SignedIn<Text>, request: Request, id: Str) -> AssignmentView {

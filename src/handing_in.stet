@@ -13,8 +13,9 @@ import ./listing { Content, File }
 import ./plan { Plan }
 import ./quota
 import ./roots
-import ./state { database, State }
+import ./state { database, is_one_closer, is_recorded, opened, State }
 import ./submission { Question, Stage, Submission }
+import ./vault { Upload }
 import ./views { NextStep, Status }
 
 pub fn add_routes(edit router: http.Router<Text>) {
@@ -29,10 +30,8 @@ pub fn add_routes(edit router: http.Router<Text>) {
   router.background(() => jobs.when_due(database, state => state.vault.sweep_times(), sweep))
 }
 
-// A plan that's within the limits, and the contents that it needs from the student.
-data Accepted { plan: Plan, to_send: List<Content> }
-
-fn accept(starter: Kit, listed: [File], root: Str) -> Accepted {
+// Returns the plan, if it's within the limits.
+fn accept(starter: Kit, listed: [File], root: Str) -> Plan {
   proved require listing.is_in_order(listed)
 
   if listing.below(listed, root).is_empty() {
@@ -41,33 +40,67 @@ fn accept(starter: Kit, listed: [File], root: Str) -> Accepted {
 
   made = plan.make(starter, listed, root)
   intake.check_size(made.project.files.map(file => (file.path[..], file.content)))
-  Accepted { to_send: made.project.to_send(starter).map(file => file.content), plan: made }
+  made
 }
 
 fn named_root(given: Str) -> Text {
   listing.clean_folder(given) catch e { fail intake.refusal(e) }
 }
 
-fn Accepted.weight(self) -> Size { quota.plan_weight(@plan, @to_send) }
+// Saves a submission that has no root yet, and returns its id.
+fn begin(edit state: State, edit tx: Tx, assignment: Str, weight: Size) -> Text {
+  claim if (old state).is_valid() { state.is_valid() }
 
-// Saves the plan, and returns the stage that it puts the submission in.
-fn save_plan(edit state: State, tx: Tx, id: Str, accepted: Accepted) -> Stage {
-  state.projects.insert(id, Private(tx.user_id, accepted.plan.project))
-  state.left_out.insert(id, Private(tx.user_id, accepted.plan.left_out))
-  Stage.lacking(state.vault.reserve(tx.user_id, id, accepted.to_send), tx.now)
+  if state.assignments.get(assignment)?.missing != 0 { panic("an open assignment stays open") }
+  id = state.unused_id(edit tx)
+  submission = Submission { assignment, started_at: tx.now, stage: :choosing_root, weight }
+  state.submissions.insert(id, Private(tx.user_id, submission))
+  id
+}
+
+fn save_plan(edit state: State, tx: Tx, id: Str, made: Plan) {
+  claim if succeeds and (old state).is_valid() { state.is_valid() }
+
+  submission = access.writer_for(tx).open(state.submissions.get(id))
+  to_send = made.project.to_send(state.kit_of(submission.assignment)).map(file => file.content)
+  stage = Stage.lacking(state.vault.reserve(tx.user_id, id, to_send), tx.now)
+  weight = quota.plan_weight(made, to_send)
+  spec assignment = submission.assignment
+
+  state.questions.remove(id)
+  state.projects.insert(id, Private(tx.user_id, made.project))
+  state.left_out.insert(id, Private(tx.user_id, made.left_out))
+  state.submissions.put(id, Private(tx.user_id, Submission { ..submission, stage, weight }))
+  prove opened(state.submissions.row(id)) is some(saved)
+    and saved.assignment == assignment
+    and saved.stage == stage
+  prove identical(opened(state.projects.row(id)), some(made.project))
+  prove if (old state).is_valid() {
+    (old state).has_its_rows(id) and (old state).debt(id) is none
+  }
+
+  prove if (old state).is_valid() { state.has_its_rows(id) }
+  prove if (old state).is_valid() {
+    state.debt(id) is some(debt)
+      and debt.holder == tx.user_id
+      and debt.contents == to_send
+      and debt.missing == stage.missing()
+  }
+
+  prove state.differs_only_for(old state, id)
 }
 
 // With `root`, the student overrules the search.
 data NewSubmission is Json { files: Listing, root: Text? = none }
 
-type Decision = accepted(Accepted) | ask(Question)
+type Decision = accepted(Plan) | ask(Question)
 
 fn decide(starter: Kit, new: NewSubmission) -> Decision {
   // A root that the student didn't name is only taken if the project has something added or
   // changed, or if no listed file is outside it.
   claim if succeeds and new.root is none and result is :accepted(taken) {
-    taken.plan.project.files.any(file => file.change != :unchanged)
-      or taken.plan.left_out.all(file => file.reason is not :outside_root)
+    taken.project.files.any(file => file.change != :unchanged)
+      or taken.left_out.all(file => file.reason is not :outside_root)
   }
 
   // The same, without trusting the plan's labels: some file isn't the kit's, or all are inside.
@@ -75,15 +108,14 @@ fn decide(starter: Kit, new: NewSubmission) -> Decision {
       and new.root is none
       and result is :accepted(taken)
       and listing.has_no_path_twice(starter.files) {
-    project = taken.plan.project
+    project = taken.project
     project.files.any(file => not starter.has_file(file.path, file.content))
       or listing.checked(new.files).all(file => file.path.starts_with(project.root))
   }
 
   // Nor is it taken unless it's the only folder on offer.
   claim if succeeds and new.root is none and result is :accepted(taken) {
-    roots.find(starter, listing.checked(new.files)) is [only]
-      and only.root == taken.plan.project.root
+    roots.find(starter, listing.checked(new.files)) is [only] and only.root == taken.project.root
   }
 
   // It's never taken over another folder that ties with it, or that looks like the work.
@@ -91,7 +123,7 @@ fn decide(starter: Kit, new: NewSubmission) -> Decision {
     (lookup, files) = (starter.lookup(), listing.checked(new.files))
     every root: Text {
       if roots.fits_best(lookup, files, root) or roots.looks_like_the_work(lookup, files, root) {
-        root == taken.plan.project.root
+        root == taken.project.root
       }
     }
   }
@@ -101,19 +133,19 @@ fn decide(starter: Kit, new: NewSubmission) -> Decision {
     (lookup, files) = (starter.lookup(), listing.checked(new.files))
     every root: Text {
       if roots.stands_out(lookup, files, root) {
-        result is :accepted(taken) and taken.plan.project.root == root
+        result is :accepted(taken) and taken.project.root == root
       }
     }
   }
 
   // Nor are they if they name the root.
   claim if succeeds and new.root is some(given) {
-    result is :accepted(taken) and taken.plan.project.root == listing.clean_folder(given)
+    result is :accepted(taken) and taken.project.root == listing.clean_folder(given)
   }
 
   // The plan is for the whole of the listing that they sent.
   claim if succeeds and result is :accepted(taken) {
-    taken.plan == plan.make(starter, listing.checked(new.files), taken.plan.project.root)
+    taken == plan.make(starter, listing.checked(new.files), taken.project.root)
   }
 
   // A question has all that's on offer. If that's one folder, it has no work and a file outside it.
@@ -153,17 +185,12 @@ fn start(
   decision = request.compute(() => decide(starter, new))
 
   database.write(request, caller, (state, tx) => {
-    new_id = tx.new_id()
-    (stage, weight) = match decision {
-      :accepted(accepted) => (save_plan(edit state, tx, new_id, accepted), accepted.weight())
-      :ask(question) => {
-        state.questions.insert(new_id, Private(tx.user_id, question))
-        (Stage.choosing_root, quota.question_weight(question))
-      }
+    weight = if decision is :ask(question) { quota.question_weight(question) } else { 0 }
+    new_id = begin(edit state, edit tx, id, weight)
+    match decision {
+      :accepted(made) => save_plan(edit state, tx, new_id, made)
+      :ask(question) => state.questions.insert(new_id, Private(tx.user_id, question))
     }
-
-    submission = Submission { assignment: id, started_at: tx.now, stage, weight }
-    state.submissions.insert(new_id, Private(tx.user_id, submission))
 
     viewer = access.writer_for(tx)
     quota.enforce(state, viewer)
@@ -176,7 +203,7 @@ data ChosenRoot is Json { root: Text }
 // Any folder in the listing may be chosen, and not only those that were offered.
 fn choose_root(caller: SignedIn<Text>, request: Request, id: Str, chosen: ChosenRoot) -> Response {
   root = named_root(chosen.root)
-  planned: Accepted? = database.read(request, state => {
+  planned: Plan? = database.read(request, state => {
     viewer = access.viewer_for(state, caller, id)
     submission = viewer.open(state.submissions.get(id))
     if submission.stage is not :choosing_root { return none }
@@ -190,10 +217,7 @@ fn choose_root(caller: SignedIn<Text>, request: Request, id: Str, chosen: Chosen
     viewer = access.writer_for(tx)
     submission = viewer.open(state.submissions.get(id))
     if submission.stage is :choosing_root {
-      accepted = planned else panic("a root is never unchosen")
-      (stage, weight) = (save_plan(edit state, tx, id, accepted), accepted.weight())
-      state.questions.remove(id)
-      state.submissions.put(id, Private(tx.user_id, Submission { ..submission, stage, weight }))
+      save_plan(edit state, tx, id, planned else panic("a root is never unchosen"))
       quota.enforce(state, viewer)
     } else if viewer.open(state.projects.get(id)).root != root {
       fail error.conflict("this submission already has another root", code: "root_is_chosen")
@@ -215,21 +239,37 @@ fn upload(
 ) -> Response {
   file = intake.read_upload(request, body, sha256)
   database.write(request, caller, (state, tx) => {
-    viewer = access.writer_for(tx)
-    _ = viewer.open(state.submissions.get(id))
-    if not state.vault.is_reserved(viewer.student(), id, file.content) { fail intake.not_needed() }
+    receive(edit state, edit tx, id, file)
+    stage = access.writer_for(tx).open(state.submissions.get(id)).stage
+    http.json_of(200, Progress { status: views.status_of(stage), remaining: stage.missing() })
+  })
+}
 
-    // The student's other submissions may be waiting for the same bytes.
-    for waiting in state.vault.fill(edit tx, viewer.student(), file) {
-      var submission = viewer.open(state.submissions.get(waiting))
-      submission.stage = submission.stage.after_an_arrival(tx.now)
-      state.submissions.put(waiting, Private(tx.user_id, submission))
+fn receive(edit state: State, edit tx: Tx, id: Str, file: Upload) {
+  claim if succeeds and (old state).is_valid() { state.is_valid() }
+
+  viewer = access.writer_for(tx)
+  _ = viewer.open(state.submissions.get(id))
+  if not state.vault.is_reserved(viewer.student(), id, file.content) { fail intake.not_needed() }
+
+  // The student's other submissions may be waiting for the same bytes.
+  waiting = state.vault.fill(edit tx, viewer.student(), file)
+  for done, each_id in waiting {
+    invariant if (old state).is_valid() {
+      every other: Text {
+        (was, now) = ((old state).submissions.row(other), state.submissions.row(other))
+        if waiting[..done].has(other) { is_one_closer(was, now) } else { identical(was, now) }
+      }
     }
 
-    stage = viewer.open(state.submissions.get(id)).stage
-    remaining = if stage is :uploading(missing) { missing } else { 0 }
-    http.json_of(200, Progress { status: views.status_of(stage), remaining })
-  })
+    var submission = viewer.open(state.submissions.get(each_id))
+    submission.stage = submission.stage.after_an_arrival(tx.now)
+    state.submissions.put(each_id, Private(tx.user_id, submission))
+    prove if (old state).is_valid() { not waiting[..done].has(each_id) }
+    prove if (old state).is_valid() {
+      is_one_closer((old state).submissions.row(each_id), state.submissions.row(each_id))
+    }
+  }
 }
 
 fn show(caller: SignedIn<Text>, request: Request, id: Str) -> NextStep {
@@ -238,19 +278,28 @@ fn show(caller: SignedIn<Text>, request: Request, id: Str) -> NextStep {
 
 fn withdraw(caller: SignedIn<Text>, request: Request, id: Str) -> Response {
   database.write(request, caller, (state, tx) => {
-    viewer = access.writer_for(tx)
-    submission = viewer.open(state.submissions.get(id))
-    if submission.stage is not :choosing_root {
-      sent = viewer.open(state.projects.get(id)).to_send(state.kit_of(submission.assignment))
-      state.vault.release(viewer.student(), id, sent.map(file => file.content), tx.now)
-    }
-
-    state.submissions.remove(id)
-    state.questions.remove(id)
-    state.projects.remove(id)
-    state.left_out.remove(id)
+    remove(edit state, tx, id)
     http.empty(204)
   })
+}
+
+fn remove(edit state: State, tx: Tx, id: Str) {
+  claim if succeeds and (old state).is_valid() { state.is_valid() }
+
+  viewer = access.writer_for(tx)
+  submission = viewer.open(state.submissions.get(id))
+  if submission.stage is not :choosing_root {
+    sent = viewer.open(state.projects.get(id)).to_send(state.kit_of(submission.assignment))
+    state.vault.release(viewer.student(), id, sent.map(file => file.content), tx.now)
+  }
+
+  state.submissions.remove(id)
+  state.questions.remove(id)
+  state.projects.remove(id)
+  state.left_out.remove(id)
+  prove state.differs_only_for(old state, id)
+  prove if (old state).is_valid() { (old state).has_its_rows(id) and state.debt(id) is none }
+  prove if (old state).is_valid() { is_recorded(state.vault, id, none) }
 }
 
 fn sweep(edit state: State, edit _tx: Tx, blob_id: Str) { state.vault.sweep(blob_id) }

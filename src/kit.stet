@@ -79,10 +79,23 @@ pub fn Lookup.is_work(self, file: File, root: Str) -> Bool {
   @compare(path, file.content()) != :unchanged and not @leaves_out(path)
 }
 
+pub spec fn Kit.owed(self) -> List<Content> {
+  listing.new_contents(@files.map(file => file.content()), [])
+}
+
 // Returns the files that the teacher has to upload, with one for each content that isn't empty.
 pub fn Kit.to_send(self) -> List<File> {
+  claim result.map(file => file.content()) == @owed()
+
   var known = Set<Content>(), wanted = List<File>()
-  for file in @files {
+  spec contents = @files.map(file => file.content())
+  for done, file in @files {
+    invariant wanted.map(sent => sent.content()) == listing.new_contents(contents[..done], [])
+    invariant every content: Content {
+      known.has(content) == listing.new_contents(contents[..done], []).has(content)
+    }
+
+    proof unfold listing.new_contents(contents[..done + 1], [])
     if file.size > 0 and known.add(file.content()) { wanted.push(file) }
   }
 

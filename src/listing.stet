@@ -21,6 +21,21 @@ pub fn Content.of(bytes: [u8]) -> Content {
   Content { sha256: codec.hex(sha256.sha256(bytes)), size: bytes.size }
 }
 
+// Each of these contents once, apart from those that are empty or known.
+pub spec fn new_contents(contents: [Content], known: [Content]) -> List<Content> {
+  opaque
+
+  claim every content: Content {
+    result.has(content) == (contents.has(content) and content.size > 0 and not known.has(content))
+  }
+
+  claim result.all_distinct(content => content)
+
+  last = contents.last() else return []
+  earlier = new_contents(contents[..contents.size - 1], known)
+  if last.size == 0 or known.has(last) or earlier.has(last) { earlier } else { earlier + [last] }
+}
+
 pub data File is Json { path: Text, size: Size, sha256: Checksum }
 
 pub fn File.content(self) -> Content { Content { sha256: @sha256, size: @size } }

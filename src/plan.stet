@@ -149,9 +149,15 @@ spec fn in_kit(starter: Kit, content: Content) -> Bool {
   any file in starter.files { file.content() == content }
 }
 
+pub spec fn Project.owed(self, starter: Kit) -> List<Content> {
+  listing.new_contents(@files.map(file => file.content), starter.files.map(file => file.content()))
+}
+
 // Returns the files whose bytes have to come from the student, with one for each content. So a
 // starter file that was only moved isn't here, and nor is a second copy of a file, or an empty one.
 pub fn Project.to_send(self, starter: Kit) -> List<Included> {
+  claim result.map(file => file.content) == @owed(starter)
+
   // Only the project's own files are asked for, so none that's left out, and none that's empty.
   claim every wanted in result { @files.has(wanted) and wanted.content.size > 0 }
 
@@ -170,12 +176,16 @@ pub fn Project.to_send(self, starter: Kit) -> List<Included> {
   }
 
   var known = Set.of(starter.files.map(file => file.content())), wanted = List<Included>()
-  for file in @files {
+  spec contents = @files.map(file => file.content)
+  spec originals = starter.files.map(file => file.content())
+  for done, file in @files {
+    invariant wanted.map(sent => sent.content) == listing.new_contents(contents[..done], originals)
     invariant every content: Content {
       known.has(content)
         == (in_kit(starter, content) or wanted.any(sent => sent.content == content))
     }
 
+    proof unfold listing.new_contents(contents[..done + 1], originals)
     if file.content.size > 0 and known.add(file.content) { wanted.push(file) }
   }
 

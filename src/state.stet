@@ -1,9 +1,12 @@
 // The stored data, and the rules that every change to it has to pass. What's large is on disk.
+part debts
+
 import error
 import server/private_rows { Private }
 import server/saved_state { Tx }
 import server/store
 import ./kit { Kit }
+import ./listing { Content }
 import ./plan { LeftOut, Project }
 import ./roles { Role }
 import ./submission { Question, Submission }
@@ -55,6 +58,13 @@ pub fn State.open_kit(self, assignment_id: Str) -> Kit {
   @kit_of(assignment_id)
 }
 
+// The vault tells its users apart by their ids alone, so no assignment may have a submission's.
+pub fn State.unused_id(self, edit tx: Tx) -> Text {
+  id = tx.new_id()
+  if @assignments.has(id) or @submissions.has(id) { panic("a new id isn't in use") }
+  id
+}
+
 fn is_own<T>(old_row: Private<T>?, new_row: Private<T>?, user_id: Str) -> Bool {
   (old_row is none or old_row?.owner == user_id) and (new_row is none or new_row?.owner == user_id)
 }
@@ -95,5 +105,9 @@ pub State is saved_state.Stored {
     kept_stays_handed_in =
       tx.keeps_rule("a submission that's handed in is never edited", stays_handed_in)
     proved require kept_stays_handed_in
+
+    if not tx.skips_proof {
+      proved require if before.is_valid() { after.is_valid() }
+    }
   }
 }

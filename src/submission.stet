@@ -11,6 +11,10 @@ pub fn Stage.lacking(missing: Size, now: Moment) -> Stage {
   if missing == 0 { :handed_in(now) } else { :uploading(missing) }
 }
 
+pub fn Stage.missing(self) -> Size {
+  if self is :uploading(missing) { missing } else { 0 }
+}
+
 pub fn Stage.after_an_arrival(self, now: Moment) -> Stage {
   :uploading(missing) = self else panic("only a submission that's uploading waits for a content")
   Stage.lacking(missing - 1, now)

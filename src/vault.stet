@@ -59,6 +59,10 @@ pub spec fn Vault.has_arrived(self, key: Key) -> Bool {
   @slots.row(key) is some(slot) and slot.blob is not none
 }
 
+pub spec fn Vault.count_missing(self, holder: Str, contents: [Content]) -> Int {
+  contents.count(content => not @has_arrived((holder, content)))
+}
+
 // So one arrival is never counted twice.
 pub spec fn Vault.has_no_user_twice(self) -> Bool {
   every key: Key {
@@ -69,7 +73,7 @@ pub spec fn Vault.has_no_user_twice(self) -> Bool {
 // Records that `user` needs these contents, which are all different. Returns how many of them have
 // yet to arrive.
 pub fn Vault.reserve(edit self, holder: Str, user: Str, contents: [Content]) -> Size {
-  claim result == contents.count(content => not (old self).has_arrived((holder, content)))
+  claim result == (old self).count_missing(holder, contents)
   claim every key: Key { @has_arrived(key) == (old self).has_arrived(key) }
   claim every key: Key {
     every other: Text {
@@ -83,8 +87,7 @@ pub fn Vault.reserve(edit self, holder: Str, user: Str, contents: [Content]) -> 
 
   var missing: Size = 0
   for done, content in contents {
-    invariant missing
-      == contents[..done].count(earlier => not (old self).has_arrived((holder, earlier)))
+    invariant missing == (old self).count_missing(holder, contents[..done])
     invariant every key: Key { @has_arrived(key) == (old self).has_arrived(key) }
     invariant every key: Key {
       every other: Text {
