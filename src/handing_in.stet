@@ -247,6 +247,7 @@ fn upload(
 
 fn receive(edit state: State, edit tx: Tx, id: Str, file: Upload) {
   claim if succeeds and (old state).is_valid() { state.is_valid() }
+  claim if succeeds { state.vault.has_arrived((tx.user_id, file.content)) }
 
   viewer = access.writer_for(tx)
   _ = viewer.open(state.submissions.get(id))

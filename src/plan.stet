@@ -145,7 +145,7 @@ pub fn make(starter: Kit, listed: [File], root: Str) -> Plan {
   Plan { project: Project { root, files, removed, missing_required }, left_out }
 }
 
-spec fn in_kit(starter: Kit, content: Content) -> Bool {
+pub spec fn in_kit(starter: Kit, content: Content) -> Bool {
   any file in starter.files { file.content() == content }
 }
 

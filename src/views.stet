@@ -4,8 +4,12 @@ import json { Json }
 import server/http
 import ./access { Viewer }
 import ./intake { Needed }
-import ./state { State }
+import ./kit { Kit }
+import ./listing { Content }
+import ./plan { Project }
+import ./state { is_recorded, opened, State }
 import ./submission { Stage }
+import ./vault { Vault }
 
 pub type PageSize = Int where 1 <= it <= 200
 
@@ -43,10 +47,77 @@ pub data NextStep is Json {
   needed: List<Needed> = [],
 }
 
+spec fn asks_for(asked: Needed, content: Content) -> Bool {
+  asked.sha256 == content.sha256 and asked.size == content.size
+}
+
+// Whether these are the project's files that neither the kit nor the student has supplied.
+spec fn is_what_is_lacking(
+  needed: [Needed],
+  stored: Vault,
+  student: Str,
+  project: Project,
+  starter: Kit,
+) -> Bool {
+  lacking = project.files.filter(file => {
+    file.content.size > 0
+      and not plan.in_kit(starter, file.content)
+      and not stored.has_arrived((student, file.content))
+  })
+
+  (every asked in needed {
+    lacking.any(file => asks_for(asked, file.content) and asked.path == file.path)
+  }) and every file in lacking { needed.any(asked => asks_for(asked, file.content)) }
+}
+
+fn needed_for(stored: Vault, student: Str, project: Project, starter: Kit) -> List<Needed> {
+  claim is_what_is_lacking(result, stored, student, project, starter)
+  claim result.is_empty() == (stored.count_missing(student, project.owed(starter)) == 0)
+
+  var needed = List<Needed>()
+  to_send = project.to_send(starter)
+  for done, file in to_send {
+    invariant every asked in needed {
+      to_send.any(
+        sent => asks_for(asked, sent.content)
+          and asked.path == sent.path
+          and not stored.has_arrived((student, sent.content))
+      )
+    }
+
+    invariant every sent in to_send[..done] {
+      stored.has_arrived((student, sent.content))
+        or needed.any(asked => asks_for(asked, sent.content))
+    }
+
+    if stored.blob(student, file.content) is none {
+      needed.push(Needed { path: file.path, size: file.content.size, sha256: file.content.sha256 })
+    }
+  }
+
+  needed
+}
+
 // Says what the student has to do next: choose a root, upload the needed files, or nothing.
 pub fn next_step(state: State, viewer: Viewer, id: Str) -> NextStep {
+  claim if succeeds and result.status != :choose_root {
+    opened(state.submissions.row(id)) is some(attempt)
+      and opened(state.projects.row(id)) is some(planned)
+      and state.kits.row(attempt.assignment) is some(starter)
+      and is_what_is_lacking(result.needed, state.vault, viewer.student(), planned, starter)
+  }
+
+  // It never says "handed in" while a file is lacking, nor "uploading" with nothing to upload.
+  claim if succeeds and state.is_valid() {
+    (result.status == :uploading) == (result.needed.size > 0)
+  }
+
   submission = viewer.open(state.submissions.get(id))
   status = status_of(submission.stage)
+  prove if state.is_valid() {
+    state.has_its_rows(id) and is_recorded(state.vault, id, state.debt(id))
+  }
+
   if submission.stage is :choosing_root {
     choices = viewer.open(state.questions.get(id)).choices.map(folder => {
       Choice { root: folder.root, matching_files: folder.fit, has_work: folder.has_work }
@@ -56,9 +127,7 @@ pub fn next_step(state: State, viewer: Viewer, id: Str) -> NextStep {
   }
 
   project = viewer.open(state.projects.get(id))
-  needed = project.to_send(state.kit_of(submission.assignment))
-    .filter(file => state.vault.blob(viewer.student(), file.content) is none)
-    .map(file => Needed { path: file.path, size: file.content.size, sha256: file.content.sha256 })
+  needed = needed_for(state.vault, viewer.student(), project, state.kit_of(submission.assignment))
 
   summary = Summary {
     root: project.root,
