@@ -49,7 +49,7 @@ pub spec fn State.is_valid(self) -> Bool {
     and every id: Text { @has_its_rows(id) and is_recorded(@vault, id, @debt(id)) }
 }
 
-pub proof fn new_state_is_valid() { claim State {}.is_valid() }
+pub proof fn new_state_is_valid() { claim State {}.is_valid() and State {}.vault.is_whole() }
 
 // Whether the assignment's kit or the student has supplied this content.
 pub spec fn State.is_stored(self, assignment: Str, student: Str, content: Content) -> Bool {

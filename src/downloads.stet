@@ -3,7 +3,7 @@ import error
 import server/http { Request, SignedIn, Stream }
 import server/verbs { Verbs }
 import ./access
-import ./state { database, State }
+import ./state { database, opened, State }
 import ./vault { Blob }
 import ./zip
 
@@ -21,6 +21,23 @@ fn send_project(caller: SignedIn<Text>, edit out: Stream, request: Request, id: 
 }
 
 fn project_files(state: State, viewer: access.Viewer, id: Str) -> List<StoredFile> {
+  // The zip is given the project's files and no others, each with what's stored for its checksum.
+  claim if succeeds {
+    opened(state.submissions.row(id)) is some(attempt)
+      and attempt.stage is :handed_in(_)
+      and opened(state.projects.row(id)) is some(project)
+      and result.size == project.files.size
+      and every at, file in project.files {
+        result[at].path == file.path
+          and if file.content.size == 0 {
+            result[at].blob.size == 0
+          } else {
+            state.vault.blob_at((attempt.assignment, file.content)) == some(result[at].blob)
+              or state.vault.blob_at((viewer.student(), file.content)) == some(result[at].blob)
+          }
+      }
+  }
+
   submission = viewer.open(state.submissions.get(id))
   if submission.stage is not :handed_in(_) {
     fail error.conflict("the project hasn't all been uploaded", code: "not_handed_in")

@@ -108,6 +108,7 @@ pub State is saved_state.Stored {
 
     if not tx.skips_proof {
       proved require if before.is_valid() { after.is_valid() }
+      proved require after.vault.loses_nothing_of(before.vault)
     }
   }
 }

@@ -13,6 +13,7 @@ const chunks_per_sweep = 16
 
 // The fields are private, so that bytes can only be stored under their own checksum.
 pub type Upload { pub readonly content: Content, crc32: u32, bytes: Frozen<List<u8>> }
+  claim @content.size == @bytes.size
 
 pub fn Upload.new(bytes: [u8]) -> Upload {
   Upload { content: Content.of(bytes), crc32: crc.crc32(0, bytes), bytes: Frozen.of(copy bytes) }
@@ -70,9 +71,58 @@ pub spec fn Vault.has_no_user_twice(self) -> Bool {
   }
 }
 
+pub spec fn Vault.blob_at(self, key: Key) -> Blob? { @slots.row(key)?.blob }
+
+spec fn Vault.is_being_swept(self, blob_id: Str) -> Bool {
+  @discarded.row(blob_id) is some(discarded) and discarded.chunks_left > 0
+}
+
+// Each content that has arrived has all of its chunks, which are its own and aren't being swept.
+pub spec fn Vault.is_whole(self) -> Bool {
+  (every key: Key {
+    if @blob_at(key) is some(blob) {
+      blob.size == key.1.size
+        and (every at in 0..blob.chunk_count() { @chunks.row((blob.id, at)) is not none })
+        and if blob.size > 0 {
+          @chunks.row((blob.id, 0)) is not none and not @is_being_swept(blob.id)
+        }
+    }
+  })
+    and (every key: Key {
+      every other: Key {
+        if @blob_at(key) is some(a)
+            and @blob_at(other) is some(b)
+            and a.size > 0
+            and b.size > 0
+            and a.id == b.id {
+          key == other
+        }
+      }
+    })
+    and every blob_id: Text {
+      if @is_being_swept(blob_id) { @chunks.row((blob_id, 0)) is not none }
+    }
+}
+
+// Whatever had arrived has the same bytes now, unless nothing uses it any more.
+pub spec fn Vault.keeps_bytes_of(self, before: Vault) -> Bool {
+  every key: Key {
+    if before.blob_at(key) is some(blob) and @slots.row(key) is some(slot) {
+      slot.blob == some(blob) and every at in 0..blob.chunk_count() {
+        @chunks.row((blob.id, at)) == before.chunks.row((blob.id, at))
+      }
+    }
+  }
+}
+
+pub spec fn Vault.loses_nothing_of(self, before: Vault) -> Bool {
+  if before.is_whole() { @is_whole() and @keeps_bytes_of(before) }
+}
+
 // Records that `user` needs these contents, which are all different. Returns how many of them have
 // yet to arrive.
 pub fn Vault.reserve(edit self, holder: Str, user: Str, contents: [Content]) -> Size {
+  claim @loses_nothing_of(old self)
   claim result == (old self).count_missing(holder, contents)
   claim every key: Key { @has_arrived(key) == (old self).has_arrived(key) }
   claim every key: Key {
@@ -88,7 +138,7 @@ pub fn Vault.reserve(edit self, holder: Str, user: Str, contents: [Content]) -> 
   var missing: Size = 0
   for done, content in contents {
     invariant missing == (old self).count_missing(holder, contents[..done])
-    invariant every key: Key { @has_arrived(key) == (old self).has_arrived(key) }
+    invariant every key: Key { @blob_at(key) == (old self).blob_at(key) }
     invariant every key: Key {
       every other: Text {
         @is_used_by(key, other)
@@ -116,6 +166,11 @@ pub fn Vault.is_reserved(self, holder: Str, user: Str, content: Content) -> Bool
 // already arrived, there are none.
 pub fn Vault.fill(edit self, edit tx: Tx, holder: Str, upload: Upload) -> List<Text> {
   spec filled = (holder, upload.content)
+  claim @loses_nothing_of(old self)
+  claim if not (old self).has_arrived(filled) {
+    @blob_at(filled) is some(saved) and @holds(saved, upload.bytes)
+  }
+
   claim every key: Key {
     @has_arrived(key) == (key == filled or (old self).has_arrived(key))
   }
@@ -137,13 +192,50 @@ pub fn Vault.fill(edit self, edit tx: Tx, holder: Str, upload: Upload) -> List<T
   if slot.blob is not none { return [] }
 
   blob = Blob { id: tx.new_id(), size: upload.content.size, crc32: upload.crc32 }
-  for at in 0..blob.chunk_count() {
-    bytes = upload.bytes[at * chunk_bytes..].first_items(chunk_bytes)
-    @chunks.insert((blob.id, at), Chunk { bytes })
-  }
-
+  @save_chunks(blob, upload.bytes)
   @slots.put(key, Slot { users: slot.users, blob })
   slot.users
+}
+
+spec fn piece(bytes: [u8], at: Int) -> [u8] {
+  if 0 <= at * chunk_bytes <= bytes.size {
+    bytes[at * chunk_bytes..].first_items(chunk_bytes)
+  } else {
+    []
+  }
+}
+
+spec fn Vault.holds(self, blob: Blob, bytes: [u8]) -> Bool {
+  blob.size == bytes.size and every at in 0..blob.chunk_count() {
+    @chunks.row((blob.id, at)) is some(chunk) and chunk.bytes == piece(bytes, at)
+  }
+}
+
+fn Vault.save_chunks(edit self, blob: Blob, bytes: [u8]) {
+  require blob.size == bytes.size
+  claim @holds(blob, bytes)
+  claim if blob.size > 0 {
+    (old @chunks).row((blob.id, 0)) is none and @chunks.row((blob.id, 0)) is not none
+  }
+
+  claim every place: (Text, Int) {
+    if (old @chunks).row(place) is not none { @chunks.row(place) == (old @chunks).row(place) }
+  }
+
+  for at in 0..blob.chunk_count() {
+    invariant every done in 0..at {
+      @chunks.row((blob.id, done)) is some(chunk) and chunk.bytes == piece(bytes, done)
+    }
+
+    invariant if at > 0 { (old @chunks).row((blob.id, 0)) is none }
+    invariant every place: (Text, Int) {
+      if (old @chunks).row(place) is not none { @chunks.row(place) == (old @chunks).row(place) }
+    }
+
+    @chunks.insert((blob.id, at), Chunk {
+      bytes: bytes[at * chunk_bytes..].first_items(chunk_bytes),
+    })
+  }
 }
 
 // Returns none if the content hasn't arrived. An empty file never has to.
@@ -174,10 +266,16 @@ pub spec fn Vault.is_released(
 
 // Undoes `reserve`, and discards the contents that then have no user.
 pub fn Vault.release(edit self, holder: Str, user: Str, contents: [Content], now: Moment) {
+  claim @loses_nothing_of(old self)
   claim @is_released(old self, holder, user, contents)
   claim if (old self).has_no_user_twice() { @has_no_user_twice() }
 
   for done, content in contents {
+    invariant if (old self).is_whole() { @is_whole() }
+    invariant every key: Key {
+      @slots.row(key) is none or @blob_at(key) == (old self).blob_at(key)
+    }
+
     invariant @is_released(old self, holder, user, contents[..done])
     invariant if (old self).has_no_user_twice() { @has_no_user_twice() }
 
@@ -200,9 +298,19 @@ pub fn Vault.sweep_times(self) -> store.Times<Text> { @discarded.times(it => it.
 
 // Removes some of a discarded blob's chunks, and has it fall due again if any are left.
 pub fn Vault.sweep(edit self, blob_id: Str) {
+  claim @loses_nothing_of(old self)
+
   discarded = @discarded.get(blob_id) else panic("a row that's due is there")
   chunks_left = max(discarded.chunks_left - chunks_per_sweep, 0)
-  for at in chunks_left..discarded.chunks_left { @chunks.remove((blob_id, at)) }
+  for at in chunks_left..discarded.chunks_left {
+    invariant every place: (Text, Int) {
+      (place.0 == blob_id and chunks_left <= place.1 < discarded.chunks_left)
+        or @chunks.row(place) == (old @chunks).row(place)
+    }
+
+    @chunks.remove((blob_id, at))
+  }
+
   if chunks_left == 0 {
     @discarded.remove(blob_id)
   } else {
