@@ -72,6 +72,10 @@ fn create(teacher: Teacher, request: Request, body: Later<NewAssignment>) -> Res
 fn save(edit state: State, edit tx: Tx, title: Title, starter: Kit) -> Text {
   claim if (old state).is_valid() { state.is_valid() }
 
+  // The claims on a plan's labels need this of every stored kit.
+  paths = Set.of(starter.files.map(file => file.path))
+  if paths.size != starter.files.size { panic("a checked kit has no path twice") }
+
   id = state.unused_id(edit tx)
   missing = state.vault.reserve(id, id, starter.to_send().map(file => file.content()))
   state.assignments.insert(id, Assignment { title, missing })

@@ -23,6 +23,7 @@ pub spec fn State.debt(self, id: Str) -> Debt? {
 
 pub spec fn State.has_its_rows(self, id: Str) -> Bool {
   (@assignments.row(id) is none) == (@kits.row(id) is none)
+    and (if @kits.row(id) is some(starter) { listing.has_no_path_twice(starter.files) })
     and (@projects.row(id) is none) == (@left_out.row(id) is none)
     and if opened(@submissions.row(id)) is some(attempt) {
       @assignments.row(id) is none

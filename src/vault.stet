@@ -13,7 +13,7 @@ const chunks_per_sweep = 16
 
 // The fields are private, so that bytes can only be stored under their own checksum.
 pub type Upload { pub readonly content: Content, crc32: u32, bytes: Frozen<List<u8>> }
-  claim @content.size == @bytes.size
+  claim @content.size == @bytes.size and @content == Content.of(@bytes)
 
 pub fn Upload.new(bytes: [u8]) -> Upload {
   Upload { content: Content.of(bytes), crc32: crc.crc32(0, bytes), bytes: Frozen.of(copy bytes) }
