@@ -70,7 +70,6 @@ pub proof fn what_is_handed_in_is_stored(saved: State, id: Text) {
   }
 
   if opened(saved.submissions.row(id)) is some(attempt) {
-    prove saved.has_its_rows(id) and is_recorded(saved.vault, id, saved.debt(id))
     an_open_kit_is_stored(saved, attempt.assignment)
   }
 }

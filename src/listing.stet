@@ -100,18 +100,6 @@ pub fn folders_above(path: Str) -> List<Str> {
 
   var folders: List<Str> = [""]
   for at, byte in path.bytes {
-    invariant every folder in folders {
-      names_a_folder(folder) and path.starts_with(folder) and folder.size <= at
-    }
-
-    invariant every folder: Text {
-      if names_a_folder(folder) and path.starts_with(folder) and folder.size <= at {
-        folders.has(folder)
-      }
-    }
-
-    invariant folders.all_distinct(folder => folder.size)
-
     if byte == '/' { folders.push(path[..at + 1]) }
   }
 
@@ -175,47 +163,15 @@ pub fn below(files: [File], folder: Str) -> [File] {
   }
 
   rest = files[files.partition_point(file => file.path < folder)..]
-  prove every file in files {
-    if file.path.starts_with(folder) { not (file.path < folder) }
-  } by {
-    folder_sorts_first(folder, file.path)
-  }
 
-  prove every file in rest { not (file.path < folder) }
-  prove every i in 0..rest.size {
-    every j in 0..i {
-      rest[j].path.starts_with(folder) or not rest[i].path.starts_with(folder)
-    }
-  } by {
-    folder_stays_together(folder, rest[j].path, rest[i].path)
-  }
-
+  // Whatever sorts between a folder and a path below it is below it too, so its files come first.
+  prove rest.is_partitioned(file => file.path.starts_with(folder))
   rest[..rest.partition_point(file => file.path.starts_with(folder))]
 }
 
 // A folder never ends in the middle of one of a path's characters.
 pub proof fn prefix_strips(path: Str, folder: Str) {
   claim if path.starts_with(folder) { path.is_boundary(folder.size) }
-
-  utf8_match(path, folder, 0)
-}
-
-proof fn folder_sorts_first(folder: [u8], path: [u8]) {
-  claim if path.starts_with(folder) { not path.less(folder) }
-
-  if path.starts_with(folder) { less_past(path, folder, folder.size) }
-}
-
-// Whatever sorts between a folder and a path below it is below it too.
-proof fn folder_stays_together(folder: [u8], between: [u8], path: [u8]) {
-  decreases folder.size
-  claim if path.starts_with(folder) and not between.less(folder) and between.less(path) {
-    between.starts_with(folder)
-  }
-
-  if folder.size > 0 and between.size > 0 and path.size > 0 {
-    folder_stays_together(folder[1..], between[1..], path[1..])
-  }
 }
 
 pub fn is_folder(files: [File], path: Str) -> Bool {

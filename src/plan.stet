@@ -113,7 +113,13 @@ pub fn make(starter: Kit, listed: [File], root: Str) -> Plan {
 
   lookup = starter.lookup()
   var files = List<Included>(), left_out = List<LeftOut>()
-  for file in listed {
+  for done, file in listed {
+    // Each file goes into one list or the other.
+    invariant every earlier in listed[..done] {
+      files.any(kept => is_copy_of(kept, earlier, root))
+        or left_out.any(line => line.path == earlier.path)
+    }
+
     invariant every line in left_out {
       (line.reason is :outside_root) == not line.path.starts_with(root)
     }

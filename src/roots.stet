@@ -58,6 +58,7 @@ pub spec fn fits_best(lookup: Lookup, listed: [File], root: Str) -> Bool {
   }
 }
 
+// Whether this is a candidate with work that lies in no ignored part of another.
 pub spec fn is_open_work(lookup: Lookup, listed: [File], root: Str) -> Bool {
   fit_of(lookup, listed, root) > 0
     and has_work_in(lookup, listed, root)
@@ -105,7 +106,7 @@ pub fn find(starter: Kit, listed: [File]) -> List<Candidate> {
     if stands_out(lookup, listed, root) { result is [only] and only.root == root }
   }
 
-  // If any candidate has work, however poorly it fits, then so does a folder on offer.
+  // If an eligible folder has work, however poorly it fits, then so does a folder on offer.
   claim every root: Text {
     if is_eligible(lookup, listed, root) and has_work_in(lookup, listed, root) {
       result.any(folder => folder.has_work)
@@ -122,6 +123,15 @@ pub fn find(starter: Kit, listed: [File]) -> List<Candidate> {
     prove every folder in all {
       if folder.root == root { is_far_ahead(folder, all) }
     }
+  }
+
+  // No candidate buries such a folder, so it's among the eligible ones.
+  prove every root: Text {
+    if looks_like_the_work(lookup, listed, root) {
+      all.any(folder => folder.root == root and may_be_the_work(folder, all))
+    }
+  } by {
+    prove is_eligible(lookup, listed, root)
   }
 
   offered = shortlist(all)
@@ -205,7 +215,6 @@ fn candidates(lookup: Lookup, listed: [File]) -> List<Candidate> {
   fits = count_fits(lookup, listed)
   roots = fits.keys().sorted()
   with_work = those_with_work(lookup, listed, roots)
-  prove every root: Text { roots.has(root) == fits.has(root) }
   prove every root: Text {
     if fits.has(root) { with_work.has(root) == has_work_in(lookup, listed, root) }
   }
@@ -214,16 +223,7 @@ fn candidates(lookup: Lookup, listed: [File]) -> List<Candidate> {
 
   var found = List<Candidate>()
   for done, root in roots {
-    invariant every folder in found {
-      is_eligible(lookup, listed, folder.root) and is_described(lookup, listed, folder)
-    }
-
-    invariant every earlier in roots[..done] {
-      if is_eligible(lookup, listed, earlier) { found.any(folder => folder.root == earlier) }
-    }
-
     invariant every folder in found { roots[..done].has(folder.root) }
-    invariant found.all_distinct(folder => folder.root)
 
     fit = fits[root]
     burying = candidates_burying(lookup, fits, root)
@@ -233,7 +233,6 @@ fn candidates(lookup: Lookup, listed: [File]) -> List<Candidate> {
     if is_absorbed { continue }
 
     prove if burying.size > 0 { buries(lookup, listed, burying[0], root) }
-    prove burying.is_empty() == not is_buried(lookup, listed, root)
     found.push(Candidate {
       root,
       fit,
@@ -266,15 +265,7 @@ fn count_fits(lookup: Lookup, listed: [File]) -> Map<Text, Int> {
   claim every _, fit in result { fit > 0 }
 
   var fits = Map<Text, Int>()
-  for done, file in listed {
-    invariant every root: Text {
-      (fits.get(root) else 0) == fit_of(lookup, listed[..done], root)
-    }
-
-    invariant every _, fit in fits { fit > 0 }
-
-    count_file(edit fits, lookup, file)
-  }
+  for file in listed { count_file(edit fits, lookup, file) }
 
   fits
 }

@@ -223,10 +223,6 @@ fn Vault.save_chunks(edit self, blob: Blob, bytes: [u8]) {
   }
 
   for at in 0..blob.chunk_count() {
-    invariant every done in 0..at {
-      @chunks.row((blob.id, done)) is some(chunk) and chunk.bytes == piece(bytes, done)
-    }
-
     invariant if at > 0 { (old @chunks).row((blob.id, 0)) is none }
     invariant every place: (Text, Int) {
       if (old @chunks).row(place) is not none { @chunks.row(place) == (old @chunks).row(place) }
@@ -271,7 +267,6 @@ pub fn Vault.release(edit self, holder: Str, user: Str, contents: [Content], now
   claim if (old self).has_no_user_twice() { @has_no_user_twice() }
 
   for done, content in contents {
-    invariant if (old self).is_whole() { @is_whole() }
     invariant every key: Key {
       @slots.row(key) is none or @blob_at(key) == (old self).blob_at(key)
     }

@@ -77,14 +77,6 @@ fn needed_for(stored: Vault, student: Str, project: Project, starter: Kit) -> Li
   var needed = List<Needed>()
   to_send = project.to_send(starter)
   for done, file in to_send {
-    invariant every asked in needed {
-      to_send.any(
-        sent => asks_for(asked, sent.content)
-          and asked.path == sent.path
-          and not stored.has_arrived((student, sent.content))
-      )
-    }
-
     invariant every sent in to_send[..done] {
       stored.has_arrived((student, sent.content))
         or needed.any(asked => asks_for(asked, sent.content))
@@ -114,9 +106,6 @@ pub fn next_step(state: State, viewer: Viewer, id: Str) -> NextStep {
 
   submission = viewer.open(state.submissions.get(id))
   status = status_of(submission.stage)
-  prove if state.is_valid() {
-    state.has_its_rows(id) and is_recorded(state.vault, id, state.debt(id))
-  }
 
   if submission.stage is :choosing_root {
     choices = viewer.open(state.questions.get(id)).choices.map(folder => {
