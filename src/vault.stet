@@ -22,7 +22,12 @@ pub fn Upload.new(bytes: [u8]) -> Upload {
 // Stored bytes. The CRC is kept because a zip needs it before them.
 pub data Blob { id: Text, size: Size, crc32: u32 }
 
-pub fn Blob.chunk_count(self) -> Int { @size.ceil_div(chunk_bytes) }
+pub fn Blob.chunk_count(self) -> Int {
+  // The claims about stored bytes count on this, so it's checked by itself.
+  claim (result - 1) * chunk_bytes < @size <= result * chunk_bytes
+
+  @size.ceil_div(chunk_bytes)
+}
 
 // `users` are the ids of the submissions, or the assignment, that this content is part of. `blob`
 // is none until it has arrived.
