@@ -2,6 +2,7 @@
 
 ## Open questions
 - **Should the student be asked when the only folder on offer is a package?** If they list just `mine/main.js` and `mine/node_modules/p/README.md`, and the kit has a README.md, then only the package has any fit. It has work, so today it's taken with no question, as rule 9 says. The same happens to a package that fits better than an untouched folder around it, if no other candidate has work.
+- **Should a path that's only a danger on Windows be refused?** `C:/a.js` and `a:b` are accepted today, and go into the zip as they are, so a careless unzip program on Windows could write outside its folder. Refusing them would turn away a student whose listing begins with `C:/Users/`, or who has a colon in a name.
 
 ## Rules that must always hold
 1. My mentor gets every included file of mine, byte for byte, at its path below the chosen root.
@@ -26,7 +27,7 @@
 - A starter with files deleted, and none added or changed, counts as untouched. Any file outside it gets the student asked, even one that a pattern would ignore, such as .DS_Store.
 - In the search for the root, `dist/` makes the folder dist an ignored part of a candidate. As in git, `dist/*` only does that to what's inside it, so dist itself can be on offer.
 - Paths are compared with their case, and are stored in Unicode's NFC, so that a Mac's spelling of an Arabic name matches the kit's.
-- A path has at most 1,024 bytes and 64 names, joined by `/`. One that could lead out of its folder gets the whole listing refused, even if it's outside the project.
+- A path has at most 1,024 bytes and 64 names, joined by `/`. One with a backslash, a NUL, or a name that's empty, `.` or `..` gets the whole listing refused, even if it's outside the project.
 - A project that's over a limit is refused whole, before any upload.
 - An assignment has at most 1,000 required paths, and 500 patterns of 256 bytes each.
 - A zip has only files, with no empty folders, links, dates or permissions to run.

@@ -86,19 +86,44 @@ So a folder with under half of the best fit can still be passed over. The reply 
 
 **Ignore patterns** are the lines of a .gitignore at the root, so the last match wins and `!` takes a file back. `required` has exact paths, which no pattern ignores. A project that lacks one is accepted, and flagged to its student and the mentors in `missing_required`.
 
-**Limits.** A listing has at most 100,000 files in 32 MiB of JSON. A project or a kit has at most 10,000 files and 256 MiB, with 32 MiB in one file, not counting what's left out. A student has at most 500 submissions and 1 GiB.
+**Limits.** A listing has at most 100,000 files in 32 MiB of JSON. A project or a kit has at most 10,000 files and 256 MiB, with 32 MiB in one file, not counting what's left out. A student has at most 500 submissions and 1 GiB. Submissions that share thousands of files meet a limit of the store first: after about 190 with the same 10,000 files, the next gets 413 until one is withdrawn.
 
 ## What's proved, and what's only tested
 
-Proved:
-- Given a listing and a root, the planned project has only listed files, each with its listed checksum at its path below the root. So a deleted starter file is never in it.
-- It has every listed file below the root that's required, and every other one that the patterns don't ignore. The included and left-out files add up to the number listed.
-- The files chosen for upload and the starter kit together cover the project. None of them is in the kit, and no two have the same contents.
-- Among the candidate roots, every one that fits best is offered, and so is every one with work and at least half of the best fit that's not in an ignored part of another. An untouched one is never offered alone while another has work in it. Finding the candidates, counting their fit, telling which lie in an ignored part, and never overlooking a candidate's work are only tested.
-- When a listing without a `root` is accepted, its root is the only folder on offer, and either the planned project has an added or changed file, or no listed file is outside it. A student is asked about a single folder only if no work was found in it and a listed file is outside it. Saving that decision and replying with it are only tested.
+The proofs are about calls that finish without a panic, and they trust the store to keep its rows.
+
+**Paths** (src/listing.stet). It's proved that:
+- A path is accepted just when it's within the limits and has no backslash, no NUL, and no name that's empty, `.` or `..`. What's special only on Windows, such as `C:`, isn't checked.
+- An accepted listing has the files that were sent, with their checksums. It has no path twice, and none that's both a file and a folder.
+
+That a good listing is accepted is only tested.
+
+**The root** (src/roots.stet, and `decide` in src/handing_in.stet). For any kit and any accepted listing without a `root`, it's proved that:
+- Each folder on offer has the fit and the work that the listing gives it.
+- Every candidate with the best fit is offered, unless a candidate with work that fits as well ignores it. So is every one with work and at least half of the best fit that's in no ignored part of another.
+- A root is only taken unasked if it's the one folder on offer, and either it has a file that isn't the kit's at that path, or no listed file is outside it.
+- The student isn't asked if one folder has work, is in no ignored part, fits better than every other, and fits over twice as well as every other with work that's in no ignored part. They're asked about a single folder only if it has no work and a listed file is outside it.
+
+Offering the best of the poor fits is only tested, as are saving the decision and replying with it.
+
+**The project and the report** (src/plan.stet, src/report.stet). Given a listing and a root, it's proved that:
+- The project is exactly the listed files below the root that are required or that the patterns don't ignore, each with its checksum at its path. So a deleted starter file is never in it, nor an ignored file that isn't required.
+- Every other listed file is reported as left out, and rightly as either outside the root or ignored.
+- A file is reported as unchanged if the kit has the same one at its path, changed if it has another there, and otherwise added. A starter file is reported as removed, and a required one as missing, just when it isn't listed below the root.
+
+What the patterns match is only tested, here and in the search for the root. So are the words of each reason, and the pattern that it names.
+
+**Handing in** (src/debts.stet, src/vault.stet, src/views.stet). It's proved, whichever routes and sweeps have run, that:
+- A submission with a root is handed in just when the kit or its student has supplied every one of its files, and an assignment opens only once its kit has all arrived.
+- The `needed` list has just the project's files that aren't empty, aren't in the kit, and aren't already stored for that student.
+- An upload's bytes are stored whole, and stay the same for as long as any submission or kit uses them.
+- A zip is only begun for work that's handed in. It's given the project's paths, each with what's stored for its checksum.
 - No route edits a starter kit, a submission's list of files, or a submission that's been handed in. Its student can still withdraw it.
-- A submission's rows are only opened for its student or for a mentor or teacher, given that sign-in is right. The stored bytes aren't covered by that, and are only tested.
 
-Checked at run time, on every upload or change: the bytes have the checksum and size that were listed, only a teacher changes an assignment, and only its student changes a submission.
+The proofs that tie counts to stored files start from an empty store, and nothing checks rows that an earlier version saved. That a needed upload is accepted, reading the bytes back and writing the zip are only tested.
 
-Only tested: the checks on paths, what the patterns mean, storing the bytes and writing the zip, handing in only once every file has arrived, not asking again for what a student has sent, the report, and the quotas. The tests include generated folders, crashes, power losses, disk faults, simultaneous requests, and a classmate trying each route. test/largest.py runs the largest listing and project through the built server.
+**Privacy** (src/access.stet). It's proved that a submission's rows are only opened for its student or for a mentor or teacher, given that sign-in is right. That a classmate can't reach the stored bytes, or learn anything from a reply, is only tested.
+
+**Checked at run time:** an upload has the checksum and size that were listed, only a teacher changes an assignment, and only its student changes a submission. The proofs also lean on checks that a new id is unused, that a kit being saved has no path twice, that a saved listing is sorted, that a submission's assignment is open, and that only its assignment waits for a starter file.
+
+**The tests** also cover the quotas and the other limits. They compare the search for the root, the patterns, and drawn sequences of uploads and withdrawals with plain models. They try crashes, power losses, disk faults, simultaneous requests, and a classmate on each route. On the built server, test/like_git.py compares the patterns with git's own answers, and test/largest.py hands in the largest listing and project.

@@ -74,7 +74,7 @@ pub fn clean_path(given: Str) -> Text {
   path
 }
 
-// A mentor unpacks these paths, so none may lead out of their folder on any system.
+// A mentor unpacks these paths, so none may lead out of their folder. NOTES.md asks about `C:`.
 fn stays_inside(path: Str) -> Bool {
   not path.has('\\')
     and not path.has(0)
