@@ -120,7 +120,7 @@ What the patterns match is only tested, here and in the search for the root. So 
 - A zip is only begun for work that's handed in. It's given the project's paths, each with what's stored for its checksum.
 - No route edits a starter kit, a submission's list of files, or a submission that's been handed in. Its student can still withdraw it.
 
-The proofs that tie counts to stored files start from an empty store, and nothing checks rows that an earlier version saved. That a needed upload is accepted, reading the bytes back and writing the zip are only tested.
+The proofs that tie counts to stored files start from an empty store, and nothing checks rows that an earlier version saved. It's only tested that a valid listing, upload or withdrawal is accepted and carried out. So are reading the bytes back and writing the zip.
 
 **Privacy** (src/access.stet). It's proved that a submission's rows are only opened for its student or for a mentor or teacher, given that sign-in is right. That a classmate can't reach the stored bytes, or learn anything from a reply, is only tested.
 
