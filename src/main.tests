@@ -5,6 +5,7 @@ import tasks
 import server/access_test { Customer }
 import server/request_search
 import server/scenarios { power_loss, start, Reply, TestClient, anonymous, wait }
+import server/scenarios_disk
 import server/two_worlds
 import ./client {
   assignment_body, column, log_in, send_file, send_needed, hand_in, set_quiz, sign_up, unzip,
@@ -792,6 +793,59 @@ test "whatever fails, a listing that's sent again with its idempotency key is sa
     expect omar.get("{quiz}/submissions").int_at("submissions.size") == 1
   })
 }
+
+test "a listing that's sent again with its key shows the submission as it is now" with scenarios {
+  with_server(() => {
+    (quiz, omar) = (set_quiz(log_in("rania")), sign_up("omar"))
+    keyed = omar.with_header("idempotency-key", "first try")
+    asking = submit(keyed, quiz, homework)
+    send_needed(omar, asking, homework)
+    expect submit(keyed, quiz, homework).int_at("needed.size") == 0
+
+    expect omar.delete(address_of(asking)).status() == 204
+    expect submit(keyed, quiz, homework).status() == 404
+  })
+}
+
+test "a kit that's sent again with its key shows the assignment as it is now" with scenarios {
+  with_server(() => {
+    teacher = log_in("rania")
+    (keyed, body) = (teacher.with_header("idempotency-key", "k"), assignment_body([("a", "A")]))
+    quiz = "/assignments/{keyed.post("/assignments", body).text_at("id")}"
+    expect send_file(teacher, quiz, "A").status() == 200
+    expect keyed.post("/assignments", body).body == teacher.get(quiz).body
+  })
+}
+
+// Each new file adds about 1 KB to the reply that asks for it.
+fn with_long_names(count: Size) -> Folder {
+  starter + List.filled_by(count, at => ("{"a".repeat(1_000)}{at}", "{at}"))
+}
+
+test "a listing can be sent again with its key, however long the reply is" with scenarios {
+  with_server(() => {
+    quiz = set_quiz(log_in("rania"))
+    (omar, folder) = (sign_up("omar").with_header("idempotency-key", "k"), with_long_names(1_000))
+    (first, again) = (submit(omar, quiz, folder), submit(omar, quiz, folder))
+    expect again.status() == 201
+    expect again.body == first.body
+  })
+}
+
+test "repeating a short request under new keys stores next to nothing" with scenarios {
+  with_server(() => {
+    omar = sign_up("omar")
+    address = address_of(submit(omar, set_quiz(log_in("rania")), with_long_names(20)))
+    before = stored_bytes()
+    for key in 0..10 {
+      expect choose(omar.with_header("idempotency-key", "{key}"), address, "").status() == 200
+    }
+
+    expect stored_bytes() - before < 10_000
+  })
+}
+
+fn stored_bytes() -> Int { scenarios_disk.disk_store_rows().sum(row => row.value.size) }
 
 test "a withdrawal that races an upload leaves another submission whole" with scenarios {
   with_server(() => {
