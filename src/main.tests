@@ -4,7 +4,7 @@ import json
 import tasks
 import server/access_test { Customer }
 import server/request_search
-import server/scenarios { power_loss, start, Reply, TestClient, anonymous, wait }
+import server/scenarios { power_loss, start, Call, Reply, TestClient, anonymous, wait }
 import server/scenarios_disk
 import server/two_worlds
 import ./client {
@@ -846,6 +846,67 @@ test "repeating a short request under new keys stores next to nothing" with scen
 }
 
 fn stored_bytes() -> Int { scenarios_disk.disk_store_rows().sum(row => row.value.size) }
+
+// The writes made so far, each with the address of the assignment or submission that it's about.
+data History { writes: List<(Call, Text)> = [] }
+
+fn History.keyed(self, client: TestClient) -> TestClient {
+  client.with_header("idempotency-key", "{@writes.size}")
+}
+
+// Returns the address of what it made, which is below `table_path`.
+fn History.post(edit self, client: TestClient, path: Str, body: Str, table_path: Str) -> Text {
+  call = @keyed(client).new_request("POST", path, body)
+  address = "{table_path}/{call.send().text_at("id")}"
+  @writes.push((call, address))
+  address
+}
+
+fn History.put(edit self, client: TestClient, address: Str, part: Str, body: Str) {
+  call = @keyed(client).new_request("PUT", "{address}/{part}", body)
+  expect call.send().status() == 200
+  @writes.push((call, address))
+}
+
+fn History.repeat_all(self, teacher: TestClient) {
+  for (call, address) in @writes {
+    (now, again) = (teacher.get(address), call.send())
+    if now.status() == 404 {
+      expect again.status() == 404
+    } else if again.contains("remaining") {
+      expect again.int_at("remaining") == now.int_at("needed.size")
+    } else {
+      expect again.body == now.body
+    }
+  }
+}
+
+test "any POST or PUT, repeated under its key after any later one, says what's true by then"
+    with scenarios {
+  with_server(() => {
+    (teacher, omar) = (log_in("rania"), sign_up("omar"))
+    var history = History {}
+    quiz = history.post(teacher, "/assignments", assignment_body(), "/assignments")
+    for (_, text) in starter {
+      history.put(teacher, quiz, "files/{Content.of(text).sha256}", text)
+      history.repeat_all(teacher)
+    }
+
+    body = json.object().put("files", client.listed(two_tries)).finish()
+    address = history.post(omar, "{quiz}/submissions", body, "/submissions")
+    history.put(omar, address, "root", `{"root":"a"}`)
+    history.repeat_all(teacher)
+    for text in ["ask()", "3 passed", "<h1>اختبار</h1>"] {
+      history.put(omar, address, "files/{Content.of(text).sha256}", text)
+      history.repeat_all(teacher)
+    }
+
+    expect omar.delete(address).status() == 204
+    history.repeat_all(teacher)
+    expect teacher.get("/assignments").int_at("assignments.size") == 1
+    expect teacher.get("{quiz}/submissions").int_at("submissions.size") == 0
+  })
+}
 
 test "a withdrawal that races an upload leaves another submission whole" with scenarios {
   with_server(() => {
