@@ -71,7 +71,7 @@ Send the token from `/join` or `/login` as `Authorization: Bearer`. A listing is
 | `GET /submissions/:id/report`, `/submissions/:id/project.zip` | its student, mentors | Says what became of each file, or sends the project |
 | `GET /assignments/:id/submissions` | any member | Lists everyone's for a mentor, and a student's own |
 
-Teachers may do all that mentors may. The two lists take `?limit=` and `?from=`, which is the last page's `next`. An upload or a choice of root is safe to repeat, and so is a POST of a listing with an `Idempotency-Key`.
+Teachers may do all that mentors may. The two lists take `?limit=` and `?from=`, which is the last page's `next`. An upload or a choice of root is safe to repeat. So, for a day, is a POST of a listing with the same `Idempotency-Key` and the same bytes. A repeat's reply shows how things stand by then, or is 404 if the submission has been withdrawn.
 
 **The root.** A folder's *fit* is how many of the kit's starter and required paths are below it, whatever those files hold, and one with any is a *candidate*. It has *work* if it would hand in an added or changed file. These candidates are on offer:
 - Those with the best fit.

@@ -12,6 +12,7 @@ import ./roles { Teacher }
 import ./state { Assignment, database, State, Title }
 import ./vault { Upload }
 import ./views { Paging }
+import ./writes
 
 pub fn add_routes(edit router: http.Router<Text>) {
   router.with(intake.for_listings, group => group.write("POST /assignments", create))
@@ -63,10 +64,11 @@ fn create(teacher: Teacher, request: Request, body: Later<NewAssignment>) -> Res
   })
 
   intake.check_size(starter.files.map(file => (file.path[..], file.content())))
-  database.write(request, teacher.caller, (state, tx) => {
-    id = save(edit state, edit tx, new.title, starter)
-    http.json_of(201, view(state, id))
+  id = writes.create(request, teacher.caller, (state, tx) => {
+    save(edit state, edit tx, new.title, starter)
   })
+
+  http.json_of(201, show(teacher.caller, request, id))
 }
 
 fn save(edit state: State, edit tx: Tx, title: Title, starter: Kit) -> Text {
@@ -93,7 +95,7 @@ fn upload(
   body: Later<http.Body>,
 ) -> Response {
   file = intake.read_upload(request, body, sha256)
-  database.write(request, teacher.caller, (state, tx) => {
+  writes.put(request, teacher.caller, (state, tx) => {
     assignment = receive(edit state, edit tx, id, file)
     http.json_of(200, Progress { is_open: assignment.is_open(), remaining: assignment.missing })
   })

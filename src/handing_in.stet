@@ -17,6 +17,7 @@ import ./state { database, is_one_closer, is_recorded, opened, State }
 import ./submission { Question, Stage, Submission }
 import ./vault { Upload }
 import ./views { NextStep, Status }
+import ./writes
 
 pub fn add_routes(edit router: http.Router<Text>) {
   router.with(intake.for_listings, group => {
@@ -184,7 +185,7 @@ fn start(
   new = intake.read_listing(body)
   decision = request.compute(() => decide(starter, new))
 
-  database.write(request, caller, (state, tx) => {
+  saved_id = writes.create(request, caller, (state, tx) => {
     weight = if decision is :ask(question) { quota.question_weight(question) } else { 0 }
     new_id = begin(edit state, edit tx, id, weight)
     match decision {
@@ -192,10 +193,11 @@ fn start(
       :ask(question) => state.questions.insert(new_id, Private(tx.user_id, question))
     }
 
-    viewer = access.writer_for(tx)
-    quota.enforce(state, viewer)
-    http.json_of(201, views.next_step(state, viewer, new_id))
+    quota.enforce(state, access.writer_for(tx))
+    new_id
   })
+
+  http.json_of(201, show(caller, request, saved_id))
 }
 
 data ChosenRoot is Json { root: Text }
@@ -213,7 +215,7 @@ fn choose_root(caller: SignedIn<Text>, request: Request, id: Str, chosen: Chosen
     some(accept(state.kit_of(submission.assignment), listed, root))
   })
 
-  database.write(request, caller, (state, tx) => {
+  writes.put(request, caller, (state, tx) => {
     viewer = access.writer_for(tx)
     submission = viewer.open(state.submissions.get(id))
     if submission.stage is :choosing_root {
@@ -238,7 +240,7 @@ fn upload(
   body: Later<http.Body>,
 ) -> Response {
   file = intake.read_upload(request, body, sha256)
-  database.write(request, caller, (state, tx) => {
+  writes.put(request, caller, (state, tx) => {
     receive(edit state, edit tx, id, file)
     stage = access.writer_for(tx).open(state.submissions.get(id)).stage
     http.json_of(200, Progress { status: views.status_of(stage), remaining: stage.missing() })

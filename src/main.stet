@@ -20,6 +20,7 @@ import ./handing_in
 import ./reviewing
 import ./roles { Role }
 import ./state { database }
+import ./writes
 
 // A submission's rows are only read for its student or a mentor. That takes this claim and those in
 // access.stet. The rules read every student's stage, but show it to nobody.
@@ -49,6 +50,7 @@ fn main() {
 
   http_config = http.Config {
     max_body: 65_536,
+    max_kept_response: writes.max_stored_reply_bytes,
     staff_role: Role.mentor.rank,
     logged_params: ["id"],
   }
