@@ -12,14 +12,18 @@ import server/members
 import server/private_rows
 import server/saved_state
 import server/saved_state_disk
+import server/slots
 import ./access
 import ./accounts
 import ./assignments
 import ./downloads
 import ./handing_in
+import ./plan
 import ./reviewing
 import ./roles { Role }
+import ./roots
 import ./state { database }
+import ./vault
 import ./writes
 
 // A submission's rows are only read for its student or a mentor. That takes this claim and those in
@@ -29,6 +33,13 @@ claim never uses private_rows.read_as except [
   access.writer_for,
   state.State.rules,
 ]
+
+// A short request can ask for seconds of this work, so only so much of it may run at once.
+claim before roots.find inside slots.run_when_free { true }
+claim before plan.make inside slots.run_when_free { true }
+claim before handing_in.begin inside slots.run_when_free { true }
+claim before handing_in.save_plan inside slots.run_when_free { true }
+claim before vault.Vault.release inside slots.run_when_free { true }
 
 fn add_routes(edit router: http.Router<Text>) {
   accounts.add_routes(edit router)
