@@ -33,3 +33,4 @@
 - A zip has only files, with no empty folders, links, dates or permissions to run.
 - Each submission counts toward the quota for its listing and for all of its files that the kit lacks, even those that it shares with another.
 - A teacher can't change another teacher's role, or their own.
+- A student's listings, choices, uploads and withdrawals are handled one at a time, once each has arrived. One that waits 20 s behind their others gets 429, and may be sent again.

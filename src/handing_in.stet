@@ -15,6 +15,7 @@ import ./quota
 import ./roots
 import ./state { database, is_one_closer, is_recorded, opened, State }
 import ./submission { Question, Stage, Submission }
+import ./turns { in_turn }
 import ./vault { Upload }
 import ./views { NextStep, Status }
 import ./writes
@@ -180,52 +181,56 @@ fn start(
   id: Str,
   body: Later<NewSubmission>,
 ) -> Response {
-  // An open assignment never changes, so the long work can be done before other writers wait.
-  starter = database.read(request, state => state.open_kit(id))
-  new = intake.read_listing(body)
-  decision = request.compute(() => decide(starter, new))
+  in_turn(caller.id, () => {
+    // An open assignment never changes, so the long work can be done before other writers wait.
+    starter = database.read(request, state => state.open_kit(id))
+    new = intake.read_listing(body)
+    decision = request.compute(() => decide(starter, new))
 
-  saved_id = writes.create(request, caller, (state, tx) => {
-    weight = if decision is :ask(question) { quota.question_weight(question) } else { 0 }
-    new_id = begin(edit state, edit tx, id, weight)
-    match decision {
-      :accepted(made) => save_plan(edit state, tx, new_id, made)
-      :ask(question) => state.questions.insert(new_id, Private(tx.user_id, question))
-    }
+    saved_id = writes.create(request, caller, (state, tx) => {
+      weight = if decision is :ask(question) { quota.question_weight(question) } else { 0 }
+      new_id = begin(edit state, edit tx, id, weight)
+      match decision {
+        :accepted(made) => save_plan(edit state, tx, new_id, made)
+        :ask(question) => state.questions.insert(new_id, Private(tx.user_id, question))
+      }
 
-    quota.enforce(state, access.writer_for(tx))
-    new_id
+      quota.enforce(state, access.writer_for(tx))
+      new_id
+    })
+
+    http.json_of(201, show(caller, request, saved_id))
   })
-
-  http.json_of(201, show(caller, request, saved_id))
 }
 
 data ChosenRoot is Json { root: Text }
 
 // Any folder in the listing may be chosen, and not only those that were offered.
 fn choose_root(caller: SignedIn<Text>, request: Request, id: Str, chosen: ChosenRoot) -> Response {
-  root = named_root(chosen.root)
-  planned: Plan? = database.read(request, state => {
-    viewer = access.viewer_for(state, caller, id)
-    submission = viewer.open(state.submissions.get(id))
-    if submission.stage is not :choosing_root { return none }
+  in_turn(caller.id, () => {
+    root = named_root(chosen.root)
+    planned: Plan? = database.read(request, state => {
+      viewer = access.viewer_for(state, caller, id)
+      submission = viewer.open(state.submissions.get(id))
+      if submission.stage is not :choosing_root { return none }
 
-    listed = viewer.open(state.questions.get(id)).listed
-    if not listed.map(file => file.path[..]).is_sorted() { panic("a saved listing is sorted") }
-    some(accept(state.kit_of(submission.assignment), listed, root))
-  })
+      listed = viewer.open(state.questions.get(id)).listed
+      if not listed.map(file => file.path[..]).is_sorted() { panic("a saved listing is sorted") }
+      some(accept(state.kit_of(submission.assignment), listed, root))
+    })
 
-  writes.put(request, caller, (state, tx) => {
-    viewer = access.writer_for(tx)
-    submission = viewer.open(state.submissions.get(id))
-    if submission.stage is :choosing_root {
-      save_plan(edit state, tx, id, planned else panic("a root is never unchosen"))
-      quota.enforce(state, viewer)
-    } else if viewer.open(state.projects.get(id)).root != root {
-      fail error.conflict("this submission already has another root", code: "root_is_chosen")
-    }
+    writes.put(request, caller, (state, tx) => {
+      viewer = access.writer_for(tx)
+      submission = viewer.open(state.submissions.get(id))
+      if submission.stage is :choosing_root {
+        save_plan(edit state, tx, id, planned else panic("a root is never unchosen"))
+        quota.enforce(state, viewer)
+      } else if viewer.open(state.projects.get(id)).root != root {
+        fail error.conflict("this submission already has another root", code: "root_is_chosen")
+      }
 
-    http.json_of(200, views.next_step(state, viewer, id))
+      http.json_of(200, views.next_step(state, viewer, id))
+    })
   })
 }
 
@@ -239,11 +244,13 @@ fn upload(
   sha256: Str,
   body: Later<http.Body>,
 ) -> Response {
-  file = intake.read_upload(request, body, sha256)
-  writes.put(request, caller, (state, tx) => {
-    receive(edit state, edit tx, id, file)
-    stage = access.writer_for(tx).open(state.submissions.get(id)).stage
-    http.json_of(200, Progress { status: views.status_of(stage), remaining: stage.missing() })
+  in_turn(caller.id, () => {
+    file = intake.read_upload(request, body, sha256)
+    writes.put(request, caller, (state, tx) => {
+      receive(edit state, edit tx, id, file)
+      stage = access.writer_for(tx).open(state.submissions.get(id)).stage
+      http.json_of(200, Progress { status: views.status_of(stage), remaining: stage.missing() })
+    })
   })
 }
 
@@ -280,9 +287,11 @@ fn show(caller: SignedIn<Text>, request: Request, id: Str) -> NextStep {
 }
 
 fn withdraw(caller: SignedIn<Text>, request: Request, id: Str) -> Response {
-  database.write(request, caller, (state, tx) => {
-    remove(edit state, tx, id)
-    http.empty(204)
+  in_turn(caller.id, () => {
+    database.write(request, caller, (state, tx) => {
+      remove(edit state, tx, id)
+      http.empty(204)
+    })
   })
 }
 

@@ -39,6 +39,7 @@ claim before roots.find inside slots.run_when_free { true }
 claim before plan.make inside slots.run_when_free { true }
 claim before handing_in.begin inside slots.run_when_free { true }
 claim before handing_in.save_plan inside slots.run_when_free { true }
+claim before handing_in.receive inside slots.run_when_free { true }
 claim before vault.Vault.release inside slots.run_when_free { true }
 
 fn add_routes(edit router: http.Router<Text>) {

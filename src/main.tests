@@ -373,6 +373,26 @@ test "an upload may take many minutes on a slow phone" with scenarios {
   })
 }
 
+test "a slow listing or upload doesn't hold up its student's other requests" with scenarios {
+  with_server(() => {
+    (quiz, omar) = (set_quiz(log_in("rania")), sign_up("omar"))
+    text = "a".repeat(100_000)
+    folder = with_long_names(100) + [("big", text)]
+    address = address_of(submit(omar, quiz, folder))
+    slow = omar.with_slow_body(5m).with_timeout(10m)
+    statuses = tasks.map_index(3, at => match at {
+      0 => submit(slow, quiz, folder).status()
+      1 => send_file(slow, address, text).status()
+      else => {
+        wait(5s)
+        send_file(omar.with_timeout(1s), address, "0").status()
+      }
+    })
+
+    expect statuses == [201, 200, 200]
+  })
+}
+
 fn appoint_mentor(teacher: TestClient, name: Str) -> TestClient {
   mentor = sign_up(name)
   expect teacher.put("/members/{name}/role", `{"role":"mentor"}`).status() == 204
