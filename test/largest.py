@@ -2,6 +2,7 @@
 """Hands in the largest project that the limits allow to the built server, kills the server, and
 reads the project back with a zip reader that isn't ours."""
 import contextlib
+import gzip
 import io
 import random
 import time
@@ -67,6 +68,10 @@ try:
         as_json = {"content-type": "application/json"}
         needed = call(omar, "PUT", f"{submission}/root", '{"root":"b"}', 200, as_json)["needed"]
         assert len(needed) == 208
+    with timed("upload a file of 32 MiB that gzip makes longer"):
+        film = next(file for file in needed if file["size"] == 32 * MIB)
+        packed = gzip.compress(project[film["path"]], 1)
+        call(omar, "PUT", f"{submission}/files/{film['sha256']}", packed, 200, {"content-encoding": "gzip"})
     with timed("upload the files"):
         upload(omar, submission, needed, project)
 
