@@ -86,7 +86,7 @@ So a folder with under half of the best fit can still be passed over. The reply 
 
 **Ignore patterns** are the lines of a .gitignore at the root, so the last match wins and `!` takes a file back. `required` has exact paths, which no pattern ignores. A project that lacks one is accepted, and flagged to its student and the mentors in `missing_required`.
 
-**Limits.** A listing has at most 100,000 files in 32 MiB of JSON. A project or a kit has at most 10,000 files and 256 MiB, with 32 MiB in one file, not counting what's left out. A student has at most 500 submissions and 1 GiB. Submissions that share thousands of files meet a limit of the store first: after about 190 with the same 10,000 files, the next gets 413 until one is withdrawn.
+**Limits.** A listing has at most 100,000 files in 32 MiB of JSON. A project or a kit has at most 10,000 files and 256 MiB, with 32 MiB in one file, not counting what's left out. Those are sizes before any gzip. A student has at most 500 submissions and 1 GiB. Submissions that share thousands of files meet a limit of the store first: after about 190 with the same 10,000 files, the next gets 413 until one is withdrawn.
 
 ## What's proved, and what's only tested
 

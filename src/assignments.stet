@@ -57,8 +57,13 @@ fn view(state: State, id: Str) -> AssignmentView {
   }
 }
 
-fn create(teacher: Teacher, request: Request, body: Later<NewAssignment>) -> Response {
-  new = intake.read_listing(body)
+fn create(
+  teacher: Teacher,
+  request: Request,
+  raw: Later<http.Body>,
+  body: Later<NewAssignment>,
+) -> Response {
+  new = intake.read_listing(raw, body)
   starter = request.compute(() => {
     kit.checked(new.starter, new.required, new.ignore) catch e { fail intake.refusal(e) }
   })

@@ -179,12 +179,13 @@ fn start(
   caller: SignedIn<Text>,
   request: Request,
   id: Str,
+  raw: Later<http.Body>,
   body: Later<NewSubmission>,
 ) -> Response {
   in_turn(caller.id, () => {
     // An open assignment never changes, so the long work can be done before other writers wait.
     starter = database.read(request, state => state.open_kit(id))
-    new = intake.read_listing(body)
+    new = intake.read_listing(raw, body)
     decision = request.compute(() => decide(starter, new))
 
     saved_id = writes.create(request, caller, (state, tx) => {

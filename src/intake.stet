@@ -15,8 +15,16 @@ const max_project_files = 10_000
 
 const max_listing_bytes = 32 << 20
 
-pub const for_listings = http.Options { max_body: max_listing_bytes, cpu: 10s, memory: 768 << 20 }
-pub const for_files = http.Options { max_body: max_file_bytes, cpu: 10s }
+// The limits are on what a body unpacks to. Gzip adds a little to what it can't shorten.
+fn with_room_for_gzip(size: Int) -> Int { size + size / 100 }
+
+pub const for_listings = http.Options {
+  max_body: with_room_for_gzip(max_listing_bytes),
+  cpu: 10s,
+  memory: 768 << 20,
+}
+
+pub const for_files = http.Options { max_body: with_room_for_gzip(max_file_bytes), cpu: 10s }
 
 // A file that has yet to be uploaded.
 pub data Needed is Json { path: Text, size: Size, sha256: Text }
@@ -47,14 +55,26 @@ pub fn check_size(files: [(Str, Content)]) {
   }
 }
 
+// The library only checks this of a body that's gzipped.
+fn check_unpacked(body: http.Body, max_bytes: Int) {
+  if body.bytes.size > max_bytes {
+    fail error.new(413, "the request is too large", code: "too_large")
+  }
+}
+
 // A listing or a file may be sent with `content-encoding: gzip`.
-pub fn read_listing<T: http.Input + Owned + Copy>(body: Later<T>) -> T {
+pub fn read_listing<T: http.Input + Owned + Copy>(raw: Later<http.Body>, body: Later<T>) -> T {
+  compression.with_decompressed_body(raw, max_listing_bytes, given => {
+    check_unpacked(given, max_listing_bytes)
+  })
+
   compression.with_decompressed_body(body, max_listing_bytes, given => given)
 }
 
 // Returns the body, if it's the file with this checksum.
 pub fn read_upload(request: Request, body: Later<http.Body>, sha256: Str) -> Upload {
   upload = compression.with_decompressed_body(body, max_file_bytes, given => {
+    check_unpacked(given, max_file_bytes)
     request.compute(() => Upload(given.bytes))
   })
 

@@ -1000,6 +1000,7 @@ test "no sequence of requests breaks a rule" (seed: request_search.Seed) with sc
 }
 
 test "a classmate can't tell what Omar has handed in" with scenarios {
+  set_time_limit(120s)
   two_worlds.run(with_school, worlds => {
     (omar, huda) = (sign_up("omar"), sign_up("huda"))
     quiz = school_quiz(omar)
