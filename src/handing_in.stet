@@ -158,6 +158,9 @@ fn decide(starter: Kit, new: NewSubmission) -> Decision {
       }
   }
 
+  // It keeps the whole listing, since any folder in it may be chosen.
+  claim if succeeds and result is :ask(question) { question.listed == listing.checked(new.files) }
+
   listed = listing.checked(new.files) catch e { fail intake.refusal(e) }
   if listed.is_empty() {
     fail error.bad_request("the listing has no files", code: "empty_listing")

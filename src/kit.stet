@@ -15,6 +15,16 @@ pub fn checked(given_files: [File], given_required: [Text], given_ignore: [Patte
       and every path in result.required { listing.is_safe(path) }
   }
 
+  claim if succeeds {
+    every path in result.required { given_required.any(given => path == unicode.nfc_spec(given)) }
+  }
+
+  // The last match wins, so the patterns keep their order, and one that's repeated stays.
+  claim if succeeds {
+    result.ignore.size == given_ignore.size
+      and every at, given in given_ignore { result.ignore[at] == unicode.nfc_spec(given) }
+  }
+
   files = listing.checked(given_files)
 
   var required = given_required.map(path => listing.clean_path(path)).sorted()
