@@ -1,8 +1,11 @@
 # Notes
 
 ## Open questions
-- **Should the student be asked when the only folder on offer is a package?** If they list just `mine/main.js` and `mine/node_modules/p/README.md`, and the kit has a README.md, then only the package has any fit. It has work, so today it's taken with no question, as rule 9 says. The same happens to a package that fits better than an untouched folder around it, if no other candidate has work.
-- **Should a path that's only a danger on Windows be refused?** `C:/a.js` and `a:b` are accepted today, and go into the zip as they are, so a careless unzip program on Windows could write outside its folder. Refusing them would turn away a student whose listing begins with `C:/Users/`, or who has a colon in a name.
+- **Should the student be asked when the only folder on offer is a package?** Say `app.py` is required, `venv/` is ignored, and they named theirs `hw/App.py`. Then only `hw/venv/lib/site-packages/flask/` has any fit, and it's taken with no question. So is a package that fits better than an untouched folder around it. We could ask whenever the patterns would ignore the root's own path. That bends rule 9 for a student who really works in a folder such as `tmp/`.
+- **Should one stray file stop a starter from counting as untouched?** If `starter/` has gained a `package-lock.json` that no pattern ignores, and the work is in `mine/main.js`, then `starter/` is taken with no question. We could ask whenever no starter file has changed and files lie outside. That bends rule 9 where the homework is only to add files.
+- **Should a path that's only a danger on the mentor's machine be refused?** These go into the zip as they are: `C:/a.js` and `.. /a.js`, which a careless unzip program on Windows could write outside its folder; names that differ only in case or by a control character, where one may overwrite the other; and `.git/config`, unless a pattern ignores it. Refusing them only inside the project would spare a listing that begins with `C:/Users/`, but would turn away some honest projects.
+- **Should a teacher be able to shut a member out?** Anyone may join, as often as they like, and with a name that looks like a classmate's. Each account has its own 1 GiB and its own turn, so many of them could fill the disk or slow the class. No route removes a member or their work, or resets a password.
+- **Must all 500 submissions fit when they share thousands of files?** README.md's limits say what happens today. Curing it takes a new stored layout, with a migration.
 
 ## Rules that must always hold
 1. My mentor gets every included file of mine, byte for byte, at its path below the chosen root.

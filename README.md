@@ -86,7 +86,7 @@ So a folder with under half of the best fit can still be passed over. The reply 
 
 **Ignore patterns** are the lines of a .gitignore at the root, so the last match wins and `!` takes a file back. `required` has exact paths, which no pattern ignores. A project that lacks one is accepted, and flagged to its student and the mentors in `missing_required`.
 
-**Limits.** A listing has at most 100,000 files in 32 MiB of JSON. A project or a kit has at most 10,000 files and 256 MiB, with 32 MiB in one file, not counting what's left out. Those are sizes before any gzip. A student has at most 500 submissions and 1 GiB. Submissions that share thousands of files meet a limit of the store first: after about 190 with the same 10,000 files, the next gets 413 until one is withdrawn.
+**Limits.** A listing has at most 100,000 files in 32 MiB of JSON. A project or a kit has at most 10,000 files and 256 MiB, with 32 MiB in one file, not counting what's left out. Those are sizes before any gzip. A student has at most 500 submissions and 1 GiB. Submissions that share thousands of files meet a limit of the store first: after about 190 with the same 10,000 files, the next gets 413 until one is withdrawn. Withdrawing a large one that shares its files with some 400 smaller ones can get 413 too, until some of those have gone. Reading one of the largest listings takes about 500 MB of memory, and if several students' don't fit at once, some get 500 or 503.
 
 ## What's proved, and what's only tested
 
@@ -104,14 +104,14 @@ That a good listing is accepted is only tested.
 - A root is only taken unasked if it's the one folder on offer, and either it has a file that isn't the kit's at that path, or no listed file is outside it.
 - The student isn't asked if one folder has work, is in no ignored part, fits better than every other, and fits over twice as well as every other with work that's in no ignored part. They're asked about a single folder only if it has no work and a listed file is outside it.
 
-Offering the best of the poor fits is only tested, as are saving the decision and replying with it.
+Offering the best of the poor fits is only tested, as are saving the decision, replying with it, and carrying out the student's choice.
 
 **The project and the report** (src/plan.stet, src/report.stet). Given a listing and a root, it's proved that:
 - The project is exactly the listed files below the root that are required or that the patterns don't ignore, each with its checksum at its path. So a deleted starter file is never in it, nor an ignored file that isn't required.
 - Every other listed file is reported as left out, and rightly as either outside the root or ignored.
 - A file is reported as unchanged if the kit has the same one at its path, changed if it has another there, and otherwise added. A starter file is reported as removed, and a required one as missing, just when it isn't listed below the root.
 
-What the patterns match is only tested, here and in the search for the root. So are the words of each reason, and the pattern that it names.
+It's also proved that a checked kit has just the teacher's required paths, and their patterns in order. What the patterns match is only tested, here and in the search for the root. So are the words of each reason, and the pattern that it names.
 
 **Handing in** (src/debts.stet, src/vault.stet, src/views.stet). It's proved, whichever routes and sweeps have run, that:
 - A submission with a root is handed in just when the kit or its student has supplied every one of its files, and an assignment opens only once its kit has all arrived.
@@ -120,10 +120,10 @@ What the patterns match is only tested, here and in the search for the root. So 
 - A zip is only begun for work that's handed in. It's given the project's paths, each with what's stored for its checksum.
 - No route edits a starter kit, a submission's list of files, or a submission that's been handed in. Its student can still withdraw it.
 
-The proofs that tie counts to stored files start from an empty store, and nothing checks rows that an earlier version saved. It's only tested that a valid listing, upload or withdrawal is accepted and carried out. So are reading the bytes back and writing the zip.
+The proofs that tie counts to stored files start from an empty store, and nothing checks rows that an earlier version saved. It's only tested that a valid listing, upload or withdrawal is accepted and carried out. So are a repeat's reply, reading the bytes back and writing the zip.
 
 **Privacy** (src/access.stet). It's proved that a submission's rows are only opened for its student or for a mentor or teacher, given that sign-in is right. That a classmate can't reach the stored bytes, or learn anything from a reply, is only tested.
 
 **Checked at run time:** an upload has the checksum and size that were listed, only a teacher changes an assignment, and only its student changes a submission. The proofs also lean on checks that a new id is unused, that a kit being saved has no path twice, that a saved listing is sorted, that a submission's assignment is open, and that only its assignment waits for a starter file.
 
-**The tests** also cover the quotas and the other limits. They compare the search for the root, the patterns, and drawn sequences of uploads and withdrawals with plain models. They try crashes, power losses, disk faults, simultaneous requests, and a classmate on each route. On the built server, test/like_git.py compares the patterns with git's own answers, and test/largest.py hands in the largest listing and project.
+**The tests** also cover the quotas and the other limits. They compare the search for the root, the patterns, and drawn sequences of uploads and withdrawals with plain models. They try crashes, power losses, disk faults, simultaneous requests, and a classmate on each route. On the built server, test/like_git.py compares the patterns with git's own answers, test/largest.py hands in the largest listing and project, test/body_limits.py tries the largest bodies with and without gzip, and test/crowding.py checks that one student's listings don't hold up their classmates'.
