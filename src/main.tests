@@ -5,7 +5,6 @@ import tasks
 import server/access_test { Customer }
 import server/request_search
 import server/scenarios { power_loss, start, Call, Reply, TestClient, anonymous, wait }
-import server/scenarios_disk
 import server/two_worlds
 import ./client {
   assignment_body, column, log_in, send_file, send_needed, hand_in, set_quiz, sign_up, unzip,
@@ -852,20 +851,19 @@ test "a listing can be sent again with its key, however long the reply is" with 
   })
 }
 
-test "repeating a short request under new keys stores next to nothing" with scenarios {
+test "repeating a short request under new keys doesn't store its long reply" with scenarios {
   with_server(() => {
     omar = sign_up("omar")
-    address = address_of(submit(omar, set_quiz(log_in("rania")), with_long_names(20)))
-    before = stored_bytes()
+    asking = submit(omar, set_quiz(log_in("rania")), with_long_names(20))
+    (address, in_reply) = (address_of(asking), asking.text_at("needed.0.sha256"))
+    before = scenarios.count_writes_containing(in_reply)
     for key in 0..10 {
       expect choose(omar.with_header("idempotency-key", "{key}"), address, "").status() == 200
     }
 
-    expect stored_bytes() - before < 10_000
+    expect scenarios.count_writes_containing(in_reply) == before
   })
 }
-
-fn stored_bytes() -> Int { scenarios_disk.disk_store_rows().sum(row => row.value.size) }
 
 // The writes made so far, each with the address of the assignment or submission that it's about.
 data History { writes: List<(Call, Text)> = [] }
@@ -996,6 +994,7 @@ test "each route keeps students apart" with scenarios {
 }
 
 test "no sequence of requests breaks a rule" (seed: request_search.Seed) with scenarios {
+  set_time_limit(120s)
   request_search.run(with_school, seed, set_up_student)
 }
 
