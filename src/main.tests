@@ -12,6 +12,7 @@ import ./client {
 }
 import ./listing { Content }
 import ./samples { Folder, homework, inside, starter }
+import ./ignoring
 
 fn with_server(scene: fn()) {
   scenarios.run(main, settings: ["TEACHER_NAME=rania", "TEACHER_PASSWORD=rania password"], scene)
@@ -1010,5 +1011,58 @@ test "a classmate can't tell what Omar has handed in" with scenarios {
       outsiders: [huda, anonymous()],
       () => omar.get(hand_in(omar, quiz, homework)),
     )
+  })
+}
+
+fn set_app(
+  teacher: TestClient,
+  required: [Text] = ["app.py"],
+  ignore: [ignoring.Pattern] = ["venv/", "tmp/"],
+) -> Text {
+  client.set_assignment(teacher, [("app.py", "# TODO")], required, ignore)
+}
+
+// Each file has new contents of its own.
+fn written(paths: [Str]) -> Folder { paths.map(path => (copy path, "in {path}")) }
+
+const flask = "hw/venv/lib/site-packages/flask/"
+
+test "a package isn't taken unasked, even if it's the only folder on offer" with scenarios {
+  with_server(() => {
+    omar = sign_up("omar")
+    asked = submit(omar, set_app(log_in("rania")), written(["hw/App.py", "{flask}app.py"]))
+    expect choices_in(asked) == [(flask, 1, true)] and asked.int_at("needed.size") == 0
+
+    power_loss()
+    start([])
+    expect omar.get(address_of(asked)).body == asked.body
+
+    chosen = choose(omar, address_of(asked), "hw/")
+    expect column(chosen, "needed", "path") == ["App.py"]
+    expect chosen.json_at("project.missing_required") == `["app.py"]`
+  })
+}
+
+test "a student who works in an ignored folder chooses it, or names it" with scenarios {
+  with_server(() => {
+    (app, omar) = (set_app(log_in("rania")), sign_up("omar"))
+    folder = written(["tmp/hw/app.py"])
+    asked = submit(omar, app, folder)
+    expect choices_in(asked) == [("tmp/hw/", 1, true)]
+
+    body = json.object().put("files", client.listed(folder)).put("root", "tmp/hw/").finish()
+    named = omar.post("{app}/submissions", body)
+    for reply in [named, choose(omar, address_of(asked), "tmp/hw/")] {
+      expect reply.text_at("status") == "uploading"
+        and column(reply, "needed", "path") == ["app.py"]
+    }
+  })
+}
+
+test "a package inside the project raises no question" with scenarios {
+  with_server(() => {
+    folder = written(["hw/app.py", "hw/venv/flask/app.py"])
+    expect submit(sign_up("omar"), set_app(log_in("rania")), folder).text_at("project.root")
+      == "hw/"
   })
 }
