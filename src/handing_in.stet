@@ -120,6 +120,11 @@ fn decide(starter: Kit, new: NewSubmission) -> Decision {
     roots.find(starter, listing.checked(new.files)) is [only] and only.root == taken.project.root
   }
 
+  // Nor if the patterns would ignore it, as they would someone else's package.
+  claim if succeeds and new.root is none and result is :accepted(taken) {
+    not roots.is_ignored(starter.lookup(), taken.project.root)
+  }
+
   // It's never taken over another folder that ties with it, or that looks like the work.
   claim if succeeds and new.root is none and result is :accepted(taken) {
     (lookup, files) = (starter.lookup(), listing.checked(new.files))

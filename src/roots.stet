@@ -25,6 +25,16 @@ pub spec fn has_work_in(lookup: Lookup, listed: [File], root: Str) -> Bool {
   listed.any(file => lookup.is_work(file, root))
 }
 
+// Whether the patterns would ignore this folder, read from any folder above it, candidate or not.
+pub spec fn is_ignored(lookup: Lookup, root: Str) -> Bool {
+  any outer: Text {
+    listing.names_a_folder(outer)
+      and outer != root
+      and root.strip_prefix(outer) is some(part)
+      and lookup.rules.ignores(part)
+  }
+}
+
 // Whether `outer` is a candidate that would ignore the folder `root`.
 pub spec fn buries(lookup: Lookup, listed: [File], outer: Str, root: Str) -> Bool {
   fit_of(lookup, listed, outer) > 0
