@@ -1,7 +1,6 @@
 # Notes
 
 ## Open questions
-- **Should the student be asked when the only folder on offer is a package?** Say `app.py` is required, `venv/` is ignored, and they named theirs `hw/App.py`. Then only `hw/venv/lib/site-packages/flask/` has any fit, and it's taken with no question. So is a package that fits better than an untouched folder around it. We could ask whenever the patterns would ignore the root's own path. That bends rule 9 for a student who really works in a folder such as `tmp/`.
 - **Should one stray file stop a starter from counting as untouched?** If `starter/` has gained a `package-lock.json` that no pattern ignores, and the work is in `mine/main.js`, then `starter/` is taken with no question. We could ask whenever no starter file has changed and files lie outside. That bends rule 9 where the homework is only to add files.
 - **Should a path that's only a danger on the mentor's machine be refused?** These go into the zip as they are: `C:/a.js` and `.. /a.js`, which a careless unzip program on Windows could write outside its folder; names that differ only in case or by a control character, where one may overwrite the other; and `.git/config`, unless a pattern ignores it. Refusing them only inside the project would spare a listing that begins with `C:/Users/`, but would turn away some honest projects.
 - **Should a teacher be able to shut a member out?** Anyone may join, as often as they like, and with a name that looks like a classmate's. Each account has its own 1 GiB and its own turn, so many of them could fill the disk or slow the class. No route removes a member or their work, or resets a password.
@@ -16,8 +15,9 @@
 6. My work counts as handed in only once all of it is stored, and then it doesn't change.
 7. No other student can see or change my work.
 8. If two folders both hold work and both look like the assignment, I'm asked which is my project. README.md's rule for what's on offer says which folders look like it.
-9. If only one folder looks like the assignment and my work is in it, I'm not asked.
+9. If only one folder looks like the assignment and my work is in it, I'm not asked, unless the patterns would ignore that folder.
 10. An untouched starter is never handed in for me, unasked, while I've listed files outside it.
+11. A folder that the patterns would ignore is never taken as my project unless I choose it.
 
 ## Other rules
 - An assignment can't be edited or deleted. To correct one, the teacher sets another.

@@ -80,7 +80,7 @@ Teachers may do all that mentors may. The two lists take `?limit=` and `?from=`,
 
 A folder that a candidate with work ignores is never on offer, unless it fits better than that one.
 
-The student is asked if there's more than one folder on offer, or none. They're also asked if the one folder on offer has no work and the listing has any file outside it. That folder is then the only choice shown, but they may choose any folder in the listing. Otherwise the one on offer is the root.
+The student is asked if there's more than one folder on offer, or none. They're also asked if the patterns would ignore the one folder on offer, read from any folder above it, the top of the listing included. And they're asked if it has no work and the listing has any file outside it. That folder is then the only choice shown, but they may choose any folder in the listing. Otherwise the one on offer is the root.
 
 So a folder with under half of the best fit can still be passed over. The reply shows which root was taken, and if it's wrong, the student sends the listing again and names the right one with `root`.
 
@@ -101,8 +101,8 @@ That a good listing is accepted is only tested.
 **The root** (src/roots.stet, and `decide` in src/handing_in.stet). For any kit and any accepted listing without a `root`, it's proved that:
 - Each folder on offer has the fit and the work that the listing gives it.
 - Every candidate with the best fit is offered, unless a candidate with work that fits as well ignores it. So is every one with work and at least half of the best fit that's in no ignored part of another.
-- A root is only taken unasked if it's the one folder on offer, and either it has a file that isn't the kit's at that path, or no listed file is outside it.
-- The student isn't asked if one folder has work, is in no ignored part, fits better than every other, and fits over twice as well as every other with work that's in no ignored part. They're asked about a single folder only if it has no work and a listed file is outside it.
+- A root is only taken unasked if it's the one folder on offer, the patterns wouldn't ignore it from any folder above it, and either it has a file that isn't the kit's at that path, or no listed file is outside it.
+- The student isn't asked if one folder has work, wouldn't be ignored from any folder above it, fits better than every other, and fits over twice as well as every other with work that's in no ignored part. They're asked about a single folder only if it would be ignored, or if it has no work and a listed file is outside it.
 
 Offering the best of the poor fits is only tested, as are saving the decision, replying with it, and carrying out the student's choice.
 

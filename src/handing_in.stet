@@ -135,11 +135,11 @@ fn decide(starter: Kit, new: NewSubmission) -> Decision {
     }
   }
 
-  // If one folder stands out, the student isn't asked.
+  // If one folder stands out, and the patterns wouldn't ignore it, the student isn't asked.
   claim if succeeds and new.root is none {
     (lookup, files) = (starter.lookup(), listing.checked(new.files))
     every root: Text {
-      if roots.stands_out(lookup, files, root) {
+      if roots.stands_out(lookup, files, root) and not roots.is_ignored(lookup, root) {
         result is :accepted(taken) and taken.project.root == root
       }
     }
@@ -155,11 +155,14 @@ fn decide(starter: Kit, new: NewSubmission) -> Decision {
     taken == plan.make(starter, listing.checked(new.files), taken.project.root)
   }
 
-  // A question has all that's on offer. If that's one folder, it has no work and a file outside it.
+  // A question has all that's on offer. If that's one folder, then either the patterns would
+  // ignore it, or it has no work and a file outside it.
   claim if succeeds and result is :ask(question) {
     question.choices == roots.find(starter, listing.checked(new.files))
       and if question.choices is [only] {
-        not only.has_work and question.listed.any(file => not file.path.starts_with(only.root))
+        roots.is_ignored(starter.lookup(), only.root)
+          or (not only.has_work
+            and question.listed.any(file => not file.path.starts_with(only.root)))
       }
   }
 
@@ -174,10 +177,11 @@ fn decide(starter: Kit, new: NewSubmission) -> Decision {
   if new.root is some(given) { return :accepted(accept(starter, listed, named_root(given))) }
 
   choices = roots.find(starter, listed)
-
-  // If the folder is untouched, the work may be in any file outside it, whatever that's called.
-  if choices is [only] and (only.has_work or listed.all(file => file.path.starts_with(only.root))) {
-    return :accepted(accept(starter, listed, only.root))
+  if choices is [only] and not roots.would_be_ignored(starter.lookup(), only.root) {
+    // If the folder is untouched, the work may be in any file outside it, whatever that's called.
+    if only.has_work or listed.all(file => file.path.starts_with(only.root)) {
+      return :accepted(accept(starter, listed, only.root))
+    }
   }
 
   :ask(Question { listed, choices })

@@ -269,6 +269,13 @@ fn candidates_burying(lookup: Lookup, fits: Map<Text, Int>, root: Str) -> List<S
   })
 }
 
+pub fn would_be_ignored(lookup: Lookup, root: Str) -> Bool {
+  claim result == is_ignored(lookup, root)
+
+  listing.folders_above(root)
+    .any(outer => outer != root and lookup.rules.ignores(root[outer.size..]))
+}
+
 // Returns the fit of each folder that has any of the kit's paths below it.
 fn count_fits(lookup: Lookup, listed: [File]) -> Map<Text, Int> {
   claim every root: Text { (result.get(root) else 0) == fit_of(lookup, listed, root) }

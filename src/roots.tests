@@ -48,6 +48,17 @@ test "a better fit inside an ignored folder is neither taken nor passed over" {
     == ["", "node_modules/quiz/", "old/"]
 }
 
+test "a folder is ignored if it would be from any folder above it, even by a pattern with a slash" {
+  lookup = Kit { files: [], required: [], ignore: ["/vendor/", "lib/pkg", "dist/*"] }.lookup()
+  for root in ["vendor/", "hw/vendor/a/", "lib/pkg/", "a/b/lib/pkg/c/", "dist/a/"] {
+    expect would_be_ignored(lookup, root)
+  }
+
+  for root in ["", "hw/", "my-vendor/", "lib/", "lib/a/pkg/", "dist/"] {
+    expect not would_be_ignored(lookup, root)
+  }
+}
+
 table Place | root: Str {
   top       | ""
   a         | "a/"
