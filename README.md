@@ -63,7 +63,7 @@ Send the token from `/join` or `/login` as `Authorization: Bearer`. A listing is
 | `POST /assignments` | teacher | Takes `{title, starter, required, ignore}`, and replies with the `needed` files |
 | `PUT /assignments/:id/files/:sha256` | teacher | Takes a needed file. The last one opens the assignment |
 | `GET /assignments`, `/assignments/:id`, `/assignments/:id/starter.zip` | any member | Lists them, shows one, or sends its kit |
-| `POST /assignments/:id/submissions` | any member | Takes `{files}`, and `root` to skip the search. Replies with a `status`: `choose_root` with `choices`, `uploading` with the `needed` files, or `handed_in` |
+| `POST /assignments/:id/submissions` | any member | Takes `{files}`, and `root` to skip the search. Replies with a `status`: `choose_root` with `choices` and `why`, `uploading` with the `needed` files, or `handed_in` |
 | `PUT /submissions/:id/root` | its student | Takes `{root}`, which is any folder in the listing, or `""` for the top |
 | `PUT /submissions/:id/files/:sha256` | its student | Takes a needed file. The last one hands the project in |
 | `DELETE /submissions/:id` | its student | Withdraws it |
@@ -80,7 +80,13 @@ Teachers may do all that mentors may. The two lists take `?limit=` and `?from=`,
 
 A folder that a candidate with work ignores is never on offer, unless it fits better than that one.
 
-The student is asked if there's more than one folder on offer, or none. They're also asked if the patterns would ignore the one folder on offer, read from any folder above it, the top of the listing included. And they're asked if it has no work and the listing has any file outside it. That folder is then the only choice shown, but they may choose any folder in the listing. Otherwise the one on offer is the root.
+The student is asked in these cases, and the reply's `why` is the first that applies:
+- `no_match`: no folder is on offer.
+- `several_match`: two or more are.
+- `ignored_folder`: the patterns would ignore the one on offer, read from any folder above it, the top of the listing included. It may well be someone else's package.
+- `no_work`: the one on offer has no work, and the listing has a file outside it.
+
+The `choices` are the folders on offer, but the student may choose any folder in the listing. If they aren't asked, the one on offer is the root.
 
 So a folder with under half of the best fit can still be passed over. The reply shows which root was taken, and if it's wrong, the student sends the listing again and names the right one with `root`.
 
@@ -104,7 +110,7 @@ That a good listing is accepted is only tested.
 - A root is only taken unasked if it's the one folder on offer, the patterns wouldn't ignore it from any folder above it, and either it has a file that isn't the kit's at that path, or no listed file is outside it.
 - The student isn't asked if one folder has work, wouldn't be ignored from any folder above it, fits better than every other, and fits over twice as well as every other with work that's in no ignored part. They're asked about a single folder only if it would be ignored, or if it has no work and a listed file is outside it.
 
-Offering the best of the poor fits is only tested, as are saving the decision, replying with it, and carrying out the student's choice.
+Offering the best of the poor fits is only tested, as are saving the decision, replying with it and its `why`, and carrying out the student's choice.
 
 **The project and the report** (src/plan.stet, src/report.stet). Given a listing and a root, it's proved that:
 - The project is exactly the listed files below the root that are required or that the patterns don't ignore, each with its checksum at its path. So a deleted starter file is never in it, nor an ignored file that isn't required.

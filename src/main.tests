@@ -1032,6 +1032,7 @@ test "a package isn't taken unasked, even if it's the only folder on offer" with
     omar = sign_up("omar")
     asked = submit(omar, set_app(log_in("rania")), written(["hw/App.py", "{flask}app.py"]))
     expect choices_in(asked) == [(flask, 1, true)] and asked.int_at("needed.size") == 0
+    expect asked.text_at("why") == "ignored_folder"
 
     power_loss()
     start([])
@@ -1064,5 +1065,23 @@ test "a package inside the project raises no question" with scenarios {
     folder = written(["hw/app.py", "hw/venv/flask/app.py"])
     expect submit(sign_up("omar"), set_app(log_in("rania")), folder).text_at("project.root")
       == "hw/"
+  })
+}
+
+test "a question says why it's asked, until it's answered" with scenarios {
+  with_server(() => {
+    (app, omar) = (set_app(log_in("rania")), sign_up("omar"))
+    for (folder, why) in [
+      (written(["notes.txt"]), "no_match"),
+      (written(["a/app.py", "b/app.py"]), "several_match"),
+      (written(["venv/a/app.py", "venv/b/app.py"]), "several_match"),
+      (written(["tmp/hw/app.py"]), "ignored_folder"),
+      (written(["mine/main.py"]) + [("tmp/app.py", "# TODO")], "ignored_folder"),
+      (written(["mine/main.py"]) + [("starter/app.py", "# TODO")], "no_work"),
+    ] {
+      asked = submit(omar, app, folder)
+      expect asked.text_at("why") == why
+      expect not choose(omar, address_of(asked), "").contains(`"why"`)
+    }
   })
 }

@@ -7,6 +7,7 @@ import ./intake { Needed }
 import ./kit { Kit }
 import ./listing { Content }
 import ./plan { Project }
+import ./roots { Candidate }
 import ./state { is_recorded, opened, State }
 import ./submission { Stage }
 import ./vault { Vault }
@@ -29,6 +30,18 @@ pub fn status_of(stage: Stage) -> Status {
 
 data Choice { root: Text, matching_files: Int, has_work: Bool }
 
+type Why = no_match | several_match | ignored_folder | no_work
+
+// A kit never changes, so this needn't be stored with the question.
+fn why_asked(starter: Kit, offered: [Candidate]) -> Why {
+  match offered {
+    [] => :no_match
+    [only] if roots.would_be_ignored(starter.lookup(), only.root) => :ignored_folder
+    [_] => :no_work
+    else => :several_match
+  }
+}
+
 // Enough for the student to notice a wrong root. It's only counts, since they pay for each byte.
 data Summary {
   root: Text,
@@ -42,6 +55,7 @@ data Summary {
 pub data NextStep is Json {
   id: Text,
   status: Status,
+  why: Why? = none,
   choices: List<Choice>? = none,
   project: Summary? = none,
   needed: List<Needed> = [],
@@ -106,17 +120,19 @@ pub fn next_step(state: State, viewer: Viewer, id: Str) -> NextStep {
 
   submission = viewer.open(state.submissions.get(id))
   status = status_of(submission.stage)
+  starter = state.kit_of(submission.assignment)
 
   if submission.stage is :choosing_root {
-    choices = viewer.open(state.questions.get(id)).choices.map(folder => {
+    offered = viewer.open(state.questions.get(id)).choices
+    choices = offered.map(folder => {
       Choice { root: folder.root, matching_files: folder.fit, has_work: folder.has_work }
     })
 
-    return NextStep { id, status, choices }
+    return NextStep { id, status, why: why_asked(starter, offered), choices }
   }
 
   project = viewer.open(state.projects.get(id))
-  needed = needed_for(state.vault, viewer.student(), project, state.kit_of(submission.assignment))
+  needed = needed_for(state.vault, viewer.student(), project, starter)
 
   summary = Summary {
     root: project.root,
