@@ -1085,3 +1085,39 @@ test "a question says why it's asked, until it's answered" with scenarios {
     }
   })
 }
+
+const with_history: Folder = written(["app.py", ".gitignore", ".git/config", "lib/.GIT/HEAD"])
+
+test "what's in .git is neither sent nor handed in" with scenarios {
+  with_server(() => {
+    (teacher, omar) = (log_in("rania"), sign_up("omar"))
+    app = set_app(teacher)
+    expect teacher.get(app).json_at("ignore") == `["venv/","tmp/"]`
+
+    asking = submit(omar, app, with_history)
+    expect column(asking, "needed", "path") == [".gitignore", "app.py"]
+    send_needed(omar, asking, with_history)
+    expect unzip(teacher.get("{address_of(asking)}/project.zip"))
+      == written([".gitignore", "app.py"])
+    expect reasons(teacher.get("{address_of(asking)}/report"), "left_out")
+      == [".git/config: ignored by the pattern .git", "lib/.GIT/HEAD: ignored by the pattern .git"]
+  })
+}
+
+test "a teacher can take .git back, or require a file in it" with scenarios {
+  with_server(() => {
+    (teacher, omar) = (log_in("rania"), sign_up("omar"))
+    for app in [set_app(teacher, ignore: ["!.git"]), set_app(teacher, ["app.py", ".git/config"])] {
+      expect unzip(teacher.get("{hand_in(omar, app, with_history)}/project.zip"))
+        == written([".git/config", ".gitignore", "app.py"])
+    }
+  })
+}
+
+test "a freshly cloned starter has no work" with scenarios {
+  with_server(() => {
+    folder = written(["starter/.git/config", "mine/main.py"]) + [("starter/app.py", "# TODO")]
+    asked = submit(sign_up("omar"), set_app(log_in("rania")), folder)
+    expect choices_in(asked) == [("starter/", 1, false)] and asked.text_at("why") == "no_work"
+  })
+}
