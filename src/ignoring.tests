@@ -158,3 +158,37 @@ test "files and folders are ignored as git's manual says, and for the same reaso
     expect rules.ignores("{text}/") == (plain_reason(lines, path, true) is not none)
   }
 }
+
+const git_spellings: List<Text> = [".git", ".giT", ".gIt", ".gIT", ".Git", ".GiT", ".GIt", ".GIT"]
+const names_near_git: List<Text> = ["a", "git", ".github", "a.git", ".gi", ".git."] + git_spellings
+
+const patterns_near_git: List<Pattern> = [
+  "!.git", "!/.git", "!.git/", "!.GIT", "!.git/a", ".git/", ".Git", ".*", "!*", "a/",
+]
+
+type NameNearGit = Int where 0 <= it < names_near_git.size
+type PatternNearGit = Int where 0 <= it < patterns_near_git.size
+type PathNearGit = List<NameNearGit> where 1 <= it.size <= 3
+type PatternsNearGit = List<PatternNearGit> where it.size <= 3
+
+test "any patterns act as though they began with each spelling of .git" (
+  picks: PatternsNearGit,
+  paths: [PathNearGit; 8],
+) {
+  patterns = picks.map(at => patterns_near_git[at])
+
+  // The stars change no match, but tell these from the teacher's own.
+  first = git_spellings.map(name => Pattern.of("**/{name}") else panic("git accepts it"))
+  (rules, spelled_out) = (Rules(patterns), Rules(first + patterns))
+  for names in paths {
+    path = names.map(at => names_near_git[at]).join("/")
+    reason = spelled_out.pattern_ignoring(path)
+    if reason is some(pattern) and first.has(pattern) {
+      expect rules.pattern_ignoring(path) == ".git"
+    } else {
+      expect rules.pattern_ignoring(path) == reason
+    }
+
+    expect rules.ignores("{path}/") == spelled_out.ignores("{path}/")
+  }
+}
