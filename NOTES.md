@@ -26,7 +26,10 @@
 - An upload that breaks off starts that one file again.
 - A starter file that was moved shows as removed and added, and isn't uploaded. Nor is an empty file.
 - A starter file that a pattern ignores is left out of the project, and isn't shown as removed.
-- Only the teacher's patterns apply. A student's own .gitignore is an ordinary file.
+- Only `.git` and the teacher's patterns apply. A student's own .gitignore is an ordinary file.
+- `!.git` takes back only that spelling, so `.GIT` stays ignored.
+- No pattern applies to starter.zip, which has all that the teacher listed, even a `.git`.
+- An open question keeps the choices that it was saved with, even by an earlier version. Today's rules apply to the root that's then chosen.
 - A starter with files deleted, and none added or changed, counts as untouched. Any file outside it gets the student asked, even one that a pattern would ignore, such as .DS_Store.
 - In the search for the root, `dist/` makes the folder dist an ignored part of a candidate. As in git, `dist/*` only does that to what's inside it, so dist itself can be on offer.
 - Paths are compared with their case, and are stored in Unicode's NFC, so that a Mac's spelling of an Arabic name matches the kit's.

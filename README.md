@@ -90,7 +90,7 @@ The `choices` are the folders on offer, but the student may choose any folder in
 
 So a folder with under half of the best fit can still be passed over. The reply shows which root was taken, and if it's wrong, the student sends the listing again and names the right one with `root`.
 
-**Ignore patterns** are the lines of a .gitignore at the root, so the last match wins and `!` takes a file back. `required` has exact paths, which no pattern ignores. A project that lacks one is accepted, and flagged to its student and the mentors in `missing_required`.
+**Ignore patterns** are the lines of a .gitignore at the root, so the last match wins and `!` takes a file back. Every assignment acts as though its patterns began with `.git`, in any letter case, though its `ignore` shows only the teacher's. To get the history, write `!.git`. `required` has exact paths, which no pattern ignores. A project that lacks one is accepted, and flagged to its student and the mentors in `missing_required`.
 
 **Limits.** A listing has at most 100,000 files in 32 MiB of JSON. A project or a kit has at most 10,000 files and 256 MiB, with 32 MiB in one file, not counting what's left out. Those are sizes before any gzip. A student has at most 500 submissions and 1 GiB. Submissions that share thousands of files meet a limit of the store first: after about 190 with the same 10,000 files, the next gets 413 until one is withdrawn. Withdrawing a large one that shares its files with some 400 smaller ones can get 413 too, until some of those have gone. Reading one of the largest listings takes about 500 MB of memory, and if several students' don't fit at once, some get 500 or 503.
 
@@ -117,7 +117,7 @@ Offering the best of the poor fits is only tested, as are saving the decision, r
 - Every other listed file is reported as left out, and rightly as either outside the root or ignored.
 - A file is reported as unchanged if the kit has the same one at its path, changed if it has another there, and otherwise added. A starter file is reported as removed, and a required one as missing, just when it isn't listed below the root.
 
-It's also proved that a checked kit has just the teacher's required paths, and their patterns in order. What the patterns match is only tested, here and in the search for the root. So are the words of each reason, and the pattern that it names.
+It's also proved that a checked kit has just the teacher's required paths, and their patterns in order. What the patterns match, `.git` included, is only tested, here and in the search for the root. So are the words of each reason, and the pattern that it names.
 
 **Handing in** (src/debts.stet, src/vault.stet, src/views.stet). It's proved, whichever routes and sweeps have run, that:
 - A submission with a root is handed in just when the kit or its student has supplied every one of its files, and an assignment opens only once its kit has all arrived.

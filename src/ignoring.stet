@@ -28,10 +28,15 @@ data Rule { pattern: Pattern, parsed: Gitignore }
 // `together` decides what's ignored. `each_alone` is only for saying which pattern did it.
 pub type Rules { together: Gitignore, each_alone: List<Rule> }
 
+const git_in_any_case = ".[gG][iI][tT]"
+
+// A .git folder's config can run commands on a mentor's machine. Its rule goes before the
+// teacher's, so that they can take it back.
 pub fn Rules.new(patterns: [Pattern]) -> Rules {
   Rules {
-    together: glob.parse_gitignore(patterns.join("\n")),
-    each_alone: patterns.map(pattern => Rule { pattern, parsed: glob.parse_gitignore(pattern) }),
+    together: glob.parse_gitignore("{git_in_any_case}\n" + patterns.join("\n")),
+    each_alone: [Rule { pattern: ".git", parsed: glob.parse_gitignore(git_in_any_case) }]
+      + patterns.map(pattern => Rule { pattern, parsed: glob.parse_gitignore(pattern) }),
   }
 }
 
