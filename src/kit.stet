@@ -2,8 +2,13 @@
 import unicode
 import ./ignoring { Pattern, Rules }
 import ./listing { BadPath, Content, File }
+import ./unpacking
 
 pub data Kit { files: List<File>, required: List<Text>, ignore: List<Pattern> }
+
+pub spec fn Kit.unpacks_safely(self) -> Bool {
+  unpacking.is_safe(@files.map(file => file.path)) and unpacking.is_safe(@required)
+}
 
 // A required file needn't be in the starter, since the student may have to create it.
 pub fn checked(given_files: [File], given_required: [Text], given_ignore: [Pattern]) -> Kit {

@@ -2,6 +2,7 @@
 import ./ignoring { Pattern, Rules }
 import ./kit { Change, Kit }
 import ./listing { Content, File }
+import ./unpacking
 
 // `path` is below the root. `despite` is the pattern that would ignore it if it weren't required.
 pub data Included { path: Text, content: Content, change: Change, despite: Pattern? }
@@ -18,6 +19,10 @@ pub data Project {
   files: List<Included>,
   removed: List<File>,
   missing_required: List<Text>,
+}
+
+pub spec fn Project.unpacks_safely(self) -> Bool {
+  unpacking.is_safe(@files.map(file => file.path))
 }
 
 pub data Plan { project: Project, left_out: List<LeftOut> }

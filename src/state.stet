@@ -69,6 +69,18 @@ fn is_own<T>(old_row: Private<T>?, new_row: Private<T>?, user_id: Str) -> Bool {
   (old_row is none or old_row?.owner == user_id) and (new_row is none or new_row?.owner == user_id)
 }
 
+// What an earlier version accepted stays as it is, so this is only about new rows.
+spec fn adds_only_safe_paths(before: State, after: State) -> Bool {
+  every id: Text {
+    (if before.kits.row(id) is none and after.kits.row(id) is some(starter) {
+      starter.unpacks_safely()
+    })
+      and if before.projects.row(id) is none and opened(after.projects.row(id)) is some(project) {
+        project.unpacks_safely()
+      }
+  }
+}
+
 pub State is saved_state.Stored {
   keeps_members = true
 
@@ -109,6 +121,7 @@ pub State is saved_state.Stored {
     if not tx.skips_proof {
       proved require if before.is_valid() { after.is_valid() }
       proved require after.vault.loses_nothing_of(before.vault)
+      proved require adds_only_safe_paths(before, after)
     }
   }
 }
