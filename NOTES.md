@@ -2,12 +2,13 @@
 
 ## Open questions
 - **Should one stray file stop a starter from counting as untouched?** If `starter/` has gained a `package-lock.json` that no pattern ignores, and the work is in `mine/main.js`, then `starter/` is taken with no question. We could ask whenever no starter file has changed and files lie outside. That bends rule 9 where the homework is only to add files.
-- **Should a path that's only a danger on the mentor's machine be refused?** These go into the zip as they are: `C:/a.js` and `.. /a.js`, which a careless unzip program on Windows could write outside its folder; names that differ only in case or by a control character, where one may overwrite the other; and `.git/config`, unless a pattern ignores it. Refusing them only inside the project would spare a listing that begins with `C:/Users/`, but would turn away some honest projects.
+- **Should more paths be refused?** These pass README.md's rules, and may still unpack wrongly: names that differ only in the case of a letter outside A to Z, such as `É.js` and `é.js`; Windows devices, such as `CON` and `nul.txt`; a colon that isn't a drive's, as in `shot 10:30.png`; and other names for `.git`, such as `GIT~1` on Windows, or `.git` with a zero-width joiner in it on an older Mac disk.
+- **Should a Mac's folder icon be ignored, as `.git` is?** It's a hidden file named `Icon` and a carriage return, so a project that has one is refused. For now, a teacher can write the pattern `Icon[[:cntrl:]]`.
 - **Should a teacher be able to shut a member out?** Anyone may join, as often as they like, and with a name that looks like a classmate's. Each account has its own 1 GiB and its own turn, so many of them could fill the disk or slow the class. No route removes a member or their work, or resets a password.
 - **Must all 500 submissions fit when they share thousands of files?** README.md's limits say what happens today. Curing it takes a new stored layout, with a migration.
 
 ## Rules that must always hold
-1. My mentor gets every included file of mine, byte for byte, at its path below the chosen root.
+1. My mentor gets every included file of mine, byte for byte, at its path below the chosen root. None is renamed or dropped to make a zip safe.
 2. A required file of mine is never ignored.
 3. A starter file that I deleted never comes back.
 4. If two folders fit equally well, I'm asked which one is my project.
@@ -18,6 +19,7 @@
 9. If only one folder looks like the assignment and my work is in it, I'm not asked, unless the patterns would ignore that folder.
 10. An untouched starter is never handed in for me, unasked, while I've listed files outside it.
 11. A folder that the patterns would ignore is never taken as my project unless I choose it.
+12. No new project or kit has a path that README.md says would unpack wrongly.
 
 ## Other rules
 - An assignment can't be edited or deleted. To correct one, the teacher sets another.
@@ -33,7 +35,9 @@
 - A starter with files deleted, and none added or changed, counts as untouched. Any file outside it gets the student asked, even one that a pattern would ignore, such as .DS_Store.
 - In the search for the root, `dist/` makes the folder dist an ignored part of a candidate. As in git, `dist/*` only does that to what's inside it, so dist itself can be on offer.
 - Paths are compared with their case, and are stored in Unicode's NFC, so that a Mac's spelling of an Arabic name matches the kit's.
-- A path has at most 1,024 bytes and 64 names, joined by `/`. One with a backslash, a NUL, or a name that's empty, `.` or `..` gets the whole listing refused, even if it's outside the project.
+- A path has at most 1,024 bytes and 64 names, joined by `/`. One with a backslash, a NUL, or a name that's empty, `.` or `..` gets the whole listing refused, even if it's outside the project. So does one that's listed twice, or as both a file and a folder, in exactly the same spelling. These checks come before the search for the root, so their `field` is the path as listed.
+- Assignments and projects that were accepted before rule 12 keep their paths, and their zips still have them. A new project that includes such a path from its starter is refused until the student renames the file, even if it's required.
+- A listing that's repeated under its `Idempotency-Key` is checked again. So one that was accepted before rule 12 can get 400, though its submission is still there to finish.
 - A project that's over a limit is refused whole, before any upload.
 - An assignment has at most 1,000 required paths, and 500 patterns of 256 bytes each.
 - A zip has only files, with no empty folders, links, dates or permissions to run.

@@ -92,17 +92,26 @@ So a folder with under half of the best fit can still be passed over. The reply 
 
 **Ignore patterns** are the lines of a .gitignore at the root, so the last match wins and `!` takes a file back. Every assignment acts as though its patterns began with `.git`, in any letter case, though its `ignore` shows only the teacher's. To get the history, write `!.git`. `required` has exact paths, which no pattern ignores. A project that lacks one is accepted, and flagged to its student and the mentors in `missing_required`.
 
+**Paths that would unpack wrongly.** A project is refused, before any upload, if an included path, as it stands below the root:
+- begins with a letter from A to Z, in either case, and a colon;
+- has a name that ends in a dot or a space;
+- has a character below U+0020, or U+007F; or
+- clashes with another: ignoring the case of A to Z, they're equal, or one is a folder above the other.
+
+The reply is 400 `bad_path`, with that path as `field`, and a message that says what to rename. For a clash, it names both paths. A refused listing saves nothing, and a refused choice of root leaves the question open. Files that are left out don't count. An assignment is refused in the same way, with its starter paths checked as one set and its required paths as another.
+
 **Limits.** A listing has at most 100,000 files in 32 MiB of JSON. A project or a kit has at most 10,000 files and 256 MiB, with 32 MiB in one file, not counting what's left out. Those are sizes before any gzip. A student has at most 500 submissions and 1 GiB. Submissions that share thousands of files meet a limit of the store first: after about 190 with the same 10,000 files, the next gets 413 until one is withdrawn. Withdrawing a large one that shares its files with some 400 smaller ones can get 413 too, until some of those have gone. Reading one of the largest listings takes about 500 MB of memory, and if several students' don't fit at once, some get 500 or 503.
 
 ## What's proved, and what's only tested
 
 The proofs are about calls that finish without a panic, and they trust the store to keep its rows.
 
-**Paths** (src/listing.stet). It's proved that:
-- A path is accepted just when it's within the limits and has no backslash, no NUL, and no name that's empty, `.` or `..`. What's special only on Windows, such as `C:`, isn't checked.
+**Paths** (src/listing.stet, src/unpacking.stet). It's proved that:
+- A path may be listed just when it's within the limits and has no backslash, no NUL, and no name that's empty, `.` or `..`.
 - An accepted listing has the files that were sent, with their checksums. It has no path twice, and none that's both a file and a folder.
+- No route saves a new project or kit that breaks one of the four rules on unpacking above, and their check refuses no paths that keep them. NOTES.md lists the dangers that those rules leave out.
 
-That a good listing is accepted is only tested.
+That a good listing is accepted is only tested, as are the paths and the words in a refusal.
 
 **The root** (src/roots.stet, and `decide` in src/handing_in.stet). For any kit and any accepted listing without a `root`, it's proved that:
 - Each folder on offer has the fit and the work that the listing gives it.

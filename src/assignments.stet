@@ -69,6 +69,7 @@ fn create(
   })
 
   intake.check_size(starter.files.map(file => (file.path[..], file.content())))
+  prove starter.unpacks_safely()  // `State.rules` needs this of the change below.
   id = writes.create(request, teacher.caller, (state, tx) => {
     save(edit state, edit tx, new.title, starter)
   })

@@ -16,6 +16,7 @@ import ./roots
 import ./state { database, is_one_closer, is_recorded, opened, State }
 import ./submission { Question, Stage, Submission }
 import ./turns { in_turn }
+import ./unpacking
 import ./vault { Upload }
 import ./views { NextStep, Status }
 import ./writes
@@ -32,8 +33,12 @@ pub fn add_routes(edit router: http.Router<Text>) {
   router.background(() => jobs.when_due(database, state => state.vault.sweep_times(), sweep))
 }
 
-// Returns the plan, if it's within the limits.
-fn accept(starter: Kit, listed: [File], root: Str) -> Plan {
+// The claim can't be on Project itself, since an earlier version may have stored unsafe ones.
+type SafePlan { plan: Plan }
+  claim @plan.project.unpacks_safely()
+
+// Returns the plan, if it's within the limits and its zip would be safe to unpack.
+fn accept(starter: Kit, listed: [File], root: Str) -> SafePlan {
   proved require listing.is_in_order(listed)
 
   if listing.below(listed, root).is_empty() {
@@ -42,7 +47,11 @@ fn accept(starter: Kit, listed: [File], root: Str) -> Plan {
 
   made = plan.make(starter, listed, root)
   intake.check_size(made.project.files.map(file => (file.path[..], file.content)))
-  made
+  unpacking.check_paths(made.project.files.map(file => file.path)) catch e {
+    fail intake.refusal(e)
+  }
+
+  SafePlan { plan: made }
 }
 
 fn named_root(given: Str) -> Text {
@@ -60,9 +69,10 @@ fn begin(edit state: State, edit tx: Tx, assignment: Str, weight: Size) -> Text 
   id
 }
 
-fn save_plan(edit state: State, tx: Tx, id: Str, made: Plan) {
+fn save_plan(edit state: State, tx: Tx, id: Str, accepted: SafePlan) {
   claim if succeeds and (old state).is_valid() { state.is_valid() }
 
+  made = accepted.plan
   submission = access.writer_for(tx).open(state.submissions.get(id))
   to_send = made.project.to_send(state.kit_of(submission.assignment)).map(file => file.content)
   stage = Stage.lacking(state.vault.reserve(tx.user_id, id, to_send), tx.now)
@@ -95,14 +105,14 @@ fn save_plan(edit state: State, tx: Tx, id: Str, made: Plan) {
 // With `root`, the student overrules the search.
 data NewSubmission is Json { files: Listing, root: Text? = none }
 
-type Decision = accepted(Plan) | ask(Question)
+type Decision = accepted(SafePlan) | ask(Question)
 
 fn decide(starter: Kit, new: NewSubmission) -> Decision {
   // A root that the student didn't name is only taken if the project has something added or
   // changed, or if no listed file is outside it.
   claim if succeeds and new.root is none and result is :accepted(taken) {
-    taken.project.files.any(file => file.change != :unchanged)
-      or taken.left_out.all(file => file.reason is not :outside_root)
+    taken.plan.project.files.any(file => file.change != :unchanged)
+      or taken.plan.left_out.all(file => file.reason is not :outside_root)
   }
 
   // The same, without trusting the plan's labels: some file isn't the kit's, or all are inside.
@@ -110,19 +120,20 @@ fn decide(starter: Kit, new: NewSubmission) -> Decision {
       and new.root is none
       and result is :accepted(taken)
       and listing.has_no_path_twice(starter.files) {
-    project = taken.project
+    project = taken.plan.project
     project.files.any(file => not starter.has_file(file.path, file.content))
       or listing.checked(new.files).all(file => file.path.starts_with(project.root))
   }
 
   // Nor is it taken unless it's the only folder on offer.
   claim if succeeds and new.root is none and result is :accepted(taken) {
-    roots.find(starter, listing.checked(new.files)) is [only] and only.root == taken.project.root
+    roots.find(starter, listing.checked(new.files)) is [only]
+      and only.root == taken.plan.project.root
   }
 
   // Nor if the patterns would ignore it, as they would someone else's package.
   claim if succeeds and new.root is none and result is :accepted(taken) {
-    not roots.is_ignored(starter.lookup(), taken.project.root)
+    not roots.is_ignored(starter.lookup(), taken.plan.project.root)
   }
 
   // It's never taken over another folder that ties with it, or that looks like the work.
@@ -130,7 +141,7 @@ fn decide(starter: Kit, new: NewSubmission) -> Decision {
     (lookup, files) = (starter.lookup(), listing.checked(new.files))
     every root: Text {
       if roots.fits_best(lookup, files, root) or roots.looks_like_the_work(lookup, files, root) {
-        root == taken.project.root
+        root == taken.plan.project.root
       }
     }
   }
@@ -140,19 +151,19 @@ fn decide(starter: Kit, new: NewSubmission) -> Decision {
     (lookup, files) = (starter.lookup(), listing.checked(new.files))
     every root: Text {
       if roots.stands_out(lookup, files, root) and not roots.is_ignored(lookup, root) {
-        result is :accepted(taken) and taken.project.root == root
+        result is :accepted(taken) and taken.plan.project.root == root
       }
     }
   }
 
   // Nor are they if they name the root.
   claim if succeeds and new.root is some(given) {
-    result is :accepted(taken) and taken.project.root == listing.clean_folder(given)
+    result is :accepted(taken) and taken.plan.project.root == listing.clean_folder(given)
   }
 
   // The plan is for the whole of the listing that they sent.
   claim if succeeds and result is :accepted(taken) {
-    taken == plan.make(starter, listing.checked(new.files), taken.project.root)
+    taken.plan == plan.make(starter, listing.checked(new.files), taken.plan.project.root)
   }
 
   // A question has all that's on offer. If that's one folder, then either the patterns would
@@ -222,7 +233,7 @@ data ChosenRoot is Json { root: Text }
 fn choose_root(caller: SignedIn<Text>, request: Request, id: Str, chosen: ChosenRoot) -> Response {
   in_turn(caller.id, () => {
     root = named_root(chosen.root)
-    planned: Plan? = database.read(request, state => {
+    planned: SafePlan? = database.read(request, state => {
       viewer = access.viewer_for(state, caller, id)
       submission = viewer.open(state.submissions.get(id))
       if submission.stage is not :choosing_root { return none }

@@ -2,7 +2,7 @@
 import error
 import json { Json }
 import server/compression
-import server/http { Later, Request }
+import server/http { Later, Request, Response }
 import ./listing { BadPath, Content, File }
 import ./vault { Upload }
 
@@ -29,8 +29,24 @@ pub const for_files = http.Options { max_body: with_room_for_gzip(max_file_bytes
 // A file that has yet to be uploaded.
 pub data Needed is Json { path: Text, size: Size, sha256: Text }
 
+// An error's reason may be logged, so the paths are kept out of it.
 pub fn refusal(bad: BadPath) -> error.Error {
-  error.with_field(error.bad_request("{bad.fault.message}", code: "bad_path"), bad.path)
+  refused = error.with_field(error.bad_request("{bad.fault.message}", code: "bad_path"), bad.path)
+  other = bad.other else return refused
+  error.with_sentence(refused, `so rename either it or {other}`, [("other", other)])
+}
+
+// Replies as `http.coded_errors` does, but adds the second path of a clash to the message.
+pub fn error_reply(request: Request, failure: error.Error) -> Response {
+  if failure.code == "bad_path" and failure.sentence() is some((advice, [(_, other)])) {
+    body = json.object()
+      .put("error", failure.code)
+      .put("message", "{failure.public_message()}, " + advice.replace(`{other}`, other))
+      .put("field", error.field_of(failure))
+    return http.json(400, body.finish())
+  }
+
+  http.coded_errors(request, failure)
 }
 
 // A project that's too large is refused whole, since leaving a file out would spoil it.

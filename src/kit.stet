@@ -13,6 +13,7 @@ pub spec fn Kit.unpacks_safely(self) -> Bool {
 // A required file needn't be in the starter, since the student may have to create it.
 pub fn checked(given_files: [File], given_required: [Text], given_ignore: [Pattern]) -> Kit {
   claim if succeeds { result.files == listing.checked(given_files) }
+  claim if succeeds { result.unpacks_safely() }
 
   // The required paths are the teacher's, spelled as a listing's are.
   claim if succeeds {
@@ -31,9 +32,11 @@ pub fn checked(given_files: [File], given_required: [Text], given_ignore: [Patte
   }
 
   files = listing.checked(given_files)
+  unpacking.check_paths(files.map(file => file.path))
 
   var required = given_required.map(path => listing.clean_path(path)).sorted()
   required.dedup()
+  unpacking.check_paths(required)
   for path in required {
     if listing.is_folder(files, path) { fail BadPath { path, fault: :file_as_folder } }
   }

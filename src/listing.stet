@@ -47,9 +47,14 @@ pub table Fault  | message: Literal {
   file_as_folder | "is listed both as a file and as a folder"
   bad_empty_file | "has size 0, but not the checksum of an empty file"
   bad_pattern    | "is too long for a pattern"
+  drive_letter   | "begins like a Windows drive, so rename it without the colon"
+  bad_ending     | "has a name that ends in a dot or a space, so rename that file or folder"
+  unprintable    | "has a name with a control character, so rename that file or folder"
+  clash          | "clashes with another path, ignoring case"
 }
 
-pub data BadPath { path: Text, fault: Fault }
+// `other` is the path that it clashes with.
+pub data BadPath { path: Text, fault: Fault, other: Text? = none }
 
 pub spec fn is_safe(path: [u8]) -> Bool {
   not path.has('\\')
@@ -74,7 +79,7 @@ pub fn clean_path(given: Str) -> Text {
   path
 }
 
-// A mentor unpacks these paths, so none may lead out of their folder. NOTES.md asks about `C:`.
+// A mentor unpacks these paths, so none may lead out of their folder. See also unpacking.stet.
 fn stays_inside(path: Str) -> Bool {
   not path.has('\\')
     and not path.has(0)
@@ -145,7 +150,10 @@ pub fn checked(given: [File]) -> List<File> {
   for at, file in files {
     path = file.path
     if at > 0 and files[at - 1].path == path { fail BadPath { path, fault: :listed_twice } }
-    if is_folder(files, path) { fail BadPath { path, fault: :file_as_folder } }
+    if below(files, "{path}/").first() is some(inner) {
+      fail BadPath { path, fault: :file_as_folder, other: inner.path }
+    }
+
     if file.size == 0 and file.sha256 != empty_checksum {
       fail BadPath { path, fault: :bad_empty_file }
     }

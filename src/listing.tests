@@ -29,8 +29,17 @@ test "both spellings of a letter are one path" {
 
 test "a listing that no folder could hold is refused" {
   expect checked_paths(["b", "a.txt", "a/b"]) == ["a.txt", "a/b", "b"]
-  expect checked_paths(["a", "b", "a"]) fails BadPath { path: "a", fault: :listed_twice }
-  expect checked_paths(["a/b/c", "a.txt", "a"]) fails BadPath { path: "a", fault: :file_as_folder }
+  expect checked_paths(["a", "b", "a"]) fails BadPath {
+    path: "a",
+    fault: :listed_twice,
+    other: none,
+  }
+
+  expect checked_paths(["a/b/c", "a.txt", "a"]) fails BadPath {
+    path: "a",
+    fault: :file_as_folder,
+    other: "a/b/c",
+  }
 
   expect checked([file("a", "")]).size == 1
   expect checked([File { ..file("a"), size: 0 }]) fails BadPath { fault: :bad_empty_file, .. }

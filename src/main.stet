@@ -18,6 +18,7 @@ import ./accounts
 import ./assignments
 import ./downloads
 import ./handing_in
+import ./intake
 import ./plan
 import ./reviewing
 import ./roles { Role }
@@ -77,7 +78,7 @@ fn main() {
         port,
         http_config,
         sign_in,
-        http.coded_errors,
+        intake.error_reply,
         add_routes,
         store: database.upkeep(),
         order: compression.Gzipped(),

@@ -1174,7 +1174,9 @@ test "a choice of root that's refused leaves the question open" with scenarios {
     omar = sign_up("omar")
     asked = submit(omar, set_app(log_in("rania")), written(["a/app.py", "a/APP.py", "b/app.py"]))
     address = address_of(asked)
+    since = scenarios.checkpoint()
     expect_clash(choose(omar, address, "a/"), "app.py", "APP.py")
+    expect not since.was_logged("app.py") and not since.was_logged("APP.py")
     expect omar.get(address).text_at("status") == "choose_root"
     expect column(choose(omar, address, "b/"), "needed", "path") == ["app.py"]
   })
