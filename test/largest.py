@@ -107,8 +107,20 @@ try:
         body = {"files": listing({**untouched, **outside})}
         lone = call(omar, "POST", f"{assignment}/submissions", body, 201)
         assert lone["choices"] == [{"root": "kit/", "matching_files": 10_000, "has_work": False}]
+    with timed("list a package of 10,000 of the longest paths, two of which clash, beside .git"):
+        longest = [f"{n:04}/{'Folder-of-a-pkg/' * 60}{'x' * 44}" for n in range(9_998)]
+        package = {f"node_modules/p/{path}": b"x" for path in ["src/0/0.js", *longest, longest[-1].upper()[:-45]]}
+        history = {f".git/{'o' * 130}/{n}": b"x" for n in range(90_000)}
+        ignored = call(omar, "POST", f"{assignment}/submissions", {"files": listing({**package, **history})}, 201)
+        assert ignored["why"] == "ignored_folder"
+    with timed("choose that package"):
+        refusal = call(omar, "PUT", f"/submissions/{ignored['id']}/root", '{"root":"node_modules/p"}', 400, as_json)
+        assert refusal["field"] == longest[-1] and refusal["message"].endswith(longest[-1].upper()[:-45])
+    with timed("set an assignment with the longest paths"):
+        body = {"title": "Longest", "starter": listing(dict.fromkeys(longest, b"")), "required": longest[:1_000]}
+        call(teacher, "POST", "/assignments", body, 201)
     with timed("withdraw them all"):
-        for each in [asked, again, fresh, deep, close, lone]:
+        for each in [asked, again, fresh, deep, close, lone, ignored]:
             call(omar, "DELETE", f"/submissions/{each['id']}", status=204)
 
     server.terminate()
