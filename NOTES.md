@@ -1,11 +1,8 @@
 # Notes
 
 ## Open questions
-- **Should one stray file stop a starter from counting as untouched?** If `starter/` has gained a `package-lock.json` that no pattern ignores, and the work is in `mine/main.js`, then `starter/` is taken with no question. We could ask whenever no starter file has changed and files lie outside. That bends rule 9 where the homework is only to add files.
 - **Should more paths be refused?** These pass README.md's rules, and may still unpack wrongly: names that differ only in the case of a letter outside A to Z, such as `É.js` and `é.js`; Windows devices, such as `CON` and `nul.txt`; a colon that isn't a drive's, as in `shot 10:30.png`; and other names for `.git`, such as `GIT~1` on Windows, or `.git` with a zero-width joiner in it on an older Mac disk.
 - **Should a Mac's folder icon be ignored, as `.git` is?** It's a hidden file named `Icon` and a carriage return, so a project that has one is refused. For now, a teacher can write the pattern `Icon[[:cntrl:]]`.
-- **Should a teacher be able to shut a member out?** Anyone may join, as often as they like, and with a name that looks like a classmate's. Each account has its own 1 GiB and its own turn, so many of them could fill the disk or slow the class. No route removes a member or their work, or resets a password.
-- **Must all 500 submissions fit when they share thousands of files?** README.md's limits say what happens today. Curing it takes a new stored layout, with a migration.
 
 ## Rules that must always hold
 1. My mentor gets every included file of mine, byte for byte, at its path below the chosen root. None is renamed or dropped to make a zip safe.

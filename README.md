@@ -102,6 +102,10 @@ The reply is 400 `bad_path`, with that path as `field`, and a message that says 
 
 **Limits.** A listing has at most 100,000 files in 32 MiB of JSON. A project or a kit has at most 10,000 files and 256 MiB, with 32 MiB in one file, not counting what's left out. Those are sizes before any gzip. A student has at most 500 submissions and 1 GiB. Submissions that share thousands of files meet a limit of the store first: after about 190 with the same 10,000 files, the next gets 413 until one is withdrawn. Withdrawing a large one that shares its files with some 400 smaller ones can get 413 too, until some of those have gone. Reading one of the largest listings takes about 500 MB of memory, and if several students' don't fit at once, some get 500 or 503.
 
+Nobody can remove a member, and quotas are per account, so someone who joins twice has two.
+
+One stray file that no pattern ignores, such as a package-lock.json, makes a starter count as work. No listing can tell it from homework, so teachers should ignore such files.
+
 ## What's proved, and what's only tested
 
 The proofs are about calls that finish without a panic, and they trust the store to keep its rows.
@@ -141,4 +145,4 @@ The proofs that tie counts to stored files start from an empty store, and nothin
 
 **Checked at run time:** an upload has the checksum and size that were listed, only a teacher changes an assignment, and only its student changes a submission. The proofs also lean on checks that a new id is unused, that a kit being saved has no path twice, that a saved listing is sorted, that a submission's assignment is open, and that only its assignment waits for a starter file.
 
-**The tests** also cover the quotas and the other limits. They compare the search for the root, the patterns, and drawn sequences of uploads and withdrawals with plain models. They try crashes, power losses, disk faults, simultaneous requests, and a classmate on each route. On the built server, test/like_git.py compares the patterns with git's own answers, test/largest.py hands in the largest listing and project, test/body_limits.py tries the largest bodies with and without gzip, and test/crowding.py checks that one student's listings don't hold up their classmates'.
+**The tests** also cover the quotas and the other limits. They compare the search for the root, the patterns, clashing paths, and drawn sequences of uploads and withdrawals with plain models. They try crashes, power losses, disk faults, simultaneous requests, and a classmate on each route. On the built server, test/like_git.py compares the patterns with git's own answers, test/largest.py hands in the largest listing and project, test/body_limits.py tries the largest bodies with and without gzip, and test/crowding.py checks that one student's listings don't hold up their classmates'.
