@@ -57,6 +57,17 @@ fn view(state: State, id: Str) -> AssignmentView {
   }
 }
 
+// The claim can't be on Kit itself, since an earlier version may have stored unsafe ones.
+type SafeKit { kit: Kit }
+  claim @kit.unpacks_safely()
+
+// Returns the kit, if it's within the limits and its zip would be safe to unpack.
+fn accept(new: NewAssignment) -> SafeKit {
+  starter = kit.checked(new.starter, new.required, new.ignore) catch e { fail intake.refusal(e) }
+  intake.check_size(starter.files.map(file => (file.path[..], file.content())))
+  SafeKit { kit: starter }
+}
+
 fn create(
   teacher: Teacher,
   request: Request,
@@ -64,21 +75,18 @@ fn create(
   body: Later<NewAssignment>,
 ) -> Response {
   new = intake.read_listing(raw, body)
-  starter = request.compute(() => {
-    kit.checked(new.starter, new.required, new.ignore) catch e { fail intake.refusal(e) }
-  })
-
-  intake.check_size(starter.files.map(file => (file.path[..], file.content())))
-  prove starter.unpacks_safely()  // `State.rules` needs this of the change below.
+  accepted = request.compute(() => accept(new))
   id = writes.create(request, teacher.caller, (state, tx) => {
-    save(edit state, edit tx, new.title, starter)
+    save(edit state, edit tx, new.title, accepted)
   })
 
   http.json_of(201, show(teacher.caller, request, id))
 }
 
-fn save(edit state: State, edit tx: Tx, title: Title, starter: Kit) -> Text {
+fn save(edit state: State, edit tx: Tx, title: Title, accepted: SafeKit) -> Text {
   claim if (old state).is_valid() { state.is_valid() }
+
+  starter = accepted.kit
 
   // The claims on a plan's labels need this of every stored kit.
   paths = Set.of(starter.files.map(file => file.path))
