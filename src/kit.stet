@@ -113,7 +113,6 @@ pub fn Kit.to_send(self) -> List<File> {
       known.has(content) == listing.new_contents(contents[..done], []).has(content)
     }
 
-    proof unfold listing.new_contents(contents[..done + 1], [])
     if file.size > 0 and known.add(file.content()) { wanted.push(file) }
   }
 

@@ -129,7 +129,6 @@ pub fn find(starter: Kit, listed: [File]) -> List<Candidate> {
       all.any(folder => folder.root == root and is_far_ahead(folder, all))
     }
   } by {
-    prove is_eligible(lookup, listed, root)
     prove every folder in all {
       if folder.root == root { is_far_ahead(folder, all) }
     }

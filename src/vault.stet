@@ -277,7 +277,6 @@ pub fn Vault.release(edit self, holder: Str, user: Str, contents: [Content], now
     }
 
     invariant @is_released(old self, holder, user, contents[..done])
-    invariant if (old self).has_no_user_twice() { @has_no_user_twice() }
 
     key = (holder, content)
     var slot = @slots.get(key) else panic("the content was reserved")
