@@ -1,15 +1,14 @@
 #!/usr/bin/env python3
 """Checks that the built server leaves out the files that git would, and blames the same pattern."""
-import hashlib
 import itertools
-import json
 import os
 import random
 import shutil
 import subprocess
 import sys
-import urllib.request
 from pathlib import Path
+
+from service import call, listing, sign_in, start_server
 
 FOLDERS = ["src", "build", "Build", "node_modules", "my notes", "حل"]
 NAMES = [
@@ -30,11 +29,8 @@ PATHS = [
     for name in NAMES
 ]
 
-
-def call(path, headers, body=None):
-    request = urllib.request.Request(os.environ["URL"] + path, body and body.encode(), headers)
-    with urllib.request.build_opener(urllib.request.ProxyHandler({})).open(request, timeout=120) as reply:
-        return json.load(reply)
+# A project that includes one of these is refused, which is how we see that it wasn't ignored.
+UNSAFE = {path for path in PATHS if path.split("/")[-1] in ["a ", "Icon\r", "two\nlines", "\t"]}
 
 
 def git(*arguments, given=b""):
@@ -56,14 +52,26 @@ def left_out_by_git(patterns):
     }
 
 
-def left_out_by_server(patterns, teacher):
-    made = call("/assignments", teacher, json.dumps({"title": "Quiz", "starter": [], "ignore": patterns}))
-    empty = hashlib.sha256().hexdigest()
-    files = [{"path": f"build/{path}", "size": 0, "sha256": empty} for path in PATHS]
-    sent = call(f"/assignments/{made['id']}/submissions", teacher, json.dumps({"files": files, "root": "build"}))
+def submit(teacher, assignment, paths, status):
+    body = {"files": listing({f"build/{path}": b"" for path in paths}), "root": "build"}
+    return call(teacher, "POST", f"/assignments/{assignment['id']}/submissions", body, status)
+
+
+def without_clashes(paths):
+    """Shares the paths among a few projects, so that none has two that differ only in case."""
+    spellings = {}
+    for path in paths:
+        spellings.setdefault(path.lower(), []).append(path)
+    return [[path for path in project if path] for project in itertools.zip_longest(*spellings.values())]
+
+
+def left_out_by_server(teacher, assignment, paths):
+    address = f"/submissions/{submit(teacher, assignment, paths, 201)['id']}"
+    report = call(teacher, "GET", f"{address}/report")
+    call(teacher, "DELETE", address, status=204)  # to stay within the quota
     return {
         line["path"].removeprefix("build/"): line["why"].removeprefix("ignored by the pattern ")
-        for line in call(f"/submissions/{sent['id']}/report", teacher)["left_out"]
+        for line in report["left_out"]
     }
 
 
@@ -72,13 +80,9 @@ if not shutil.which("git"):
     sys.exit()
 
 git("init", "--template=")
-settings = {**os.environ, "TEACHER_NAME": "rania", "TEACHER_PASSWORD": "rania password"}
-with open("server.log", "w") as log:
-    server = subprocess.Popen([os.environ["PROGRAM"]], env=settings, stdout=subprocess.PIPE, stderr=log)
+server = start_server()
 try:
-    assert server.stdout.readline().startswith(b"ready"), open("server.log").read()
-    token = call("/login", {}, "name=rania&password=rania+password")["token"]
-    teacher = {"authorization": f"Bearer {token}", "content-type": "application/json"}
+    teacher = sign_in("/login", "rania")
 
     # Each pattern is tried alone, then where it has files to take back, and then among others.
     draw = random.Random(1)
@@ -86,7 +90,15 @@ try:
     lists += [draw.sample(PATTERNS, draw.randint(2, 10)) for _ in range(150)]
     for patterns in lists:
         print(patterns)
-        ours, theirs = left_out_by_server(patterns, teacher), left_out_by_git(patterns)
+        made = call(teacher, "POST", "/assignments", {"title": "Quiz", "starter": [], "ignore": patterns}, 201)
+        theirs = left_out_by_git(patterns)
+        to_refuse = UNSAFE - theirs.keys()
+        for path in sorted(to_refuse):
+            assert submit(teacher, made, [path], 400)["field"] == path
+
+        ours = {}
+        for project in without_clashes(path for path in PATHS if path not in to_refuse):
+            ours.update(left_out_by_server(teacher, made, project))
         for path in PATHS:
             assert ours.get(path) == theirs.get(path), (path, ours.get(path), theirs.get(path))
 finally:
