@@ -1,8 +1,8 @@
 # Notes
 
 ## Open questions
-- **Should more paths be refused?** These pass README.md's rules, and may still unpack wrongly: names that differ only in the case of a letter outside A to Z, such as `É.js` and `é.js`; Windows devices, such as `CON` and `nul.txt`; a colon that isn't a drive's, as in `shot 10:30.png`; and other names for `.git`, such as `GIT~1` on Windows, or `.git` with a zero-width joiner in it on an older Mac disk.
-- **Should a Mac's folder icon be ignored, as `.git` is?** It's a hidden file named `Icon` and a carriage return, so a project that has one is refused. For now, a teacher can write the pattern `Icon[[:cntrl:]]`.
+- **Should a Mac's folder icon block a teacher?** It no longer blocks a student. But no pattern applies to starter.zip, so by rule 12 a starter that lists one is still refused, until the teacher leaves it out.
+- **Should an attempt start when its listing begins to arrive?** `started_at` is when the listing is saved, and the grace only covers what follows. So a listing that a slow phone begins to send before the deadline, and finishes after it, is late.
 
 ## Rules that must always hold
 1. My mentor gets every included file of mine, byte for byte, at its path below the chosen root. None is renamed or dropped to make a zip safe.
@@ -17,16 +17,25 @@
 10. An untouched starter is never handed in for me, unasked, while I've listed files outside it.
 11. A folder that the patterns would ignore is never taken as my project unless I choose it.
 12. No new project or kit has a path that README.md says would unpack wrongly.
+13. Work that I handed in on time is never displaced by a late attempt, an unfinished one or an older one.
+14. No other student can see my row in the register, or my extension.
+15. Changing a deadline never changes a submission's files, report or times.
 
 ## Other rules
-- An assignment can't be edited or deleted. To correct one, the teacher sets another.
-- A student may hand in many times, and mentors see every attempt. There are no deadlines, but the time at which the last file arrived is recorded.
+- An assignment can't be deleted, and only its deadline and extensions can be edited. To correct anything else, the teacher sets another.
+- A student may hand in many times, and mentors see every attempt.
+- A deadline has passed from the millisecond after `due`. So the attempt that counts can't be withdrawn during the grace.
+- A `due` ends in `Z` or an offset such as `+03:00`, and what's finer than a millisecond is dropped. A null `due` or `grace_minutes` gets 400.
+- Any member can be given an extension, whatever their role, and even while the assignment has no `due`. Their name is matched in any letter case.
+- An assignment that isn't open yet has a register, and its deadline and extensions can be set.
+- A change of a deadline or an extension that's repeated under its `Idempotency-Key` isn't made again, so it can't undo a later one.
 - A submission's root is chosen once. To correct it, or if a file has changed since it was listed, the student sends a new listing. Files that they've already sent aren't asked for again, unless every submission that had them was withdrawn.
 - An upload that breaks off starts that one file again.
 - A starter file that was moved shows as removed and added, and isn't uploaded. Nor is an empty file.
 - A starter file that a pattern ignores is left out of the project, and isn't shown as removed.
-- Only `.git` and the teacher's patterns apply. A student's own .gitignore is an ordinary file.
+- Only `.git`, `Icon[[:cntrl:]]` and the teacher's patterns apply. A student's own .gitignore is an ordinary file.
 - `!.git` takes back only that spelling, so `.GIT` stays ignored.
+- `Icon[[:cntrl:]]` matches only in that letter case. If a teacher's pattern takes the icon back, as `!*` does, a project that has one is refused.
 - No pattern applies to starter.zip, which has all that the teacher listed, even a `.git`.
 - An open question keeps the choices that it was saved with, even by an earlier version. Today's rules apply to the root that's then chosen.
 - A starter with files deleted, and none added or changed, counts as untouched. Any file outside it gets the student asked, even one that a pattern would ignore, such as .DS_Store.
