@@ -90,7 +90,7 @@ The `choices` are the folders on offer, but the student may choose any folder in
 
 So a folder with under half of the best fit can still be passed over. The reply shows which root was taken, and if it's wrong, the student sends the listing again and names the right one with `root`.
 
-**Ignore patterns** are the lines of a .gitignore at the root, so the last match wins and `!` takes a file back. Every assignment acts as though its patterns began with `.git`, in any letter case, though its `ignore` shows only the teacher's. To get the history, write `!.git`. `required` has exact paths, which no pattern ignores. A project that lacks one is accepted, and flagged to its student and the mentors in `missing_required`.
+**Ignore patterns** are the lines of a .gitignore at the root, so the last match wins and `!` takes a file back. Every assignment acts as though its patterns began with `.git`, in any letter case, and then `Icon[[:cntrl:]]`, which is a Mac's hidden folder icon, though its `ignore` shows only the teacher's. To get the history, write `!.git`. `required` has exact paths, which no pattern ignores. A project that lacks one is accepted, and flagged to its student and the mentors in `missing_required`.
 
 **Paths that would unpack wrongly.** A project is refused, before any upload, if an included path, as it stands below the root:
 - begins with a letter from A to Z, in either case, and a colon;
@@ -101,6 +101,8 @@ So a folder with under half of the best fit can still be passed over. The reply 
 The reply is 400 `bad_path`, with that path as `field`, and a message that says what to rename. For a clash, it names both paths. A refused listing saves nothing, and a refused choice of root leaves the question open. Files that are left out don't count. An assignment is refused in the same way, with its starter paths checked as one set and its required paths as another.
 
 **Limits.** A listing has at most 100,000 files in 32 MiB of JSON. A project or a kit has at most 10,000 files and 256 MiB, with 32 MiB in one file, not counting what's left out. Those are sizes before any gzip. A student has at most 500 submissions and 1 GiB. Submissions that share thousands of files meet a limit of the store first: after about 190 with the same 10,000 files, the next gets 413 until one is withdrawn. Withdrawing a large one that shares its files with some 400 smaller ones can get 413 too, until some of those have gone. Reading one of the largest listings takes about 500 MB of memory, and if several students' don't fit at once, some get 500 or 503.
+
+Some paths are accepted, and may still unpack wrongly: names that differ only in the case of a letter outside A to Z, such as `É.js` and `é.js`; Windows devices, such as `CON` and `nul.txt`; a colon that isn't a drive's, as in `shot 10:30.png`; and other names for `.git`, such as `GIT~1` on Windows, or `.git` with a zero-width joiner in it on an older Mac disk.
 
 Nobody can remove a member, and quotas are per account, so someone who joins twice has two.
 
@@ -113,7 +115,7 @@ The proofs are about calls that finish without a panic, and they trust the store
 **Paths** (src/listing.stet, src/unpacking.stet). It's proved that:
 - A path may be listed just when it's within the limits and has no backslash, no NUL, and no name that's empty, `.` or `..`.
 - An accepted listing has the files that were sent, with their checksums. It has no path twice, and none that's both a file and a folder.
-- No route saves a new project or kit that breaks one of the four rules on unpacking above, and their check refuses no paths that keep them. NOTES.md lists the dangers that those rules leave out.
+- No route saves a new project or kit that breaks one of the four rules on unpacking above, and their check refuses no paths that keep them. The limits above give the dangers that those rules leave out.
 
 That a good listing is accepted is only tested, as are the paths and the words in a refusal.
 
@@ -130,7 +132,7 @@ Offering the best of the poor fits is only tested, as are saving the decision, r
 - Every other listed file is reported as left out, and rightly as either outside the root or ignored.
 - A file is reported as unchanged if the kit has the same one at its path, changed if it has another there, and otherwise added. A starter file is reported as removed, and a required one as missing, just when it isn't listed below the root.
 
-It's also proved that a checked kit has just the teacher's required paths, and their patterns in order. What the patterns match, `.git` included, is only tested, here and in the search for the root. So are the words of each reason, and the pattern that it names.
+It's also proved that a checked kit has just the teacher's required paths, and their patterns in order. What the patterns match, the two built-in ones included, is only tested, here and in the search for the root. So are the words of each reason, and the pattern that it names.
 
 **Handing in** (src/debts.stet, src/vault.stet, src/views.stet). It's proved, whichever routes and sweeps have run, that:
 - A submission with a root is handed in just when the kit or its student has supplied every one of its files, and an assignment opens only once its kit has all arrived.

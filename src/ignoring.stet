@@ -29,14 +29,18 @@ data Rule { pattern: Pattern, parsed: Gitignore }
 pub type Rules { together: Gitignore, each_alone: List<Rule> }
 
 const git_in_any_case = ".[gG][iI][tT]"
+const folder_icon = "Icon[[:cntrl:]]"
 
-// A .git folder's config can run commands on a mentor's machine. Its rule goes before the
-// teacher's, so that they can take it back.
+// A .git folder's config can run commands on a mentor's machine. A Mac's folder icon has a carriage
+// return in its name, which would get the project refused. Their rules go before the teacher's, who
+// can take them back.
 pub fn Rules.new(patterns: [Pattern]) -> Rules {
   Rules {
-    together: glob.parse_gitignore("{git_in_any_case}\n" + patterns.join("\n")),
-    each_alone: [Rule { pattern: ".git", parsed: glob.parse_gitignore(git_in_any_case) }]
-      + patterns.map(pattern => Rule { pattern, parsed: glob.parse_gitignore(pattern) }),
+    together: glob.parse_gitignore("{git_in_any_case}\n{folder_icon}\n" + patterns.join("\n")),
+    each_alone: [
+      Rule { pattern: ".git", parsed: glob.parse_gitignore(git_in_any_case) },
+      Rule { pattern: folder_icon, parsed: glob.parse_gitignore(folder_icon) },
+    ] + patterns.map(pattern => Rule { pattern, parsed: glob.parse_gitignore(pattern) }),
   }
 }
 

@@ -192,3 +192,17 @@ test "any patterns act as though they began with each spelling of .git" (
     expect rules.ignores("{path}/") == spelled_out.ignores("{path}/")
   }
 }
+
+test "a Mac's folder icon is ignored, before any of the teacher's patterns" {
+  for path in ["Icon\r", "a/Icon\r", "Icon\u{1}", "Icon\u{7f}"] {
+    expect Rules([]).pattern_ignoring(path) == "Icon[[:cntrl:]]"
+  }
+
+  for path in ["Icon", "Icons", "Icon.png", "icon\r", "MyIcon\r", "Icon\r\r"] {
+    expect not Rules([]).ignores(path)
+  }
+
+  expect Rules([]).pattern_ignoring(".git/Icon\r") == ".git"
+  expect Rules(["Icon?"]).pattern_ignoring("Icon\r") == "Icon?"
+  expect not Rules(["!Icon?"]).ignores("Icon\r")
+}

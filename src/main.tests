@@ -1208,3 +1208,22 @@ test "a kit's starter paths are checked as one set, and its required paths as an
     expect teacher.get("/assignments").int_at("assignments.size") == 1
   })
 }
+
+test "a Mac's folder icon is left out, and doesn't get the project refused" with scenarios {
+  with_server(() => {
+    (teacher, omar) = (log_in("rania"), sign_up("omar"))
+    app = set_app(teacher, ignore: [])
+    asking = submit(omar, app, written(["app.py", "Icon\r"]))
+    expect column(asking, "needed", "path") == ["app.py"]
+    expect reasons(teacher.get("{address_of(asking)}/report"), "left_out")
+      == ["Icon\r: ignored by the pattern Icon[[:cntrl:]]"]
+    expect teacher.get(app).json_at("ignore") == "[]"
+
+    expect column(submit(omar, app, written(["app.py", "Icon.png"])), "needed", "path")
+      == ["Icon.png", "app.py"]
+
+    // It would be in starter.zip, where no pattern applies.
+    expect bad_path_in(teacher.post("/assignments", assignment_body(written(["Icon\r"]))))
+      == "Icon\r"
+  })
+}

@@ -42,7 +42,8 @@ def git(*arguments, given=b""):
     return done.stdout.decode()
 
 
-def left_out_by_git(patterns):
+def left_out_by_git(teachers_patterns):
+    patterns = [".git", "Icon[[:cntrl:]]", *teachers_patterns]
     Path(".gitignore").write_bytes("\n".join([*patterns, ""]).encode())
     fields = git("check-ignore", "-vz", "--stdin", given="\0".join(PATHS).encode()).split("\0")
     return {
