@@ -5,6 +5,7 @@ import json { Json }
 import server/http { Later, Request, Response, SignedIn }
 import server/saved_state { Tx }
 import server/verbs { Verbs }
+import ./deadline { Deadline, GivenTime, Grace, usual_grace }
 import ./ignoring { Pattern }
 import ./intake { Listing, Needed }
 import ./kit { Kit }
@@ -24,17 +25,31 @@ pub fn add_routes(edit router: http.Router<Text>) {
 type RequiredPaths = List<Text> where it.size <= 1_000, "must have at most 1,000 paths"
 type Patterns = List<Pattern> where it.size <= 500, "must have at most 500 patterns"
 
-data NewAssignment is Json {
+data NewAssignment {
   title: Title,
   starter: Listing,
   required: RequiredPaths = [],
   ignore: Patterns = [],
+  due: GivenTime? = none,
+  grace_minutes: Grace? = none,
+}
+
+NewAssignment is Json { null_is_none = false }
+
+fn NewAssignment.deadline(self) -> Deadline? {
+  if @due is none and @grace_minutes is not none {
+    fail error.with_field(error.bad_request("can only be given with due"), "grace_minutes")
+  }
+
+  Deadline { due: (try @due).moment, grace_minutes: @grace_minutes else usual_grace }
 }
 
 data AssignmentView is Json {
   id: Text,
   title: Text,
   is_open: Bool,
+  due: Moment?,
+  grace_minutes: Grace?,
   required: List<Text>,
   ignore: List<Pattern>,
   needed: List<Needed>,
@@ -51,6 +66,8 @@ fn view(state: State, id: Str) -> AssignmentView {
     id,
     title: assignment.title,
     is_open: assignment.is_open(),
+    due: assignment.deadline?.due,
+    grace_minutes: assignment.deadline?.grace_minutes,
     required: starter.required,
     ignore: starter.ignore,
     needed,
@@ -75,15 +92,22 @@ fn create(
   body: Later<NewAssignment>,
 ) -> Response {
   new = intake.read_listing(raw, body)
+  deadline = new.deadline()
   accepted = request.compute(() => accept(new))
   id = writes.create(request, teacher.caller, (state, tx) => {
-    save(edit state, edit tx, new.title, accepted)
+    save(edit state, edit tx, new.title, deadline, accepted)
   })
 
   http.json_of(201, show(teacher.caller, request, id))
 }
 
-fn save(edit state: State, edit tx: Tx, title: Title, accepted: SafeKit) -> Text {
+fn save(
+  edit state: State,
+  edit tx: Tx,
+  title: Title,
+  deadline: Deadline?,
+  accepted: SafeKit,
+) -> Text {
   claim if (old state).is_valid() { state.is_valid() }
 
   starter = accepted.kit
@@ -94,7 +118,7 @@ fn save(edit state: State, edit tx: Tx, title: Title, accepted: SafeKit) -> Text
 
   id = state.unused_id(edit tx)
   missing = state.vault.reserve(id, id, starter.to_send().map(file => file.content()))
-  state.assignments.insert(id, Assignment { title, missing })
+  state.assignments.insert(id, Assignment { title, missing, deadline })
   state.kits.insert(id, starter)
   id
 }
@@ -135,14 +159,20 @@ fn show(_: SignedIn<Text>, request: Request, id: Str) -> AssignmentView {
   database.read(request, state => view(state, id))
 }
 
-data Listed { id: Text, title: Text, is_open: Bool }
+data Listed { id: Text, title: Text, is_open: Bool, due: Moment?, grace_minutes: Grace? }
 data Assignments is Json { assignments: List<Listed>, next: Text? }
 
 // The newest come first.
 fn list(_: SignedIn<Text>, request: Request, paging: Paging) -> Assignments {
   database.read(request, state => {
     page = state.assignments.all().reversed().page(paging.from, paging.limit, (id, assignment) => {
-      Listed { id, title: assignment.title, is_open: assignment.is_open() }
+      Listed {
+        id,
+        title: assignment.title,
+        is_open: assignment.is_open(),
+        due: assignment.deadline?.due,
+        grace_minutes: assignment.deadline?.grace_minutes,
+      }
     })
 
     Assignments { assignments: page.items, next: page.next }

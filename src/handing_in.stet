@@ -206,7 +206,7 @@ fn start(
   body: Later<NewSubmission>,
 ) -> Response {
   in_turn(caller.id, () => {
-    // An open assignment never changes, so the long work can be done before other writers wait.
+    // A starter kit never changes, so the long work can be done before other writers wait.
     starter = database.read(request, state => state.open_kit(id))
     new = intake.read_listing(raw, body)
     decision = request.compute(() => decide(starter, new))

@@ -23,6 +23,7 @@ import ./plan
 import ./reviewing
 import ./roles { Role }
 import ./roots
+import ./scheduling
 import ./state { database }
 import ./vault
 import ./writes
@@ -46,6 +47,7 @@ claim before vault.Vault.release inside slots.run_when_free { true }
 fn add_routes(edit router: http.Router<Text>) {
   accounts.add_routes(edit router)
   assignments.add_routes(edit router)
+  scheduling.add_routes(edit router)
   handing_in.add_routes(edit router)
   downloads.add_routes(edit router)
   reviewing.add_routes(edit router)

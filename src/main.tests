@@ -984,6 +984,7 @@ fn set_up_student(name: Str) -> Customer {
       "POST /assignments",
       "PUT /assignments/:id/files/:sha256",
       "PUT /members/:name/role",
+      "/assignments/:id/deadline",
     ],
     leavers: [(spare, spare.new_request("POST", "/logout", ""))],
   }
@@ -1225,5 +1226,101 @@ test "a Mac's folder icon is left out, and doesn't get the project refused" with
     // It would be in starter.zip, where no pattern applies.
     expect bad_path_in(teacher.post("/assignments", assignment_body(written(["Icon\r"]))))
       == "Icon\r"
+  })
+}
+
+fn new_year(year: Int) -> Text { "{year}-01-01T00:00:00.000Z" }
+
+fn set_deadline(teacher: TestClient, assignment: Str, due: Str, grace_minutes: Int = 60) {
+  body = json.object().put("due", due).put("grace_minutes", grace_minutes).finish()
+  expect teacher.put("{assignment}/deadline", body).status() == 204
+}
+
+// A field that has no value has to be left out, and not be null.
+data ShownDeadline { due: Text? = none, grace_minutes: Int? = none }
+ShownDeadline is json.Json { null_is_none = false }
+
+// Returns the newest assignment's deadline, which has to be the same in the list.
+fn shown_deadline(client: TestClient, assignment: Str) -> ShownDeadline {
+  shown = json.decode<ShownDeadline>(client.get(assignment).body) catch e { panic("{e}") }
+  expect json.try_decode<ShownDeadline>(client.get("/assignments").json_at("assignments.0"))
+    == shown
+  shown
+}
+
+fn post_assignment_with(teacher: TestClient, fields: Str) -> Reply {
+  teacher.post("/assignments", `{"title":"App","starter":[],` + fields + "}")
+}
+
+test "a deadline is set with its assignment, replaced and removed" with scenarios {
+  with_server(() => {
+    (teacher, omar) = (log_in("rania"), sign_up("omar"))
+    made = post_assignment_with(teacher, `"due":"2020-01-01T00:00:00Z"`)
+    expect made.text_at("due") == new_year(2020) and made.int_at("grace_minutes") == 60
+
+    strict = post_assignment_with(teacher, `"due":"2020-01-01T00:00:00Z","grace_minutes":0`)
+    app = "/assignments/{strict.text_at("id")}"
+    expect shown_deadline(omar, app) == ShownDeadline { due: new_year(2020), grace_minutes: 0 }
+
+    set_deadline(teacher, app, new_year(2098), 10_080)
+    expect shown_deadline(omar, app) == ShownDeadline { due: new_year(2098), grace_minutes: 10_080 }
+
+    for _ in 0..2 {
+      expect teacher.put("{app}/deadline", `{"due":"2099-01-01T23:00:00+03:00"}`).status() == 204
+      expect shown_deadline(omar, app)
+        == ShownDeadline { due: "2099-01-01T20:00:00.000Z", grace_minutes: 60 }
+    }
+
+    for _ in 0..2 {
+      expect teacher.delete("{app}/deadline").status() == 204
+      expect shown_deadline(omar, app) == ShownDeadline {}
+    }
+  })
+}
+
+test "a deadline outlasts its kit's upload, and a repeat of an earlier one" with scenarios {
+  with_server(() => {
+    teacher = log_in("rania")
+    quiz =
+      "/assignments/{teacher.post("/assignments", assignment_body([("a", "A")])).text_at("id")}"
+    keyed = teacher.with_header("idempotency-key", "k")
+    set_deadline(keyed, quiz, new_year(2098))
+    set_deadline(teacher, quiz, new_year(2099))
+    set_deadline(keyed, quiz, new_year(2098))
+    expect send_file(teacher, quiz, "A").status() == 200
+    expect shown_deadline(teacher, quiz).due == new_year(2099)
+  })
+}
+
+test "a deadline is refused if it's bad, or isn't a teacher's" with scenarios {
+  with_server(() => {
+    teacher = log_in("rania")
+    app = set_app(teacher)
+    set_deadline(teacher, app, new_year(2098), 5)
+
+    due = `"due":"2099-01-01T23:00:00Z"`
+    for other in [sign_up("omar"), appoint_mentor(teacher, "nour")] {
+      expect other.put("{app}/deadline", "\{{due}}").status() == 403
+      expect other.delete("{app}/deadline").status() == 403
+    }
+
+    expect teacher.put("{app}/deadline", `{}`).status() == 400
+    bad_graces =
+      ["-1", "10081", "1.5", `"5"`, "null"].map(grace => due + `,"grace_minutes":` + grace)
+    bad_dues: List<Text> = [
+      `"due":"2099-01-01T23:00:00"`,
+      `"due":5`,
+      `"due":null`,
+      `"grace_minutes":60`,
+    ]
+    for fields in bad_graces + bad_dues {
+      expect teacher.put("{app}/deadline", "\{{fields}}").status() == 400
+      expect post_assignment_with(teacher, fields).status() == 400
+    }
+
+    expect teacher.put("/assignments/none/deadline", "\{{due}}").status() == 404
+    expect teacher.delete("/assignments/none/deadline").status() == 404
+    expect shown_deadline(teacher, app) == ShownDeadline { due: new_year(2098), grace_minutes: 5 }
+    expect teacher.get("/assignments").int_at("assignments.size") == 1
   })
 }

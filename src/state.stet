@@ -5,6 +5,7 @@ import error
 import server/private_rows { Private }
 import server/saved_state { Tx }
 import server/store
+import ./deadline { Deadline }
 import ./kit { Kit }
 import ./listing { Content }
 import ./plan { LeftOut, Project }
@@ -15,7 +16,7 @@ import ./vault { Vault }
 pub type Title = Text where 1 <= it.char_count() <= 200
 
 // `missing` counts the starter's contents that have yet to be uploaded.
-pub data Assignment { title: Title, missing: Size }
+pub data Assignment { title: Title, missing: Size, deadline: Deadline? = none }
 
 pub fn Assignment.is_open(self) -> Bool { @missing == 0 }
 

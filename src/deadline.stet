@@ -1,0 +1,26 @@
+// When an assignment is due.
+import time
+
+// In minutes.
+pub type Grace = Int where 0 <= it <= 10_080
+
+pub const usual_grace: Grace = 60
+
+pub data Deadline { due: Moment, grace_minutes: Grace }
+
+// A time as a teacher gives it: in RFC 3339, and read to the millisecond.
+pub type GivenTime { pub readonly moment: Moment }
+
+pub GivenTime is Shown {
+  fn text(self) -> Text { time.format_ms(@moment) }
+}
+
+pub GivenTime is FromText {
+  misfit = "must be an RFC 3339 time with an offset, such as 2027-03-01T23:00:00+03:00"
+
+  fn read(text: Str) -> GivenTime? {
+    // The library also takes +03 and +0300, which RFC 3339 doesn't.
+    if text.bytes.last_items(3) is not [':', _, _] | [_, _, 'Z' | 'z'] { return none }
+    GivenTime { moment: (try time.parse(text)).round_down(1ms) }
+  }
+}

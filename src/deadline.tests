@@ -1,0 +1,16 @@
+fn as_read(text: Str) -> Text? { GivenTime.read(text).map(given => time.format(given.moment)) }
+
+test "a time is read in UTC, to the millisecond" {
+  expect as_read("2099-01-01T23:00:00+03:00") == "2099-01-01T20:00:00.000Z"
+  expect as_read("2099-01-01t23:00:00.123999z") == "2099-01-01T23:00:00.123Z"
+  expect as_read("1969-12-31T23:59:59.9999-00:00") == "1969-12-31T23:59:59.999Z"
+  expect as_read("9999-12-31T23:59:59.999Z") == "9999-12-31T23:59:59.999Z"
+}
+
+test "a time needs RFC 3339's offset" {
+  for ending in ["", "T23:00Z", "T23:00:00", "T23:00:00+03", "T23:00:00+0300", "T25:00:00Z"] {
+    expect as_read("2099-01-01{ending}") is none
+  }
+
+  expect as_read(each("", "Z", "2099-02-30T00:00:00Z")) is none
+}
