@@ -11,13 +11,18 @@ pub check Viewer { reader: Reader }
 
 pub fn sees_everyone(caller: SignedIn<Text>) -> Bool { caller.role >= Role.mentor.rank }
 
-// A submission is for its student and for the mentors. Others get 404, as if it didn't exist.
+// A student's rows are for them and for the mentors. Others get 404, as if there were none.
+pub fn viewer_of(caller: SignedIn<Text>, student: Str) -> Viewer {
+  claim if succeeds { result.reader.owner == caller.id or caller.role >= 1 }
+
+  if student != caller.id and not sees_everyone(caller) { fail error.not_found() }
+  Viewer { reader: private_rows.read_as(student) }
+}
+
 pub fn viewer_for(state: State, caller: SignedIn<Text>, submission_id: Str) -> Viewer {
   claim if succeeds { result.reader.owner == caller.id or caller.role >= 1 }
 
-  student = error.found(state.submissions.get(submission_id)).owner
-  if student != caller.id and not sees_everyone(caller) { fail error.not_found() }
-  Viewer { reader: private_rows.read_as(student) }
+  viewer_of(caller, error.found(state.submissions.get(submission_id)).owner)
 }
 
 // Only its student changes a submission, so a change sees only the rows of whoever makes it.

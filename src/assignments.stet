@@ -5,11 +5,13 @@ import json { Json }
 import server/http { Later, Request, Response, SignedIn }
 import server/saved_state { Tx }
 import server/verbs { Verbs }
+import ./access { Viewer }
 import ./deadline { Deadline, GivenTime, Grace, usual_grace }
 import ./ignoring { Pattern }
 import ./intake { Listing, Needed }
 import ./kit { Kit }
 import ./roles { Teacher }
+import ./standing
 import ./state { Assignment, database, State, Title }
 import ./vault { Upload }
 import ./views { Paging }
@@ -55,8 +57,9 @@ data AssignmentView is Json {
   needed: List<Needed>,
 }
 
-fn view(state: State, id: Str) -> AssignmentView {
+fn view(state: State, viewer: Viewer, id: Str) -> AssignmentView {
   assignment = error.found(state.assignments.get(id))
+  deadline = standing.deadline_of(state, viewer, id)
   starter = state.kit_of(id)
   needed = starter.to_send()
     .filter(file => state.vault.blob(id, file.content()) is none)
@@ -66,8 +69,8 @@ fn view(state: State, id: Str) -> AssignmentView {
     id,
     title: assignment.title,
     is_open: assignment.is_open(),
-    due: assignment.deadline?.due,
-    grace_minutes: assignment.deadline?.grace_minutes,
+    due: deadline?.due,
+    grace_minutes: deadline?.grace_minutes,
     required: starter.required,
     ignore: starter.ignore,
     needed,
@@ -155,23 +158,24 @@ fn receive(edit state: State, edit tx: Tx, id: Str, file: Upload) -> Assignment 
   assignment
 }
 
-fn show(_: SignedIn<Text>, request: Request, id: Str) -> AssignmentView {
-  database.read(request, state => view(state, id))
+fn show(caller: SignedIn<Text>, request: Request, id: Str) -> AssignmentView {
+  database.read(request, state => view(state, access.viewer_of(caller, caller.id), id))
 }
 
 data Listed { id: Text, title: Text, is_open: Bool, due: Moment?, grace_minutes: Grace? }
 data Assignments is Json { assignments: List<Listed>, next: Text? }
 
 // The newest come first.
-fn list(_: SignedIn<Text>, request: Request, paging: Paging) -> Assignments {
+fn list(caller: SignedIn<Text>, request: Request, paging: Paging) -> Assignments {
   database.read(request, state => {
     page = state.assignments.all().reversed().page(paging.from, paging.limit, (id, assignment) => {
+      deadline = standing.deadline_of(state, access.viewer_of(caller, caller.id), id)
       Listed {
         id,
         title: assignment.title,
         is_open: assignment.is_open(),
-        due: assignment.deadline?.due,
-        grace_minutes: assignment.deadline?.grace_minutes,
+        due: deadline?.due,
+        grace_minutes: deadline?.grace_minutes,
       }
     })
 

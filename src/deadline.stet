@@ -8,6 +8,9 @@ pub const usual_grace: Grace = 60
 
 pub data Deadline { due: Moment, grace_minutes: Grace }
 
+// One member's own due time. It only matters while it's later than the assignment's.
+pub data Extension { due: Moment }
+
 // A time as a teacher gives it: in RFC 3339, and read to the millisecond.
 pub type GivenTime { pub readonly moment: Moment }
 

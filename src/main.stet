@@ -28,10 +28,10 @@ import ./state { database }
 import ./vault
 import ./writes
 
-// A submission's rows are only read for its student or a mentor. That takes this claim and those in
-// access.stet. The rules read every student's stage, but show it to nobody.
+// A submission or an extension is only read for its student or a mentor. That takes this claim and
+// those in access.stet. The rules read every student's stage, but show it to nobody.
 claim never uses private_rows.read_as except [
-  access.viewer_for,
+  access.viewer_of,
   access.writer_for,
   state.State.rules,
 ]

@@ -977,6 +977,9 @@ fn set_up_student(name: Str) -> Customer {
     _ = teacher.put("/members/{name}/role", json.object().put("role", role).finish())
   }
 
+  set_deadline(teacher, quiz, new_year(2020))
+  extend(teacher, quiz, name, new_year(2099))
+
   Customer {
     people: [student],
     staff: [teacher],
@@ -985,6 +988,7 @@ fn set_up_student(name: Str) -> Customer {
       "PUT /assignments/:id/files/:sha256",
       "PUT /members/:name/role",
       "/assignments/:id/deadline",
+      "/assignments/:id/extensions/*",
     ],
     leavers: [(spare, spare.new_request("POST", "/logout", ""))],
   }
@@ -1007,6 +1011,7 @@ test "a classmate can't tell what Omar has handed in" with scenarios {
     quiz = school_quiz(omar)
     _ = submit(huda, quiz, homework)
     _ = choose(huda, address_of(submit(huda, quiz, two_tries)), "a")
+    try_to_remove_deadlines([huda, anonymous()], quiz)
     _ = worlds.secretly(
       owner: omar,
       outsiders: [huda, anonymous()],
@@ -1322,5 +1327,117 @@ test "a deadline is refused if it's bad, or isn't a teacher's" with scenarios {
     expect teacher.delete("/assignments/none/deadline").status() == 404
     expect shown_deadline(teacher, app) == ShownDeadline { due: new_year(2098), grace_minutes: 5 }
     expect teacher.get("/assignments").int_at("assignments.size") == 1
+  })
+}
+
+fn extend(teacher: TestClient, assignment: Str, name: Str, due: Str) {
+  body = json.object().put("due", due).finish()
+  expect teacher.put("{assignment}/extensions/{name.percent_encode()}", body).status() == 204
+}
+
+data Class {
+  app: Text,
+  teacher: TestClient,
+  mentor: TestClient,
+  omar: TestClient,
+  lina: TestClient,
+  hala: TestClient,
+}
+
+// Sami is a student too, and never sends anything.
+fn new_class() -> Class {
+  teacher = log_in("rania")
+  (_, omar, lina, hala) = (sign_up("sami"), sign_up("omar"), sign_up("lina"), sign_up("hala"))
+  Class {
+    app: set_app(teacher),
+    mentor: appoint_mentor(teacher, "nour"),
+    teacher,
+    omar,
+    lina,
+    hala,
+  }
+}
+
+test "a member's deadline is the later of the assignment's and their extension" with scenarios {
+  with_server(() => {
+    Class { app, teacher, mentor, omar, lina, .. } = new_class()
+    set_deadline(teacher, app, new_year(2098), 5)
+    for _ in 0..2 { extend(teacher, app, "omar", new_year(2099)) }
+    extend(teacher, app, "lina", new_year(2020))
+    power_loss()
+    start([])
+    expect shown_deadline(omar, app) == ShownDeadline { due: new_year(2099), grace_minutes: 5 }
+    for other in [lina, mentor] { expect shown_deadline(other, app).due == new_year(2098) }
+
+    expect teacher.delete("{app}/deadline").status() == 204
+    expect shown_deadline(omar, app) == ShownDeadline {}
+    set_deadline(teacher, app, new_year(2098))
+    expect teacher.delete("{app}/extensions/lina").status() == 204
+    expect shown_deadline(omar, app).due == new_year(2099)
+
+    for _ in 0..2 {
+      expect teacher.delete("{app}/extensions/omar").status() == 204
+      expect shown_deadline(omar, app).due == new_year(2098)
+    }
+  })
+}
+
+test "an extension is for one assignment, and reaches a member with any name" with scenarios {
+  with_server(() => {
+    teacher = log_in("rania")
+    (app, other_app) = (set_app(teacher), set_app(teacher))
+    for assignment in [app, other_app] { set_deadline(teacher, assignment, new_year(2098)) }
+    for name in ["عمر خالد", "Sami", "omar@example.com", "50% + 1?"] {
+      student = sign_up(name.percent_encode())
+      extend(teacher, app, name.lower_ascii(), new_year(2099))
+      expect student.get(app).text_at("due") == new_year(2099)
+      expect student.get(other_app).text_at("due") == new_year(2098)
+    }
+  })
+}
+
+test "an extension is refused if it's bad, or isn't a teacher's" with scenarios {
+  with_server(() => {
+    Class { app, teacher, mentor, omar, .. } = new_class()
+    set_deadline(teacher, app, new_year(2020))
+    extend(teacher, app, "omar", new_year(2098))
+
+    (omars, body) = ("{app}/extensions/omar", `{"due":"2099-01-01T23:00:00Z"}`)
+    for other in [omar, mentor] {
+      expect other.put(omars, body).status() == 403 and other.delete(omars).status() == 403
+    }
+
+    for bad in [`{}`, `{"due":null}`, `{"due":"2099-01-01T23:00:00"}`] {
+      expect teacher.put(omars, bad).status() == 400
+    }
+
+    for unknown in ["{app}/extensions/nobody", "/assignments/none/extensions/omar"] {
+      expect teacher.put(unknown, body).status() == 404 and teacher.delete(unknown).status() == 404
+    }
+
+    expect shown_deadline(omar, app).due == new_year(2098)
+  })
+}
+
+// This shows `two_worlds` how to call these routes.
+fn try_to_remove_deadlines(outsiders: [TestClient], assignment: Str) {
+  for outsider in outsiders {
+    for part in ["deadline", "extensions/omar"] { _ = outsider.delete("{assignment}/{part}") }
+  }
+}
+
+test "a classmate can't tell that Omar has an extension" with scenarios {
+  set_time_limit(120s)
+  two_worlds.run(with_school, worlds => {
+    (teacher, omar, huda) = (log_in("rania"), sign_up("omar"), sign_up("huda"))
+    quiz = school_quiz(omar)
+    set_deadline(teacher, quiz, new_year(2020))
+    for student in [omar, huda] { _ = hand_in(student, quiz, homework) }
+    _ = choose(huda, address_of(submit(huda, quiz, two_tries)), "a")
+    try_to_remove_deadlines([huda, anonymous()], quiz)
+    _ = worlds.secretly(owner: omar, outsiders: [huda, anonymous()], () => {
+      extend(teacher, quiz, "omar", new_year(2099))
+      omar.get(quiz)
+    })
   })
 }

@@ -5,7 +5,7 @@ import error
 import server/private_rows { Private }
 import server/saved_state { Tx }
 import server/store
-import ./deadline { Deadline }
+import ./deadline { Deadline, Extension }
 import ./kit { Kit }
 import ./listing { Content }
 import ./plan { LeftOut, Project }
@@ -33,6 +33,9 @@ pub type State {
   pub assignments: store.Table<Text, Assignment> = store.Table(),
   pub kits: store.Table<Text, Kit, store.OnDisk> = store.Table(),  // by assignment
   pub vault: Vault = Vault(),
+
+  // By assignment and member. Each belongs to its member, though a teacher writes it.
+  pub extensions: store.Table<(Text, Text), Private<Extension>> = store.Table(),
 
   // These are by submission, and belong to its student. It has a question until its root is known,
   // and from then on a project and a list of what was left out.
@@ -87,11 +90,13 @@ pub State is saved_state.Stored {
 
   fn rules(before: State, after: State, edit tx: Tx) {
     // A new table won't compile until it's listed here.
-    State { assignments, kits, vault: _, submissions, questions, projects, left_out } = after
+    State { assignments, kits, vault: _, extensions, submissions, questions, projects, left_out } =
+      after
 
     is_teacher = tx.role >= Role.teacher.rank
     by_teacher = assignments.all_changes(before.assignments, (_, _, _) => is_teacher)
-    tx.guard_rule("only a teacher changes an assignment", by_teacher)
+      and extensions.all_changes(before.extensions, (_, _, _) => is_teacher)
+    tx.guard_rule("only a teacher changes an assignment or an extension", by_teacher)
 
     // A submission takes its unchanged files from the kit, and was compared with it.
     kept_kits =

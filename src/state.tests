@@ -16,6 +16,13 @@ test "only a teacher changes an assignment" {
     == (role == :teacher)
 }
 
+test "only a teacher changes an extension, even a member's own" {
+  role = each(Role.all)
+  own = Private("x", Extension { due: Moment.epoch() })
+  expect is_allowed(State {}, "x", role, state => state.extensions.put(("a", "x"), own))
+    == (role == :teacher)
+}
+
 test "a starter kit never changes" {
   var before = State {}
   before.kits.put("a", quiz_kit())
