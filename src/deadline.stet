@@ -1,5 +1,6 @@
-// When an assignment is due.
+// When an assignment is due, and what that makes late.
 import time
+import ./submission { Submission }
 
 // In minutes.
 pub type Grace = Int where 0 <= it <= 10_080
@@ -26,4 +27,11 @@ pub GivenTime is FromText {
     if text.bytes.last_items(3) is not [':', _, _] | [_, _, 'Z' | 'z'] { return none }
     GivenTime { moment: (try time.parse(text)).round_down(1ms) }
   }
+}
+
+// Returns none if it hasn't been handed in. The grace is only for finishing what was begun in time.
+pub fn is_late(attempt: Submission, deadline: Deadline?) -> Bool? {
+  :handed_in(handed_in_at) = attempt.stage else return none
+  Deadline { due, grace_minutes } = deadline else return false
+  attempt.started_at > due or handed_in_at > due + 1m * grace_minutes
 }

@@ -14,3 +14,23 @@ test "a time needs RFC 3339's offset" {
 
   expect as_read(each("", "Z", "2099-02-30T00:00:00Z")) is none
 }
+
+const noon = Moment.epoch() + 12h
+
+fn timed(started: Duration, handed_in: Duration) -> Submission {
+  Submission {
+    assignment: "a",
+    started_at: noon + started,
+    stage: :handed_in(noon + handed_in),
+    weight: 0,
+  }
+}
+
+test "work is on time up to the deadline's millisecond, and the grace's" {
+  deadline = Deadline { due: noon, grace_minutes: 60 }
+  expect is_late(timed(0s, 1h), deadline) == false
+  expect is_late(timed(0s, 1h + 1ms), deadline) == true
+  expect is_late(timed(1ms, 1ms), deadline) == true
+  expect is_late(timed(5h, 9h), none) == false
+  expect is_late(Submission { ..timed(5h, 9h), stage: :uploading(1) }, deadline) is none
+}

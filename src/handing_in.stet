@@ -13,6 +13,7 @@ import ./listing { Content, File }
 import ./plan { Plan }
 import ./quota
 import ./roots
+import ./standing
 import ./state { database, is_one_closer, is_recorded, opened, State }
 import ./submission { Question, Stage, Submission }
 import ./turns { in_turn }
@@ -258,7 +259,7 @@ fn choose_root(caller: SignedIn<Text>, request: Request, id: Str, chosen: Chosen
   })
 }
 
-data Progress is Json { status: Status, remaining: Int }
+data Progress is Json { status: Status, late: Bool?, remaining: Int }
 
 // It's safe to send a file again, as when the reply was lost.
 fn upload(
@@ -272,8 +273,13 @@ fn upload(
     file = intake.read_upload(request, body, sha256)
     writes.put(request, caller, (state, tx) => {
       receive(edit state, edit tx, id, file)
-      stage = access.writer_for(tx).open(state.submissions.get(id)).stage
-      http.json_of(200, Progress { status: views.status_of(stage), remaining: stage.missing() })
+      viewer = access.writer_for(tx)
+      submission = viewer.open(state.submissions.get(id))
+      http.json_of(200, Progress {
+        status: views.status_of(submission.stage),
+        late: standing.is_late(state, viewer, submission),
+        remaining: submission.stage.missing(),
+      })
     })
   })
 }

@@ -2,6 +2,7 @@
 import gzip
 import json
 import tasks
+import time
 import server/access_test { Customer }
 import server/request_search
 import server/scenarios { power_loss, start, Call, Reply, TestClient, anonymous, wait }
@@ -314,7 +315,7 @@ test "a project is handed in when its last needed file arrives" with scenarios {
     expect column(omar.get(address), "needed", "path") == ["index.html", "test.log"]
     expect send_file(omar, address, "3 passed").int_at("remaining") == 1
     expect send_file(omar, address, "<h1>اختبار</h1>").body
-      == `{"status":"handed_in","remaining":0}`
+      == `{"status":"handed_in","late":false,"remaining":0}`
   })
 }
 
@@ -1439,5 +1440,84 @@ test "a classmate can't tell that Omar has an extension" with scenarios {
       extend(teacher, quiz, "omar", new_year(2099))
       omar.get(quiz)
     })
+  })
+}
+
+fn app_with(text: Str) -> Folder { [("app.py", text)] }
+
+// Sends a listing whose app.py has this text, and returns the submission's address.
+fn Class.list(self, student: TestClient, text: Str) -> Text {
+  address_of(submit(student, @app, app_with(text)))
+}
+
+fn Class.newest_line(self, field: Str) -> Text {
+  @mentor.get("{@app}/submissions").text_at("submissions.0.{field}")
+}
+
+// Whether Omar's only submission is late, which every reply about it has to agree on.
+fn Class.says_late(self, address: Str, text: Str) -> Bool {
+  late = @omar.get(address).json_at("late")
+  for reply in [@mentor.get(address), send_file(@omar, address, text), choose(@omar, address, "")] {
+    expect reply.json_at("late") == late
+  }
+
+  for reader in [@omar, @mentor] {
+    expect reader.get("{@app}/submissions").json_at("submissions.0.late") == late
+  }
+
+  late == "true"
+}
+
+fn Class.what_was_handed_in(self, address: Str) -> (List<u8>, List<Text>) {
+  times = [@newest_line("started_at"), @newest_line("handed_in_at")]
+  (@mentor.get("{address}/project.zip").bytes(), times + [@mentor.get("{address}/report").body])
+}
+
+test "today's deadline decides what's late, and changes nothing else" with scenarios {
+  with_server(() => {
+    class = new_class()
+    Class { app, teacher, omar, .. } = class
+    address = class.list(omar, "A")
+    wait(1s)
+    expect send_file(omar, address, "A").json_at("late") == "false"
+
+    (started, before) = (class.newest_line("started_at"), class.what_was_handed_in(address))
+    just_before = time.format((time.parse(started) else panic("it's a time")) - 1ms)
+    for (due, grace_minutes, is_late) in [
+      (started, 1, false),
+      (started, 0, true),
+      (just_before, 60, true),
+    ] {
+      set_deadline(teacher, app, due, grace_minutes)
+      expect class.says_late(address, "A") == is_late
+      expect class.what_was_handed_in(address) == before
+    }
+
+    // It's the student's extension that decides, and not the reader's.
+    for name in ["nour", "omar"] {
+      extend(teacher, app, name, started)
+      expect class.says_late(address, "A") == (name == "nour")
+      expect teacher.delete("{app}/extensions/{name}").status() == 204
+    }
+
+    expect teacher.delete("{app}/deadline").status() == 204
+    expect not class.says_late(address, "A") and shown_deadline(omar, app) == ShownDeadline {}
+    expect class.what_was_handed_in(address) == before
+  })
+}
+
+test "late work is accepted, and is only called late once it's handed in" with scenarios {
+  with_server(() => {
+    Class { app, teacher, omar, .. } = new_class()
+    set_deadline(teacher, app, new_year(2020))
+    untouched = app_with("# TODO")
+    asked = submit(omar, app, inside("a/", untouched) + inside("b/", untouched))
+    for reply in [asked, submit(omar, app, app_with("A")), omar.get("{app}/submissions")] {
+      expect not reply.contains(`"late"`)
+    }
+
+    for reply in [choose(omar, address_of(asked), "a"), submit(omar, app, untouched)] {
+      expect reply.text_at("status") == "handed_in" and reply.json_at("late") == "true"
+    }
   })
 }

@@ -6,6 +6,7 @@ import server/verbs { Verbs }
 import ./access
 import ./plan { Plan }
 import ./report { Report }
+import ./standing
 import ./state { database }
 import ./views { Paging, Status }
 
@@ -19,7 +20,14 @@ pub fn add_routes(edit router: http.Router<Text>) {
   )
 }
 
-data Listed { id: Text, student: Text, status: Status, started_at: Moment, handed_in_at: Moment? }
+data Listed {
+  id: Text,
+  student: Text,
+  status: Status,
+  late: Bool?,
+  started_at: Moment,
+  handed_in_at: Moment?,
+}
 
 data Submissions is Json { submissions: List<Listed>, next: Text? }
 
@@ -35,7 +43,8 @@ fn list(caller: SignedIn<Text>, request: Request, id: Str, paging: Paging) -> Su
     }
 
     page = rows.reversed().page(paging.from, paging.limit, (submission_id, stored) => {
-      submission = access.viewer_for(state, caller, submission_id).open(some(stored))
+      viewer = access.viewer_for(state, caller, submission_id)
+      submission = viewer.open(some(stored))
       if submission.assignment != id { return none }
 
       // This read began after `members` was taken, so it may have a student who has joined since.
@@ -44,6 +53,7 @@ fn list(caller: SignedIn<Text>, request: Request, id: Str, paging: Paging) -> Su
         id: submission_id,
         student: student.name,
         status: views.status_of(submission.stage),
+        late: standing.is_late(state, viewer, submission),
         started_at: submission.started_at,
         handed_in_at: if submission.stage is :handed_in(time) { time } else { none },
       }

@@ -8,6 +8,7 @@ import ./kit { Kit }
 import ./listing { Content }
 import ./plan { Project }
 import ./roots { Candidate }
+import ./standing
 import ./state { is_recorded, opened, State }
 import ./submission { Stage }
 import ./vault { Vault }
@@ -55,6 +56,7 @@ data Summary {
 pub data NextStep is Json {
   id: Text,
   status: Status,
+  late: Bool? = none,
   why: Why? = none,
   choices: List<Choice>? = none,
   project: Summary? = none,
@@ -143,5 +145,6 @@ pub fn next_step(state: State, viewer: Viewer, id: Str) -> NextStep {
     missing_required: project.missing_required,
   }
 
-  NextStep { id, status, project: summary, needed }
+  late = standing.is_late(state, viewer, submission)
+  NextStep { id, status, late, project: summary, needed }
 }
