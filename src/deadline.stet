@@ -1,4 +1,4 @@
-// When an assignment is due, and what that makes late.
+// When an assignment is due, what that makes late, and which attempt then counts.
 import time
 import ./submission { Submission }
 
@@ -30,8 +30,18 @@ pub GivenTime is FromText {
 }
 
 // Returns none if it hasn't been handed in. The grace is only for finishing what was begun in time.
-pub fn is_late(attempt: Submission, deadline: Deadline?) -> Bool? {
-  :handed_in(handed_in_at) = attempt.stage else return none
+pub fn is_late(submission: Submission, deadline: Deadline?) -> Bool? {
+  :handed_in(handed_in_at) = submission.stage else return none
   Deadline { due, grace_minutes } = deadline else return false
-  attempt.started_at > due or handed_in_at > due + 1m * grace_minutes
+  submission.started_at > due or handed_in_at > due + 1m * grace_minutes
+}
+
+// Ids sort in the order that the listings were saved, even if the clock was set back between them.
+pub data Attempt { id: Text, submission: Submission }
+
+// Returns the newest of one member's attempts that's on time, or else the newest that's late.
+pub fn which_counts(attempts: [Attempt], deadline: Deadline?) -> Attempt? {
+  on_time = attempts.filter(attempt => is_late(attempt.submission, deadline) == false)
+  late = attempts.filter(attempt => is_late(attempt.submission, deadline) == true)
+  on_time.max_by(attempt => attempt.id) else late.max_by(attempt => attempt.id)
 }

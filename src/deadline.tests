@@ -34,3 +34,10 @@ test "work is on time up to the deadline's millisecond, and the grace's" {
   expect is_late(timed(5h, 9h), none) == false
   expect is_late(Submission { ..timed(5h, 9h), stage: :uploading(1) }, deadline) is none
 }
+
+test "the newest attempt is found by its id, whatever the order and the times" {
+  older = Attempt { id: "1", submission: timed(1h, 2h) }
+  newer = Attempt { id: "2", submission: each(timed(1h, 2h), timed(0s, 0s)) }
+  expect which_counts(each([older, newer], [newer, older]), none) == newer
+  expect which_counts([], none) is none
+}

@@ -330,6 +330,10 @@ fn remove(edit state: State, tx: Tx, id: Str) {
 
   viewer = access.writer_for(tx)
   submission = viewer.open(state.submissions.get(id))
+  if standing.must_stay(state, viewer, id, tx.now) {
+    fail error.conflict("this attempt counts, and its deadline has passed", code: "attempt_counts")
+  }
+
   if submission.stage is not :choosing_root {
     sent = viewer.open(state.projects.get(id)).to_send(state.kit_of(submission.assignment))
     state.vault.release(viewer.student(), id, sent.map(file => file.content), tx.now)

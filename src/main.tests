@@ -1521,3 +1521,53 @@ test "late work is accepted, and is only called late once it's handed in" with s
     }
   })
 }
+
+fn Class.hand_in(self, student: TestClient, text: Str) -> Text {
+  hand_in(student, @app, app_with(text))
+}
+
+fn expect_it_stays(student: TestClient, address: Str) {
+  refusal = student.delete(address)
+  expect refusal.status() == 409 and refusal.text_at("error") == "attempt_counts"
+  expect student.get("{address}/project.zip").status() == 200
+}
+
+test "the attempt that counts can be withdrawn until the deadline, but not in the grace"
+    with scenarios {
+  with_server(() => {
+    class = new_class()
+    Class { app, teacher, omar, .. } = class
+    set_deadline(teacher, app, "2027-03-01T09:30:00Z")
+    (a, b, c) = (class.hand_in(omar, "A"), class.hand_in(omar, "B"), class.hand_in(omar, "C"))
+    expect omar.delete(c).status() == 204
+
+    // None of these takes B's place.
+    _ = class.list(omar, "unfinished")
+    _ = class.hand_in(class.lina, "a classmate's")
+    _ = hand_in(omar, set_app(teacher), app_with("for another assignment"))
+    wait(45m)
+    late = class.hand_in(omar, "late")
+    expect_it_stays(omar, b)
+    for other in [a, late] { expect omar.delete(other).status() == 204 }
+
+    extend(teacher, app, "omar", new_year(2099))
+    expect omar.delete(b).status() == 204
+  })
+}
+
+test "withdrawals that race each other and an upload leave the attempt that counts" with scenarios {
+  with_server(() => {
+    class = new_class()
+    Class { app, teacher, omar, .. } = class
+    set_deadline(teacher, app, new_year(2020))
+    (a, b) = (class.hand_in(omar, "A"), class.list(omar, "B"))
+    statuses = simulate(only: [], () => tasks.map_index(3, at => match at {
+      0 => omar.delete(a).status()
+      1 => omar.delete(b).status()
+      else => send_file(omar, b, "B").status()
+    }))
+
+    expect statuses is [409, 204, 404] | [409, 409, 200] | [204, 409, 200]
+    expect_it_stays(omar, if statuses[1] == 204 { a } else { b })
+  })
+}
