@@ -20,6 +20,7 @@ import ./downloads
 import ./handing_in
 import ./intake
 import ./plan
+import ./register
 import ./reviewing
 import ./roles { Role }
 import ./roots
@@ -51,6 +52,7 @@ fn add_routes(edit router: http.Router<Text>) {
   handing_in.add_routes(edit router)
   downloads.add_routes(edit router)
   reviewing.add_routes(edit router)
+  register.add_routes(edit router)
   router.health("/healthz", () => true)
 }
 

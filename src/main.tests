@@ -1369,6 +1369,11 @@ test "a member's deadline is the later of the assignment's and their extension" 
     start([])
     expect shown_deadline(omar, app) == ShownDeadline { due: new_year(2099), grace_minutes: 5 }
     for other in [lina, mentor] { expect shown_deadline(other, app).due == new_year(2098) }
+    for (student, name, year) in [(omar, "omar", 2099), (lina, "lina", 2098)] {
+      own = ShownRow { student: name, due: new_year(year), attempts: 0, state: "nothing" }
+      expect rows_in(student.get("{app}/register")) == [own]
+      expect rows_in(mentor.get("{app}/register")).has(own)
+    }
 
     expect teacher.delete("{app}/deadline").status() == 204
     expect shown_deadline(omar, app) == ShownDeadline {}
@@ -1465,6 +1470,7 @@ fn Class.says_late(self, address: Str, text: Str) -> Bool {
     expect reader.get("{@app}/submissions").json_at("submissions.0.late") == late
   }
 
+  expect @row("omar").state == if late == "true" { "late" } else { "on_time" }
   late == "true"
 }
 
@@ -1502,6 +1508,7 @@ test "today's deadline decides what's late, and changes nothing else" with scena
 
     expect teacher.delete("{app}/deadline").status() == 204
     expect not class.says_late(address, "A") and shown_deadline(omar, app) == ShownDeadline {}
+    expect class.row("omar").due is none
     expect class.what_was_handed_in(address) == before
   })
 }
@@ -1569,5 +1576,152 @@ test "withdrawals that race each other and an upload leave the attempt that coun
 
     expect statuses is [409, 204, 404] | [409, 409, 200] | [204, 409, 200]
     expect_it_stays(omar, if statuses[1] == 204 { a } else { b })
+  })
+}
+
+data ShownRow {
+  student: Text,
+  due: Text? = none,
+  attempts: Int,
+  state: Text,
+  submission: Text? = none,
+  has_newer: Bool? = none,
+}
+
+ShownRow is json.Json { null_is_none = false }
+
+fn rows_in(reply: Reply) -> List<ShownRow> {
+  json.decode<List<ShownRow>>(reply.json_at("students")) catch e { panic("{e}") }
+}
+
+fn Class.row(self, name: Str) -> ShownRow {
+  rows_in(@mentor.get("{@app}/register")).first_where(row => row.student == name)
+    else panic("{name} has a row")
+}
+
+// Returns the row's state, the address of the attempt that counts, and whether there's a newer one.
+fn Class.counted(self, name: Str) -> (Text, Text, Bool?) {
+  row = @row(name)
+  (row.state, "/submissions/{row.submission else panic("an attempt counts")}", row.has_newer)
+}
+
+test "the register has a row for each student, with the attempt that counts" with scenarios {
+  with_server(() => {
+    class = new_class()
+    Class { app, teacher, mentor, omar, lina, hala } = class
+    set_deadline(teacher, app, "2099-01-01T23:00:00+03:00")
+    (_, b, _) = (class.hand_in(omar, "A"), class.hand_in(omar, "B"), class.list(omar, "C"))
+    expect submit(lina, app, written(["a/app.py", "b/app.py"])).text_at("status") == "choose_root"
+    untouched = class.hand_in(hala, "# TODO")
+    _ = submit(mentor, set_app(teacher), app_with("for another assignment"))
+
+    all = mentor.get("{app}/register")
+    expect rows_in(all).map(row => "{row.student} {row.state} {row.attempts}")
+      == ["hala on_time 1", "lina unfinished 1", "omar on_time 3", "sami nothing 0"]
+    expect class.counted("hala") == ("on_time", untouched, false)
+      and all.int_at("students.0.project.changed") == 0
+    expect all.json_at("students.1")
+      == `{"student":"lina","due":"2099-01-01T20:00:00.000Z","attempts":1,"state":"unfinished"}`
+    expect class.counted("omar") == ("on_time", b, true)
+      and all.int_at("students.2.project.changed") == 1
+    expect all.json_at("students.2.project") == omar.get(b).json_at("project")
+    expect all.text_at("students.2.handed_in_at")
+      == omar.get("{app}/submissions").text_at("submissions.1.handed_in_at")
+    expect teacher.get("{app}/register").body == all.body
+
+    first = mentor.get("{app}/register?limit=3")
+    second = mentor.get("{app}/register?limit=3&from={first.text_at("next")}")
+    expect column(first, "students", "student") == ["hala", "lina", "omar"]
+    expect column(second, "students", "student") == ["sami"] and not second.contains("next")
+
+    _ = class.list(mentor, "M")
+    expect column(mentor.get("{app}/register"), "students", "student")
+      == ["hala", "lina", "nour", "omar", "sami"]
+    expect mentor.get("/assignments/none/register").status() == 404
+  })
+}
+
+test "the register is paged in code point order, whatever the names" with scenarios {
+  with_server(() => {
+    teacher = log_in("rania")
+    address = "{set_app(teacher)}/register?limit=1"
+    names: List<Text> = [
+      "Zaid",
+      "a",
+      "a b",
+      "a#b",
+      "a%62",
+      "a&b",
+      "a+b",
+      "É",
+      "عمر",
+      "\u{fa0e}",
+      "😀",
+    ]
+    for name in reverse names { _ = sign_up(name.percent_encode()) }
+
+    var page = teacher.get("{address}&from=abcd"), seen = column(page, "students", "student")
+    _ = sign_up("Adam")  // He joins behind the cursor, which mustn't repeat a row.
+    power_loss()
+    start([])
+    while page.contains(`"next"`) {
+      page = teacher.get("{address}&from={page.text_at("next")}")
+      seen.append(column(page, "students", "student"))
+    }
+
+    expect seen == names
+  })
+}
+
+test "a late attempt doesn't displace one that was on time, until an extension covers it"
+    with scenarios {
+  with_server(() => {
+    class = new_class()
+    Class { app, teacher, omar, .. } = class
+    a = class.hand_in(omar, "A")
+    set_deadline(teacher, app, class.newest_line("started_at"))
+    wait(1s)
+    b = class.list(omar, "B")
+    expect send_file(omar, b, "B").body == `{"status":"handed_in","late":true,"remaining":0}`
+    expect class.counted("omar") == ("on_time", a, true)
+    expect_it_stays(omar, a)
+
+    extend(teacher, app, "omar", new_year(2099))
+    expect class.counted("omar") == ("on_time", b, false)
+    expect omar.delete(b).status() == 204
+    expect class.counted("omar") == ("on_time", a, false)
+  })
+}
+
+test "the attempt that was listed last counts, whichever finished last" with scenarios {
+  with_server(() => {
+    class = new_class()
+    Class { omar, lina, .. } = class
+    (a, b) = (class.list(omar, "A"), class.list(omar, "B"))
+    _ = send_file(omar, b, "B")
+    wait(1s)
+    expect send_file(omar, a, "A").text_at("status") == "handed_in"
+    expect class.counted("omar") == ("on_time", b, false)
+
+    (first, second) = (class.list(lina, "L"), class.list(lina, "L"))
+    _ = send_file(lina, first, "L")
+    expect class.counted("lina") == ("on_time", second, false)
+  })
+}
+
+test "with nothing on time, the newest late attempt counts" with scenarios {
+  with_server(() => {
+    class = new_class()
+    Class { app, teacher, omar, lina, .. } = class
+    set_deadline(teacher, app, new_year(2020))
+    (a, b) = (class.hand_in(omar, "A"), class.hand_in(omar, "B"))
+    expect class.counted("omar") == ("late", b, false)
+    expect_it_stays(omar, b)
+    expect omar.delete(a).status() == 204
+
+    listed = class.list(lina, "L")
+    expect class.row("lina").state == "unfinished"
+    expect lina.delete(listed).status() == 204
+    expect class.row("lina").state == "nothing"
   })
 }

@@ -55,7 +55,7 @@ fn list(caller: SignedIn<Text>, request: Request, id: Str, paging: Paging) -> Su
         status: views.status_of(submission.stage),
         late: standing.is_late(state, viewer, submission),
         started_at: submission.started_at,
-        handed_in_at: if submission.stage is :handed_in(time) { time } else { none },
+        handed_in_at: submission.stage.handed_in_at(),
       }
     })
 

@@ -15,6 +15,10 @@ pub fn Stage.missing(self) -> Size {
   if self is :uploading(missing) { missing } else { 0 }
 }
 
+pub fn Stage.handed_in_at(self) -> Moment? {
+  if self is :handed_in(time) { time } else { none }
+}
+
 pub fn Stage.after_an_arrival(self, now: Moment) -> Stage {
   :uploading(missing) = self else panic("only a submission that's uploading waits for a content")
   Stage.lacking(missing - 1, now)

@@ -44,13 +44,24 @@ fn why_asked(starter: Kit, offered: [Candidate]) -> Why {
 }
 
 // Enough for the student to notice a wrong root. It's only counts, since they pay for each byte.
-data Summary {
+pub data Summary {
   root: Text,
   added: Int,
   changed: Int,
   unchanged: Int,
   removed: Int,
   missing_required: List<Text>,
+}
+
+pub fn summary_of(project: Project) -> Summary {
+  Summary {
+    root: project.root,
+    added: project.files.count(file => file.change == :added),
+    changed: project.files.count(file => file.change == :changed),
+    unchanged: project.files.count(file => file.change == :unchanged),
+    removed: project.removed.size,
+    missing_required: project.missing_required,
+  }
 }
 
 pub data NextStep is Json {
@@ -135,16 +146,6 @@ pub fn next_step(state: State, viewer: Viewer, id: Str) -> NextStep {
 
   project = viewer.open(state.projects.get(id))
   needed = needed_for(state.vault, viewer.student(), project, starter)
-
-  summary = Summary {
-    root: project.root,
-    added: project.files.count(file => file.change == :added),
-    changed: project.files.count(file => file.change == :changed),
-    unchanged: project.files.count(file => file.change == :unchanged),
-    removed: project.removed.size,
-    missing_required: project.missing_required,
-  }
-
   late = standing.is_late(state, viewer, submission)
-  NextStep { id, status, late, project: summary, needed }
+  NextStep { id, status, late, project: summary_of(project), needed }
 }
