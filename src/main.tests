@@ -1448,6 +1448,8 @@ test "a classmate can't tell that Omar has an extension" with scenarios {
   })
 }
 
+fn moment_of(text: Str) -> Moment { time.parse(text) else panic("{text} is a time") }
+
 fn app_with(text: Str) -> Folder { [("app.py", text)] }
 
 // Sends a listing whose app.py has this text, and returns the submission's address.
@@ -1488,7 +1490,7 @@ test "today's deadline decides what's late, and changes nothing else" with scena
     expect send_file(omar, address, "A").json_at("late") == "false"
 
     (started, before) = (class.newest_line("started_at"), class.what_was_handed_in(address))
-    just_before = time.format((time.parse(started) else panic("it's a time")) - 1ms)
+    just_before = time.format(moment_of(started) - 1ms)
     for (due, grace_minutes, is_late) in [
       (started, 1, false),
       (started, 0, true),
@@ -1723,5 +1725,136 @@ test "with nothing on time, the newest late attempt counts" with scenarios {
     expect class.row("lina").state == "unfinished"
     expect lina.delete(listed).status() == 204
     expect class.row("lina").state == "nothing"
+  })
+}
+
+// The model below counts in whole minutes, and takes one step in the middle of each.
+type Minute = Int where 0 <= it <= 16
+
+type Event =
+  | lists(Student)
+  | hands_in(Student)
+  | finishes(Pick)
+  | withdraws(Pick)
+  | sets_deadline(due: Minute, grace: Pick)
+  | removes_deadline
+  | extends(Student, Minute)
+  | removes_extension(Student)
+
+type Events = List<Event> where 6 <= it.size <= 15
+
+data Work { address: Text, student: Student, started: Int, finished: Int? = none }
+
+// `works` are in the order that they were listed.
+data Term {
+  works: List<Work> = [],
+  due: Int? = none,
+  grace: Int = 0,
+  extensions: Map<Student, Int> = Map(),
+}
+
+fn clock_time(minute: Int) -> Text { "2027-03-01T09:{(10 + minute).zero_pad(2)}:00.000Z" }
+
+fn Term.due_of(self, student: Student) -> Int? {
+  due = try @due
+  if @extensions.get(student) is some(extension) and extension > due { extension } else { due }
+}
+
+fn Term.state_of(self, work: Work) -> Text {
+  finished = work.finished else return "unfinished"
+  due = @due_of(work.student) else return "on_time"
+  if work.started < due and finished < due + @grace { "on_time" } else { "late" }
+}
+
+fn Term.row(self, student: Student) -> ShownRow {
+  own = @works.filter(work => work.student == student)
+  var row = ShownRow {
+    student: student.name,
+    due: @due_of(student).map(due => clock_time(due)),
+    attempts: own.size,
+    state: if own.is_empty() { "nothing" } else { "unfinished" },
+  }
+
+  for at, work in own {
+    judged = @state_of(work)
+    if judged == "on_time" or (judged == "late" and row.state != "on_time") {
+      row.state = judged
+      row.submission = work.address.trim_prefix("/submissions/")
+      row.has_newer = at < own.size - 1
+    }
+  }
+
+  row
+}
+
+fn Term.act(edit self, class: Class, students: [TestClient], now: Int, event: Event) {
+  count = @works.size
+  match event {
+    :lists(student) => {
+      @works.push(Work {
+        address: class.list(students[Int(student)], "{now}"),
+        student,
+        started: now,
+      })
+    }
+    :hands_in(student) => {
+      address = class.hand_in(students[Int(student)], "{now}")
+      @works.push(Work { address, student, started: now, finished: now })
+    }
+    :finishes(pick) => if count > 0 {
+      edit work = @works[count - 1 - pick % count]
+      expect send_file(students[Int(work.student)], work.address, "{work.started}").status() == 200
+      if work.finished is none { work.finished = now }
+    }
+    :withdraws(pick) => if count > 0 {
+      work = @works[pick % count]
+      counts = @row(work.student).submission is some(id) and work.address.ends_with(id)
+      if counts and @due_of(work.student) is some(due) and due <= now {
+        expect_it_stays(students[Int(work.student)], work.address)
+      } else {
+        expect students[Int(work.student)].delete(work.address).status() == 204
+        _ = @works.remove(pick % count)
+      }
+    }
+    :sets_deadline(due, grace) => {
+      set_deadline(class.teacher, class.app, clock_time(due), grace)
+      @due = due
+      @grace = grace
+    }
+    :removes_deadline => {
+      expect class.teacher.delete("{class.app}/deadline").status() == 204
+      @due = none
+    }
+    :extends(student, due) => {
+      extend(class.teacher, class.app, student.name, clock_time(due))
+      @extensions[student] = due
+    }
+    :removes_extension(student) => {
+      expect class.teacher.delete("{class.app}/extensions/{student.name}").status() == 204
+      _ = @extensions.swap_remove(student)
+    }
+  }
+}
+
+test "the register and withdrawals agree with a plain model, after any steps" (
+  due: Minute,
+  grace: Pick,
+  events: Events,
+) with scenarios {
+  set_time_limit(120s)
+  with_server(() => {
+    class = new_class()
+    students = [class.omar, sign_up("huda")]
+
+    // Hala's listing tells us the server's time.
+    _ = class.list(class.hala, "H")
+    wait(moment_of(clock_time(0)) + 30s - moment_of(class.newest_line("started_at")))
+
+    var term = Term {}
+    for now, event in [Event.sets_deadline(due, grace)] + events {
+      term.act(class, students, now, event)
+      for student in Student.all { expect class.row(student.name) == term.row(student) }
+      scenarios.move_clock(1m)
+    }
   })
 }
