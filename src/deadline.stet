@@ -29,8 +29,19 @@ pub GivenTime is FromText {
   }
 }
 
+pub spec fn is_on_time(submission: Submission, deadline: Deadline?) -> Bool {
+  submission.stage is :handed_in(finished)
+    and if deadline is some(limit) {
+      submission.started_at.micros() <= limit.due.micros()
+        and finished.micros() <= limit.due.micros() + limit.grace_minutes * 60_000_000
+    }
+}
+
 // Returns none if it hasn't been handed in. The grace is only for finishing what was begun in time.
 pub fn is_late(submission: Submission, deadline: Deadline?) -> Bool? {
+  claim (result is none) == (submission.stage is not :handed_in(_))
+  claim (result == false) == is_on_time(submission, deadline)
+
   :handed_in(handed_in_at) = submission.stage else return none
   Deadline { due, grace_minutes } = deadline else return false
   submission.started_at > due or handed_in_at > due + 1m * grace_minutes
@@ -39,8 +50,28 @@ pub fn is_late(submission: Submission, deadline: Deadline?) -> Bool? {
 // Ids sort in the order that the listings were saved, even if the clock was set back between them.
 pub data Attempt { id: Text, submission: Submission }
 
+// Whether `one` is `other`, or would count in its place.
+pub spec fn is_as_good(one: Attempt, other: Attempt, deadline: Deadline?) -> Bool {
+  one.submission.stage is :handed_in(_)
+    and if is_on_time(other.submission, deadline) {
+      is_on_time(one.submission, deadline) and one.id >= other.id
+    } else {
+      is_on_time(one.submission, deadline) or one.id >= other.id
+    }
+}
+
 // Returns the newest of one member's attempts that's on time, or else the newest that's late.
 pub fn which_counts(attempts: [Attempt], deadline: Deadline?) -> Attempt? {
+  claim if result is some(counted) {
+    attempts.has(counted) and counted.submission.stage is :handed_in(_)
+  }
+
+  claim every other in attempts {
+    if other.submission.stage is :handed_in(_) {
+      result is some(counted) and is_as_good(counted, other, deadline)
+    }
+  }
+
   on_time = attempts.filter(attempt => is_late(attempt.submission, deadline) == false)
   late = attempts.filter(attempt => is_late(attempt.submission, deadline) == true)
   on_time.max_by(attempt => attempt.id) else late.max_by(attempt => attempt.id)

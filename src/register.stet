@@ -6,9 +6,9 @@ import server/members { Member }
 import server/store
 import server/verbs { Verbs }
 import ./access { Viewer }
-import ./deadline
+import ./deadline { is_as_good, is_on_time }
 import ./roles { Role }
-import ./standing
+import ./standing { stored_attempt, stored_deadline }
 import ./state { database, State }
 import ./views { Paging, Summary }
 
@@ -33,6 +33,39 @@ data Row {
 }
 
 fn row_of(state: State, member: Viewer, name: Str, assignment: Str) -> Row {
+  spec limit = stored_deadline(state, member.student(), assignment)
+  claim if succeeds { result.due == limit?.due }
+
+  // Work that was on time is never displaced by a late attempt, an unfinished one or an older one.
+  claim if succeeds {
+    every id: Text {
+      if stored_attempt(state, member.student(), assignment, id) is some(work)
+          and is_on_time(work.submission, limit) {
+        result.state == :on_time and result.submission is some(shown) and shown >= id
+      }
+    }
+  }
+
+  // What's shown is the member's own handed-in work, and is rightly called on time or late.
+  claim if succeeds and result.submission is some(shown) {
+    stored_attempt(state, member.student(), assignment, shown) is some(work)
+      and work.submission.stage is :handed_in(finished)
+      and result.handed_in_at == finished
+      and result.state == if is_on_time(work.submission, limit) { :on_time } else { :late }
+  }
+
+  // No handed-in work is overlooked.
+  claim if succeeds {
+    every id: Text {
+      if stored_attempt(state, member.student(), assignment, id) is some(other)
+          and other.submission.stage is :handed_in(_) {
+        result.submission is some(shown)
+          and stored_attempt(state, member.student(), assignment, shown) is some(work)
+          and is_as_good(work, other, limit)
+      }
+    }
+  }
+
   own = standing.deadline_of(state, member, assignment)
   attempts = standing.attempts_of(state, member, assignment)
   bare = Row {

@@ -1,11 +1,35 @@
 // Where one member stands in an assignment. None of this is stored, so today's deadline decides.
 import ./access { Viewer }
 import ./deadline { Attempt, Deadline }
-import ./state { State }
+import ./state { opened, State }
 import ./submission { Submission }
+
+pub spec fn stored_deadline(state: State, member: Str, assignment: Str) -> Deadline? {
+  usual = state.assignments.row(assignment)?.deadline else return none
+  if opened(state.extensions.row((assignment, member))) is some(extension)
+      and extension.due > usual.due {
+    Deadline { due: extension.due, grace_minutes: usual.grace_minutes }
+  } else {
+    usual
+  }
+}
+
+// Returns the attempt with this id, if it's this member's and for this assignment.
+pub spec fn stored_attempt(state: State, member: Str, assignment: Str, id: Text) -> Attempt? {
+  submission = opened(state.submissions.row(id)) else return none
+  if state.submissions.row(id)?.owner != member or submission.assignment != assignment {
+    return none
+  }
+
+  Attempt { id, submission }
+}
 
 // Returns the member's own deadline, with any extension.
 pub fn deadline_of(state: State, member: Viewer, assignment: Str) -> Deadline? {
+  claim if succeeds {
+    result == stored_deadline(state, member.student(), assignment)
+  }
+
   usual = try state.assignments.get(assignment)?.deadline
   extension = state.extensions.get((assignment, member.student())) else return usual
   Deadline { ..usual, due: max(usual.due, member.open(some(extension)).due) }
@@ -17,6 +41,20 @@ pub fn is_late(state: State, member: Viewer, attempt: Submission) -> Bool? {
 }
 
 pub fn attempts_of(state: State, member: Viewer, assignment: Str) -> List<Attempt> {
+  claim if succeeds {
+    every found in result {
+      stored_attempt(state, member.student(), assignment, found.id) == found
+    }
+  }
+
+  claim if succeeds {
+    every id: Text {
+      if stored_attempt(state, member.student(), assignment, id) is some(attempt) {
+        result.has(attempt)
+      }
+    }
+  }
+
   var attempts = List<Attempt>()
   for id in state.submissions.all_with_key(it => it.student, member.student()).keys() {
     submission = member.open(state.submissions.get(id))
