@@ -326,6 +326,7 @@ fn withdraw(caller: SignedIn<Text>, request: Request, id: Str) -> Response {
 }
 
 fn remove(edit state: State, tx: Tx, id: Str) {
+  claim if standing.counts_past_deadline(old state, tx.user_id, id, tx.now) { fails }
   claim if succeeds and (old state).is_valid() { state.is_valid() }
 
   viewer = access.writer_for(tx)

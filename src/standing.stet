@@ -64,8 +64,23 @@ pub fn attempts_of(state: State, member: Viewer, assignment: Str) -> List<Attemp
   attempts
 }
 
+pub spec fn counts_past_deadline(state: State, member: Str, id: Str, now: Moment) -> Bool {
+  submission = opened(state.submissions.row(id)) else return false
+  limit = stored_deadline(state, member, submission.assignment) else return false
+  now > limit.due and submission.stage is :handed_in(_) and every other_id: Text {
+    if stored_attempt(state, member, submission.assignment, other_id) is some(other)
+        and other.submission.stage is :handed_in(_) {
+      deadline.is_as_good(Attempt { id, submission }, other, limit)
+    }
+  }
+}
+
 // Whether this is the member's attempt that counts, and their deadline has passed.
 pub fn must_stay(state: State, member: Viewer, id: Str, now: Moment) -> Bool {
+  claim if succeeds {
+    result == counts_past_deadline(state, member.student(), id, now)
+  }
+
   assignment = member.open(state.submissions.get(id)).assignment
   own = deadline_of(state, member, assignment) else return false
   now > own.due and deadline.which_counts(attempts_of(state, member, assignment), own)?.id == id

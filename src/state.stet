@@ -85,6 +85,19 @@ spec fn adds_only_safe_paths(before: State, after: State) -> Bool {
   }
 }
 
+spec fn keeps_deadlines(before: State, after: State) -> Bool {
+  (every id: Text {
+    after.assignments.row(id)?.deadline == before.assignments.row(id)?.deadline
+  }) and identical(after.extensions, before.extensions)
+}
+
+// These tables hold each submission's times, and all that its zip and its report list.
+spec fn keeps_work(before: State, after: State) -> Bool {
+  identical(after.submissions, before.submissions)
+    and identical(after.projects, before.projects)
+    and identical(after.left_out, before.left_out)
+}
+
 pub State is saved_state.Stored {
   keeps_members = true
 
@@ -128,6 +141,9 @@ pub State is saved_state.Stored {
       proved require if before.is_valid() { after.is_valid() }
       proved require after.vault.loses_nothing_of(before.vault)
       proved require adds_only_safe_paths(before, after)
+
+      // Changing a deadline never changes a submission.
+      proved require keeps_deadlines(before, after) or keeps_work(before, after)
     }
   }
 }
