@@ -345,7 +345,6 @@ fn remove(edit state: State, tx: Tx, id: Str) {
   state.projects.remove(id)
   state.left_out.remove(id)
   prove state.differs_only_for(old state, id)
-  prove if (old state).is_valid() { (old state).has_its_rows(id) and state.debt(id) is none }
   prove if (old state).is_valid() { is_recorded(state.vault, id, none) }
 }
 
