@@ -27,6 +27,7 @@
 - A deadline has passed from the millisecond after `due`. So the attempt that counts can't be withdrawn during the grace.
 - A `due` ends in `Z` or an offset such as `+03:00`, and what's finer than a millisecond is dropped. A null `due` or `grace_minutes` gets 400.
 - Any member can be given an extension, whatever their role, and even while the assignment has no `due`. Their name is matched in any letter case.
+- A page of the register ends before its `limit` if its rows are very large, as with hundreds of long paths in `missing_required`. Its `next` leads to the rest.
 - An assignment that isn't open yet has a register, and its deadline and extensions can be set.
 - A change of a deadline or an extension that's repeated under its `Idempotency-Key` isn't made again, so it can't undo a later one.
 - A submission's root is chosen once. To correct it, or if a file has changed since it was listed, the student sends a new listing. Files that they've already sent aren't asked for again, unless every submission that had them was withdrawn.

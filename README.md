@@ -1,6 +1,6 @@
 # Homework Folder Drop Box
 
-An HTTP service that finds the real project in a student's messy folder, and asks only for the files that differ from the teacher's starter kit. Mentors download the reconstructed project as a zip, and see what was added, changed, removed or left out, and why.
+An HTTP service that finds the real project in a student's messy folder, and asks only for the files that differ from the teacher's starter kit. Mentors download the reconstructed project as a zip, and see what was added, changed, removed or left out, and why. A register shows which attempt counts for each student, and whether it was on time.
 
 **Students: your mentors and teachers see the name and size of every file that you list,** even outside your project, since that's how they spot a wrong folder. The contents of files outside it are never asked for. If you list your whole desktop, they see all its file names, so leave out what's private.
 
@@ -60,18 +60,32 @@ Send the token from `/join` or `/login` as `Authorization: Bearer`. A listing is
 |-|-|-|
 | `POST /join`, `/login` | anyone | Takes `{name, password}`. `POST /logout` ends the session |
 | `PUT /members/:name/role` | teacher | Takes `{role}`: `student`, `mentor` or `teacher` |
-| `POST /assignments` | teacher | Takes `{title, starter, required, ignore}`, and replies with the `needed` files |
+| `POST /assignments` | teacher | Takes `{title, starter, required, ignore}`, and optionally `due` and `grace_minutes`. Replies with the `needed` files |
+| `PUT /assignments/:id/deadline` | teacher | Takes `{due, grace_minutes}`, and replaces both. `DELETE` removes them, and keeps the extensions |
+| `PUT /assignments/:id/extensions/:name` | teacher | Takes `{due}` for one member. `DELETE` removes it |
 | `PUT /assignments/:id/files/:sha256` | teacher | Takes a needed file. The last one opens the assignment |
 | `GET /assignments`, `/assignments/:id`, `/assignments/:id/starter.zip` | any member | Lists them, shows one, or sends its kit |
 | `POST /assignments/:id/submissions` | any member | Takes `{files}`, and `root` to skip the search. Replies with a `status`: `choose_root` with `choices` and `why`, `uploading` with the `needed` files, or `handed_in` |
 | `PUT /submissions/:id/root` | its student | Takes `{root}`, which is any folder in the listing, or `""` for the top |
 | `PUT /submissions/:id/files/:sha256` | its student | Takes a needed file. The last one hands the project in |
-| `DELETE /submissions/:id` | its student | Withdraws it |
+| `DELETE /submissions/:id` | its student | Withdraws it, unless it's the attempt that counts and their deadline has passed |
 | `GET /submissions/:id` | its student, mentors | Shows the status again, as after a lost connection |
 | `GET /submissions/:id/report`, `/submissions/:id/project.zip` | its student, mentors | Says what became of each file, or sends the project |
 | `GET /assignments/:id/submissions` | any member | Lists everyone's for a mentor, and a student's own |
+| `GET /assignments/:id/register` | any member | Replies `{students, next}`, with every row for a mentor, and a student's own |
 
-Teachers may do all that mentors may. The two lists take `?limit=` and `?from=`, which is the last page's `next`. An upload or a choice of root is safe to repeat. So, for a day, is a POST of a listing with the same `Idempotency-Key` and the same bytes. A repeat's reply shows how things stand by then, or is 404 if the submission has been withdrawn.
+Teachers may do all that mentors may. The three lists take `?limit=` and `?from=`, which is the last page's `next`. An upload, a choice of root, or a change of a deadline or an extension is safe to repeat. So, for a day, is a POST of a listing with the same `Idempotency-Key` and the same bytes. A repeat's reply shows how things stand by then, or is 404 if the submission has been withdrawn.
+
+**Deadlines.** `due` is an RFC 3339 time with an offset, such as `2027-03-01T23:00:00+03:00`, and may be in the past. `grace_minutes` is a whole number from 0 to 10,080, or 60 if it's left out. A member's deadline is the later of the assignment's and their extension, and nobody has one while the assignment has no `due`. An assignment is shown and listed with `grace_minutes`, and with the caller's own deadline as `due`, in UTC.
+
+Handed-in work is on time if its `started_at` is no later than the member's deadline, and its `handed_in_at` is no later than that plus the grace, to the millisecond. With no deadline, it's on time. Late work is still accepted, and wherever a `status` is `handed_in`, `late` is true or false. Today's deadline always decides, so changing it rejudges earlier work.
+
+**The attempt that counts** is the member's newest on-time submission, or failing that, their newest late one. Newest means listed last, whichever finished last. Once their deadline has passed, withdrawing it gets 409 `attempt_counts`, and it still takes up their quota. An extension to a time that's yet to come frees it: they can then withdraw it.
+
+**The register** has a row for each student, and for any mentor or teacher with a submission there, sorted by name in code point order. A field with no value is left out. A row has:
+- `student`, their `due`, and `attempts`, which counts their submissions there;
+- `state`: `on_time` or `late` by the attempt that counts, else `unfinished` if they have a submission, else `nothing`;
+- for the attempt that counts, its id as `submission`, its `handed_in_at`, its `project` summary, and `has_newer`, which says whether they have a newer submission there, in any status.
 
 **The root.** A folder's *fit* is how many of the kit's starter and required paths are below it, whatever those files hold, and one with any is a *candidate*. It has *work* if it would hand in an added or changed file. These candidates are on offer:
 - Those with the best fit.
@@ -139,12 +153,20 @@ It's also proved that a checked kit has just the teacher's required paths, and t
 - The `needed` list has just the project's files that aren't empty, aren't in the kit, and aren't already stored for that student.
 - An upload's bytes are stored whole, and stay the same for as long as any submission or kit uses them.
 - A zip is only begun for work that's handed in. It's given the project's paths, each with what's stored for its checksum.
-- No route edits a starter kit, a submission's list of files, or a submission that's been handed in. Its student can still withdraw it.
+- No route edits a starter kit, a submission's list of files, or a submission that's been handed in. Its student may still be able to withdraw it.
 
 The proofs that tie counts to stored files start from an empty store, and nothing checks rows that an earlier version saved. It's only tested that a valid listing, upload or withdrawal is accepted and carried out. So are a repeat's reply, reading the bytes back and writing the zip.
 
-**Privacy** (src/access.stet). It's proved that a submission's rows are only opened for its student or for a mentor or teacher, given that sign-in is right. That a classmate can't reach the stored bytes, or learn anything from a reply, is only tested.
+**Deadlines and the register** (src/deadline.stet, src/standing.stet, src/register.stet, and the rules in src/state.stet). These proofs trust the store to give a later listing a higher id. It's proved that:
+- A member's row has their deadline, which is the later of the assignment's and their extension, or none if the assignment has none.
+- If they've handed anything in there, their row names the attempt that counts, with its `handed_in_at`, and rightly calls it on time or late. So on-time work is never displaced by a late attempt, an unfinished one or an older one.
+- A withdrawal of the attempt that counts fails once the member's deadline has passed, and that check stops no other.
+- No change to a deadline or an extension also changes a submission, its list of files or what its report is made from.
 
-**Checked at run time:** an upload has the checksum and size that were listed, only a teacher changes an assignment, and only its student changes a submission. The proofs also lean on checks that a new id is unused, that a kit being saved has no path twice, that a saved listing is sorted, that a submission's assignment is open, and that only its assignment waits for a starter file.
+It's only tested that a teacher's times are read and saved rightly. So are `due` and `late` in the other replies, who has a row, the order and the pages, and the rest of a row: `attempts`, `project`, `has_newer`, and `unfinished` or `nothing`.
 
-**The tests** also cover the quotas and the other limits. They compare the search for the root, the patterns, clashing paths, and drawn sequences of uploads and withdrawals with plain models. They try crashes, power losses, disk faults, simultaneous requests, and a classmate on each route. On the built server, test/like_git.py compares the patterns with git's own answers, test/largest.py hands in the largest listing and project, test/body_limits.py tries the largest bodies with and without gzip, and test/crowding.py checks that one student's listings don't hold up their classmates'.
+**Privacy** (src/access.stet). It's proved that a submission's rows, or an extension, are only opened for their student or for a mentor or teacher, given that sign-in is right. That a classmate can't reach the stored bytes, or learn anything from a reply, is only tested.
+
+**Checked at run time:** an upload has the checksum and size that were listed, only a teacher changes an assignment or an extension, and only its student changes a submission. The proofs also lean on checks that a new id is unused, that a kit being saved has no path twice, that a saved listing is sorted, that a submission's assignment is open, and that only its assignment waits for a starter file.
+
+**The tests** also cover the quotas and the other limits. They compare the search for the root, the patterns, clashing paths, and drawn sequences of uploads, withdrawals and deadlines with plain models. They try crashes, power losses, disk faults, simultaneous requests, and a classmate on each route. On the built server, test/like_git.py compares the patterns with git's own answers, test/largest.py hands in the largest listing and project, test/large_class.py reads a register of 201 large projects, test/body_limits.py tries the largest bodies with and without gzip, and test/crowding.py checks that one student's listings don't hold up their classmates'.
