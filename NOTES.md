@@ -1,8 +1,7 @@
 # Notes
 
 ## Open questions
-- **Should a Mac's folder icon block a teacher?** It no longer blocks a student. But no pattern applies to starter.zip, so by rule 12 a starter that lists one is still refused, until the teacher leaves it out.
-- **Should an attempt start when its listing begins to arrive?** `started_at` is when the listing is saved, and the grace only covers what follows. So a listing that a slow phone begins to send before the deadline, and finishes after it, is late.
+- **Should `keep_attempts` ever withdraw the attempt that counts?** The ticket withdraws the oldest, whatever they are. But then an unfinished or late listing could displace on-time work, against rule 13, or remove an attempt that can't be withdrawn since its deadline has passed. So the attempt that counts stays, and the next oldest goes in its place. With a `keep_attempts` of 1, that can leave two.
 
 ## Rules that must always hold
 1. My mentor gets every included file of mine, byte for byte, at its path below the chosen root. None is renamed or dropped to make a zip safe.
@@ -20,10 +19,17 @@
 13. Work that I handed in on time is never displaced by a late attempt, an unfinished one or an older one.
 14. No other student can see my row in the register, or my extension.
 15. Changing a deadline never changes a submission's files, report or times.
+16. Only my own new listing makes room, and only among my attempts at that assignment.
+17. A listing that's refused costs me no attempt.
+18. Every handed-in attempt that stays still downloads whole.
 
 ## Other rules
 - An assignment can't be deleted, and only its deadline and extensions can be edited. To correct anything else, the teacher sets another.
-- A student may hand in many times, and mentors see every attempt.
+- A student may hand in many times, and mentors see every attempt that hasn't been withdrawn.
+- When a new listing takes a member past an assignment's `keep_attempts`, their oldest there are withdrawn in the same step, and then the quota is checked. The new one stays, and so does the attempt that counts once the new one is saved.
+- If a `keep_attempts` of 1 has left two attempts, finishing the newer doesn't withdraw the older. The next listing does.
+- A listing that's left at `choose_root` makes room too, and reuses no files yet. So those that only a withdrawn attempt had are asked for again once the root is chosen.
+- Room is made by the deadline as it stands then. Changing it later brings no attempt back.
 - A deadline has passed from the millisecond after `due`. So the attempt that counts can't be withdrawn during the grace.
 - A `due` ends in `Z` or an offset such as `+03:00`, and what's finer than a millisecond is dropped. A null `due` or `grace_minutes` gets 400.
 - Any member can be given an extension, whatever their role, and even while the assignment has no `due`. Their name is matched in any letter case.

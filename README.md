@@ -118,6 +118,10 @@ The reply is 400 `bad_path`, with that path as `field`, and a message that says 
 
 Some paths are accepted, and may still unpack wrongly: names that differ only in the case of a letter outside A to Z, such as `É.js` and `é.js`; Windows devices, such as `CON` and `nul.txt`; a colon that isn't a drive's, as in `shot 10:30.png`; and other names for `.git`, such as `GIT~1` on Windows, or `.git` with a zero-width joiner in it on an older Mac disk.
 
+A starter that lists a Mac's folder icon is refused until the teacher leaves it out.
+
+An attempt starts when its whole listing has arrived and been saved, since otherwise a student could hold a request open and finish the work after the deadline. So a listing that's still arriving at the deadline is late.
+
 Nobody can remove a member, and quotas are per account, so someone who joins twice has two.
 
 One stray file that no pattern ignores, such as a package-lock.json, makes a starter count as work. No listing can tell it from homework, so teachers should ignore such files.
