@@ -12,7 +12,7 @@ import ./intake { Listing, Needed }
 import ./kit { Kit }
 import ./roles { Teacher }
 import ./standing
-import ./state { Assignment, database, State, Title }
+import ./state { Assignment, AttemptLimit, database, State, Title }
 import ./vault { Upload }
 import ./views { Paging }
 import ./writes
@@ -34,6 +34,7 @@ data NewAssignment {
   ignore: Patterns = [],
   due: GivenTime? = none,
   grace_minutes: Grace? = none,
+  keep_attempts: AttemptLimit? = none,
 }
 
 NewAssignment is Json { null_is_none = false }
@@ -52,6 +53,7 @@ data AssignmentView is Json {
   is_open: Bool,
   due: Moment?,
   grace_minutes: Grace?,
+  keep_attempts: AttemptLimit?,
   required: List<Text>,
   ignore: List<Pattern>,
   needed: List<Needed>,
@@ -71,6 +73,7 @@ fn view(state: State, viewer: Viewer, id: Str) -> AssignmentView {
     is_open: assignment.is_open(),
     due: deadline?.due,
     grace_minutes: deadline?.grace_minutes,
+    keep_attempts: assignment.keep_attempts,
     required: starter.required,
     ignore: starter.ignore,
     needed,
@@ -98,7 +101,7 @@ fn create(
   deadline = new.deadline()
   accepted = request.compute(() => accept(new))
   id = writes.create(request, teacher.caller, (state, tx) => {
-    save(edit state, edit tx, new.title, deadline, accepted)
+    save(edit state, edit tx, new.title, deadline, new.keep_attempts, accepted)
   })
 
   http.json_of(201, show(teacher.caller, request, id))
@@ -109,6 +112,7 @@ fn save(
   edit tx: Tx,
   title: Title,
   deadline: Deadline?,
+  keep_attempts: AttemptLimit?,
   accepted: SafeKit,
 ) -> Text {
   claim if (old state).is_valid() { state.is_valid() }
@@ -121,7 +125,7 @@ fn save(
 
   id = state.unused_id(edit tx)
   missing = state.vault.reserve(id, id, starter.to_send().map(file => file.content()))
-  state.assignments.insert(id, Assignment { title, missing, deadline })
+  state.assignments.insert(id, Assignment { title, missing, deadline, keep_attempts })
   state.kits.insert(id, starter)
   id
 }
@@ -162,7 +166,15 @@ fn show(caller: SignedIn<Text>, request: Request, id: Str) -> AssignmentView {
   database.read(request, state => view(state, access.viewer_of(caller, caller.id), id))
 }
 
-data Listed { id: Text, title: Text, is_open: Bool, due: Moment?, grace_minutes: Grace? }
+data Listed {
+  id: Text,
+  title: Text,
+  is_open: Bool,
+  due: Moment?,
+  grace_minutes: Grace?,
+  keep_attempts: AttemptLimit?,
+}
+
 data Assignments is Json { assignments: List<Listed>, next: Text? }
 
 // The newest come first.
@@ -176,6 +188,7 @@ fn list(caller: SignedIn<Text>, request: Request, paging: Paging) -> Assignments
         is_open: assignment.is_open(),
         due: deadline?.due,
         grace_minutes: deadline?.grace_minutes,
+        keep_attempts: assignment.keep_attempts,
       }
     })
 

@@ -1858,3 +1858,26 @@ test "the register and withdrawals agree with a plain model, after any steps" (
     }
   })
 }
+
+test "keep_attempts is a whole number from 1 to 100, and is shown if it was set" with scenarios {
+  with_server(() => {
+    (teacher, omar) = (log_in("rania"), sign_up("omar"))
+    for bad in ["0", "101", "-1", "1.5", "null", `"2"`, "true"] {
+      refusal = post_assignment_with(teacher, `"keep_attempts":` + bad)
+      expect refusal.status() == 400 and refusal.text_at("field") == "keep_attempts"
+    }
+
+    expect omar.get("/assignments").int_at("assignments.size") == 0
+    for reply in [omar.get(set_app(teacher)), omar.get("/assignments")] {
+      expect reply.status() == 200 and not reply.contains("keep_attempts")
+    }
+
+    for keep in [1, 100] {
+      made = post_assignment_with(teacher, `"keep_attempts":` + "{keep}")
+      app = "/assignments/{made.text_at("id")}"
+      set_deadline(teacher, app, new_year(2099))
+      for reply in [made, omar.get(app)] { expect reply.int_at("keep_attempts") == keep }
+      expect omar.get("/assignments").int_at("assignments.0.keep_attempts") == keep
+    }
+  })
+}

@@ -14,9 +14,15 @@ import ./submission { Question, Submission }
 import ./vault { Vault }
 
 pub type Title = Text where 1 <= it.char_count() <= 200
+pub type AttemptLimit = Int where 1 <= it <= 100
 
 // `missing` counts the starter's contents that have yet to be uploaded.
-pub data Assignment { title: Title, missing: Size, deadline: Deadline? = none }
+pub data Assignment {
+  title: Title,
+  missing: Size,
+  deadline: Deadline? = none,
+  keep_attempts: AttemptLimit? = none,
+}
 
 pub fn Assignment.is_open(self) -> Bool { @missing == 0 }
 
