@@ -24,13 +24,14 @@ pub fn assignment_body(
   starter: Folder = samples.starter,
   required: [Text] = samples.required,
   ignore: [Pattern] = samples.ignore,
+  keep_attempts: Int? = none,
 ) -> Text {
-  json.object()
+  body = json.object()
     .put("title", "Quiz")
     .put("starter", listed(starter))
     .put("required", required)
     .put("ignore", ignore)
-    .finish()
+  if keep_attempts is some(keep) { body.put("keep_attempts", keep).finish() } else { body.finish() }
 }
 
 // `address` is that of an assignment or a submission.
@@ -49,8 +50,9 @@ pub fn set_assignment(
   starter: Folder,
   required: [Text],
   ignore: [Pattern],
+  keep_attempts: Int? = none,
 ) -> Text {
-  made = teacher.post("/assignments", assignment_body(starter, required, ignore))
+  made = teacher.post("/assignments", assignment_body(starter, required, ignore, keep_attempts))
   address = "/assignments/{made.text_at("id")}"
   for (_, text) in starter { expect send_file(teacher, address, text).status() == 200 }
   address

@@ -12,6 +12,7 @@ import ./kit { Kit }
 import ./listing { Content, File }
 import ./plan { Plan }
 import ./quota
+import ./room
 import ./roots
 import ./standing
 import ./state { database, is_one_closer, is_recorded, opened, State }
@@ -220,6 +221,8 @@ fn start(
         :ask(question) => state.questions.insert(new_id, Private(tx.user_id, question))
       }
 
+      // This comes after the plan has reserved its files, so those that it shares aren't lost.
+      make_room(edit state, tx, id, new_id)
       quota.enforce(state, access.writer_for(tx))
       new_id
     })
@@ -346,6 +349,17 @@ fn remove(edit state: State, tx: Tx, id: Str) {
   state.left_out.remove(id)
   prove state.differs_only_for(old state, id)
   prove if (old state).is_valid() { is_recorded(state.vault, id, none) }
+}
+
+// Withdraws the attempts that the assignment no longer keeps, now that `new_id` has been saved.
+fn make_room(edit state: State, tx: Tx, assignment: Str, new_id: Str) {
+  keep = state.assignments.get(assignment)?.keep_attempts else return
+  viewer = access.writer_for(tx)
+  attempts = standing.attempts_of(state, viewer, assignment)
+  own = standing.deadline_of(state, viewer, assignment)
+  for attempt in room.to_withdraw(attempts, new_id, own, keep) {
+    remove(edit state, tx, attempt.id)
+  }
 }
 
 fn sweep(edit state: State, edit _tx: Tx, blob_id: Str) { state.vault.sweep(blob_id) }

@@ -1025,8 +1025,9 @@ fn set_app(
   teacher: TestClient,
   required: [Text] = ["app.py"],
   ignore: [ignoring.Pattern] = ["venv/", "tmp/"],
+  keep_attempts: Int? = none,
 ) -> Text {
-  client.set_assignment(teacher, [("app.py", "# TODO")], required, ignore)
+  client.set_assignment(teacher, [("app.py", "# TODO")], required, ignore, keep_attempts)
 }
 
 // Each file has new contents of its own.
@@ -1346,11 +1347,11 @@ data Class {
 }
 
 // Sami is a student too, and never sends anything.
-fn new_class() -> Class {
+fn new_class(keep_attempts: Int? = none) -> Class {
   teacher = log_in("rania")
   (_, omar, lina, hala) = (sign_up("sami"), sign_up("omar"), sign_up("lina"), sign_up("hala"))
   Class {
-    app: set_app(teacher),
+    app: set_app(teacher, keep_attempts: keep_attempts),
     mentor: appoint_mentor(teacher, "nour"),
     teacher,
     omar,
@@ -1879,5 +1880,205 @@ test "keep_attempts is a whole number from 1 to 100, and is shown if it was set"
       for reply in [made, omar.get(app)] { expect reply.int_at("keep_attempts") == keep }
       expect omar.get("/assignments").int_at("assignments.0.keep_attempts") == keep
     }
+  })
+}
+
+// Returns the addresses of the submissions that the reader is shown, with the newest first.
+fn Class.kept(self, reader: TestClient) -> List<Text> {
+  column(reader.get("{@app}/submissions"), "submissions", "id").map(id => "/submissions/{id}")
+}
+
+test "a new listing withdraws the oldest attempt past keep_attempts" with scenarios {
+  with_server(() => {
+    class = new_class(keep_attempts: 2)
+    Class { omar, mentor, .. } = class
+    (a, b, c) = (class.hand_in(omar, "A"), class.hand_in(omar, "B"), class.hand_in(omar, "C"))
+    for _ in 0..2 {
+      for reader in [omar, mentor] {
+        expect class.kept(reader) == [c, b]
+        for part in ["", "/report", "/project.zip"] { expect reader.get(a + part).status() == 404 }
+      }
+
+      expect class.counted("omar") == ("on_time", c, false) and class.row("omar").attempts == 2
+      power_loss()
+      start([])
+    }
+
+    d = class.hand_in(omar, "D")
+    expect class.kept(omar) == [d, c]
+  })
+}
+
+test "without keep_attempts, every attempt stays" with scenarios {
+  with_server(() => {
+    class = new_class()
+    handed_in = ["A", "B", "C"].map(text => class.hand_in(class.omar, text))
+    expect class.kept(class.omar) == handed_in.reversed()
+  })
+}
+
+test "attempts in every status add to the number, and make room" with scenarios {
+  with_server(() => {
+    class = new_class(keep_attempts: 2)
+    Class { app, omar, .. } = class
+    (a, asked) = (class.list(omar, "A"), submit(omar, app, written(["notes.txt"])))
+    expect asked.text_at("status") == "choose_root"
+
+    c = class.list(omar, "C")
+    expect class.kept(omar) == [c, address_of(asked)] and send_file(omar, a, "A").status() == 404
+
+    d = class.list(omar, "D")
+    expect class.kept(omar) == [d, c]
+    expect class.row("omar") == ShownRow { student: "omar", attempts: 2, state: "unfinished" }
+
+    e = address_of(submit(omar, app, written(["notes.txt"])))
+    expect class.kept(omar) == [e, d]
+  })
+}
+
+test "the attempt that was listed first makes room, whichever finished first" with scenarios {
+  with_server(() => {
+    class = new_class(keep_attempts: 2)
+    omar = class.omar
+    (a, b) = (class.list(omar, "A"), class.list(omar, "B"))
+    for (address, text) in [(b, "B"), (a, "A")] {
+      wait(1s)
+      expect send_file(omar, address, text).text_at("status") == "handed_in"
+    }
+
+    c = class.list(omar, "C")
+    expect class.kept(omar) == [c, b] and class.counted("omar") == ("on_time", b, true)
+  })
+}
+
+test "a project reuses the files of the attempt that makes room for it" with scenarios {
+  with_server(() => {
+    class = new_class(keep_attempts: 2)
+    Class { app, omar, .. } = class
+    picture = written(["pic.png"])
+    (a, _) = (hand_in(omar, app, app_with("A") + picture), class.hand_in(omar, "B"))
+    folder = app_with("C") + picture
+    asking = submit(omar, app, folder)
+    expect omar.get(a).status() == 404 and column(asking, "needed", "path") == ["app.py"]
+
+    send_needed(omar, asking, folder)
+    for _ in 0..2 {
+      wait(1m)  // for the sweep
+      expect unzip(omar.get("{address_of(asking)}/project.zip")) == folder
+      power_loss()
+      start([])
+    }
+  })
+}
+
+test "only a member's own new listing makes room, and only at its assignment" with scenarios {
+  with_server(() => {
+    class = new_class(keep_attempts: 2)
+    Class { app, teacher, mentor, omar, lina, .. } = class
+    linas = class.hand_in(lina, "L")
+    elsewhere = hand_in(omar, set_app(teacher, keep_attempts: 2), app_with("E"))
+    (a, b) = (class.hand_in(omar, "A"), class.hand_in(omar, "B"))
+    expect bad_path_in(submit(omar, app, written(["app.py", "C:/a.js"]))) == "C:/a.js"
+    expect class.kept(omar) == [b, a]
+
+    keyed = omar.with_header("idempotency-key", "k")
+    c = class.list(keyed, "C")
+    expect class.list(keyed, "C") == c and class.kept(mentor) == [c, b, linas]
+    expect unzip(lina.get("{linas}/project.zip")) == app_with("L")
+    expect unzip(omar.get("{elsewhere}/project.zip")) == app_with("E")
+
+    // Nor does a repeat bring back a listing that has since made room.
+    (d, e) = (class.hand_in(omar, "D"), class.hand_in(omar, "E"))
+    expect submit(keyed, app, app_with("C")).status() == 404 and class.kept(omar) == [e, d]
+  })
+}
+
+// Lists an app.py and seven new files of 32 MiB, all made from this text.
+fn list_films(student: TestClient, assignment: Str, text: Str) -> Reply {
+  files = client.listed(app_with(text))
+    + List.filled_by(7, at => listing.File { ..samples.file("{at}", "{text}{at}"), size: 32 << 20 })
+  student.post("{assignment}/submissions", json.object().put("files", files).finish())
+}
+
+test "the quota is checked once room has been made" with scenarios {
+  with_server(() => {
+    class = new_class(keep_attempts: 4)
+    Class { app, teacher, omar, lina, .. } = class
+    texts = ["A", "B", "C", "D", "E"]
+    omars = texts.map(text => list_films(omar, app, text))
+    expect omars.all(reply => reply.status() == 201)
+    expect class.kept(omar) == omars[1..].map(reply => address_of(reply)).reversed()
+
+    unlimited = set_app(teacher)
+    linas = texts.map(text => list_films(lina, unlimited, text))
+    expect linas.map(reply => reply.status()) == [201, 201, 201, 201, 403]
+    expect linas[4].text_at("error") == "over_quota"
+    expect lina.get("{unlimited}/submissions").int_at("submissions.size") == 4
+  })
+}
+
+test "a listing that's over the quota even after making room costs no attempt" with scenarios {
+  with_server(() => {
+    class = new_class(keep_attempts: 2)
+    Class { app, teacher, omar, .. } = class
+    (a, b) = (class.hand_in(omar, "A"), class.hand_in(omar, "B"))
+    unlimited = set_app(teacher)
+    for text in ["W", "X", "Y", "Z"] { expect list_films(omar, unlimited, text).status() == 201 }
+
+    expect list_films(omar, app, "C").text_at("error") == "over_quota"
+    wait(1m)  // for any sweep
+    expect class.kept(omar) == [b, a] and unzip(omar.get("{a}/project.zip")) == app_with("A")
+  })
+}
+
+test "unfinished listings never push out the attempt that counts" with scenarios {
+  with_server(() => {
+    class = new_class(keep_attempts: 2)
+    Class { app, teacher, omar, .. } = class
+    (year, outcome) = each((none, "on_time"), (some(2099), "on_time"), (some(2020), "late"))
+    if year is some(due) { set_deadline(teacher, app, new_year(due)) }
+
+    a = class.hand_in(omar, "A")
+    for text in ["B", "C", "D"] {
+      newest = class.list(omar, text)
+      expect class.kept(omar) == [newest, a] and class.counted("omar") == (outcome, a, true)
+    }
+
+    expect unzip(omar.get("{a}/project.zip")) == app_with("A")
+  })
+}
+
+test "late attempts never push out the one that was on time, until an extension covers them"
+    with scenarios {
+  with_server(() => {
+    class = new_class(keep_attempts: each(1, 2))
+    Class { app, teacher, omar, .. } = class
+    a = class.hand_in(omar, "A")
+    set_deadline(teacher, app, class.newest_line("started_at"))
+    wait(1s)
+    for text in ["B", "C", "# TODO"] {
+      newest = class.hand_in(omar, text)
+      expect class.kept(omar) == [newest, a] and class.counted("omar") == ("on_time", a, true)
+    }
+
+    extend(teacher, app, "omar", new_year(2099))
+    (late, newest) = (class.kept(omar)[0], class.list(omar, "D"))
+    expect class.kept(omar) == [newest, late]
+  })
+}
+
+test "with keep_attempts of 1, an attempt stays until a listing finds that it no longer counts"
+    with scenarios {
+  with_server(() => {
+    class = new_class(keep_attempts: 1)
+    Class { app, teacher, omar, .. } = class
+    set_deadline(teacher, app, new_year(each(2020, 2099)))
+    (a, b) = (class.hand_in(omar, "A"), class.hand_in(omar, "B"))
+    expect class.kept(omar) == [b, a]
+
+    // This needs no upload, so it counts at once.
+    again = class.list(omar, "A")
+    wait(1m)  // for the sweep
+    expect class.kept(omar) == [again] and unzip(omar.get("{again}/project.zip")) == app_with("A")
   })
 }
