@@ -683,7 +683,14 @@ type Action =
 
 type Actions = List<Action> where it.size <= 12
 
-data Model { attempts: List<(Text, Attempt)> = [], sent: Set<(Student, Words)> = Set() }
+// The models' lists are short, so a larger keep_attempts would seldom be reached.
+type FewAttempts = Int where 1 <= it <= 3
+
+data Model {
+  keep_attempts: Int?,
+  attempts: List<(Text, Attempt)> = [],
+  sent: Set<(Student, Words)> = Set(),
+}
 
 fn Attempt.folder(self) -> Folder {
   List.filled_by(3, at => (attempt_paths[at], copy @files[at].text))
@@ -711,6 +718,31 @@ fn Model.needed(self, attempt: Attempt) -> List<Text> {
     .map(words => copy Content.of(words.text).sha256)
 }
 
+fn Model.withdraw(edit self, at: Int) {
+  _ = @attempts.remove(at)
+  left = @attempts.map(((_, other)) => other)
+  @sent.retain(
+    ((student, words)) => left.any(other => other.student == student and other.uses(words))
+  )
+  wait(1s)  // for the sweep
+}
+
+// There's no deadline, so the last attempt that has all of its files counts.
+fn Model.make_room(edit self, new: Attempt) {
+  keep = @keep_attempts else return
+  own = @attempts.filter(
+    ((_, other)) => other.student == new.student and other.course == new.course
+  )
+  counted = own.find_last_where(((_, other)) => not other.is_tied and @needed(other).is_empty())
+  var left = own.size
+  for at, older in own[..own.size - 1] {
+    if left > keep and at != counted {
+      @withdraw(@attempts.find(older) else panic("it hasn't been withdrawn yet"))
+      left -= 1
+    }
+  }
+}
+
 fn Model.act(edit self, students: [TestClient], courses: [Text], action: Action) {
   count = @attempts.size
   match action {
@@ -719,6 +751,7 @@ fn Model.act(edit self, students: [TestClient], courses: [Text], action: Action)
       folder = inside("mine/", attempt.folder()) + twin
       reply = submit(students[Int(attempt.student)], courses[Int(attempt.course)], folder)
       @attempts.push((address_of(reply), attempt))
+      @make_room(attempt)
     }
     :choose(pick) => if count > 0 {
       (address, attempt) = @attempts[pick % count]
@@ -730,13 +763,9 @@ fn Model.act(edit self, students: [TestClient], courses: [Text], action: Action)
       for file in 0..3 { @send(students, pick % count, file) }
     }
     :withdraw(pick) => if count > 0 {
-      (address, attempt) = @attempts.remove(pick % count)
+      (address, attempt) = @attempts[pick % count]
       expect students[Int(attempt.student)].delete(address).status() == 204
-      left = @attempts.map(((_, other)) => other)
-      @sent.retain(
-        ((student, words)) => left.any(other => other.student == student and other.uses(words))
-      )
-      wait(1s)  // for the sweep
+      @withdraw(pick % count)
     }
     :restart => {
       power_loss()
@@ -745,7 +774,10 @@ fn Model.act(edit self, students: [TestClient], courses: [Text], action: Action)
   }
 }
 
-fn Model.compare(self, teacher: TestClient) {
+fn Model.compare(self, teacher: TestClient, courses: [Text]) {
+  listed = courses.sum(course => teacher.get("{course}/submissions").int_at("submissions.size"))
+  expect listed == @attempts.size
+
   for (address, attempt) in @attempts {
     (shown, needed) = (teacher.get(address), @needed(attempt))
     expect column(shown, "needed", "sha256").sorted() == needed.sorted()
@@ -760,22 +792,44 @@ fn Model.compare(self, teacher: TestClient) {
   }
 }
 
+fn compare_with_model(keep_attempts: Int?, first: [Attempt], actions: [Action]) {
+  with_server(() => {
+    (teacher, students) = (log_in("rania"), Student.all.map(student => sign_up(student.name)))
+    courses = Course.all.map(
+      course => client.set_assignment(
+        teacher,
+        [("main.js", course.words.text)],
+        [],
+        [],
+        keep_attempts,
+      )
+    )
+    var model = Model { keep_attempts }
+    for action in first.map(attempt => Action.submit(attempt)) + actions {
+      model.act(students, courses, action)
+      model.compare(teacher, courses)
+    }
+  })
+}
+
 test "what's asked for and what's handed in agree with a plain model, after any steps" (
   first: [Attempt; 2],
   actions: Actions,
 ) with scenarios {
   set_time_limit(120s)
-  with_server(() => {
-    (teacher, students) = (log_in("rania"), Student.all.map(student => sign_up(student.name)))
-    courses = Course.all.map(
-      course => client.set_assignment(teacher, [("main.js", course.words.text)], [], [])
-    )
-    var model = Model {}
-    for action in first.map(attempt => Action.submit(attempt)) + actions {
-      model.act(students, courses, action)
-      model.compare(teacher)
-    }
-  })
+  compare_with_model(none, first, actions)
+}
+
+test "what stays and what's asked for agree with a plain model, as listings make room" (
+  keep: FewAttempts,
+  first: [Attempt; 4],
+  actions: Actions,
+) with scenarios {
+  set_time_limit(120s)
+
+  // These are all in one place, so that room is always made.
+  crowded = first.map(attempt => Attempt { ..attempt, student: :omar, course: :first })
+  compare_with_model(keep, crowded, actions)
 }
 
 // This runs many times, each with a different crash, power loss or disk fault inside `simulate`.
@@ -1748,6 +1802,7 @@ data Work { address: Text, student: Student, started: Int, finished: Int? = none
 
 // `works` are in the order that they were listed.
 data Term {
+  keep_attempts: Int?,
   works: List<Work> = [],
   due: Int? = none,
   grace: Int = 0,
@@ -1788,19 +1843,31 @@ fn Term.row(self, student: Student) -> ShownRow {
   row
 }
 
+fn Term.counts(self, work: Work) -> Bool {
+  @row(work.student).submission is some(id) and work.address.ends_with(id)
+}
+
+// Adds a listing that has files to upload, and makes room for it.
+fn Term.list(edit self, new: Work) {
+  @works.push(new)
+  keep = @keep_attempts else return
+  while @row(new.student).attempts > keep {
+    oldest =
+      @works.find_where(work => work.student == new.student and work != new and not @counts(work))
+    _ = @works.remove(oldest else return)
+  }
+}
+
 fn Term.act(edit self, class: Class, students: [TestClient], now: Int, event: Event) {
   count = @works.size
   match event {
     :lists(student) => {
-      @works.push(Work {
-        address: class.list(students[Int(student)], "{now}"),
-        student,
-        started: now,
-      })
+      @list(Work { address: class.list(students[Int(student)], "{now}"), student, started: now })
     }
     :hands_in(student) => {
       address = class.hand_in(students[Int(student)], "{now}")
-      @works.push(Work { address, student, started: now, finished: now })
+      @list(Work { address, student, started: now })
+      @works[@works.size - 1].finished = now
     }
     :finishes(pick) => if count > 0 {
       edit work = @works[count - 1 - pick % count]
@@ -1809,8 +1876,7 @@ fn Term.act(edit self, class: Class, students: [TestClient], now: Int, event: Ev
     }
     :withdraws(pick) => if count > 0 {
       work = @works[pick % count]
-      counts = @row(work.student).submission is some(id) and work.address.ends_with(id)
-      if counts and @due_of(work.student) is some(due) and due <= now {
+      if @counts(work) and @due_of(work.student) is some(due) and due <= now {
         expect_it_stays(students[Int(work.student)], work.address)
       } else {
         expect students[Int(work.student)].delete(work.address).status() == 204
@@ -1837,27 +1903,43 @@ fn Term.act(edit self, class: Class, students: [TestClient], now: Int, event: Ev
   }
 }
 
+fn compare_with_term(keep_attempts: Int?, events: [Event]) {
+  with_server(() => {
+    class = new_class(keep_attempts)
+    students = [class.omar, sign_up("huda")]
+
+    // Hala's listing tells us the server's time.
+    halas: List<Text> = [class.list(class.hala, "H")]
+    wait(moment_of(clock_time(0)) + 30s - moment_of(class.newest_line("started_at")))
+
+    var term = Term { keep_attempts }
+    for now, event in events {
+      term.act(class, students, now, event)
+      for student in Student.all { expect class.row(student.name) == term.row(student) }
+      expect class.kept(class.mentor) == (halas + term.works.map(work => work.address)).reversed()
+      scenarios.move_clock(1m)
+    }
+  })
+}
+
 test "the register and withdrawals agree with a plain model, after any steps" (
   due: Minute,
   grace: Pick,
   events: Events,
 ) with scenarios {
   set_time_limit(120s)
-  with_server(() => {
-    class = new_class()
-    students = [class.omar, sign_up("huda")]
+  compare_with_term(none, [Event.sets_deadline(due, grace)] + events)
+}
 
-    // Hala's listing tells us the server's time.
-    _ = class.list(class.hala, "H")
-    wait(moment_of(clock_time(0)) + 30s - moment_of(class.newest_line("started_at")))
-
-    var term = Term {}
-    for now, event in [Event.sets_deadline(due, grace)] + events {
-      term.act(class, students, now, event)
-      for student in Student.all { expect class.row(student.name) == term.row(student) }
-      scenarios.move_clock(1m)
-    }
-  })
+test "the register agrees with a plain model, as listings make room and deadlines change" (
+  keep: FewAttempts,
+  due: Minute,
+  grace: Pick,
+  events: Events,
+) with scenarios {
+  set_time_limit(120s)
+  full = List.filled(keep, Event.hands_in(:omar))
+  compare_with_term(keep, [Event.sets_deadline(due, grace)] + full + events)
 }
 
 test "keep_attempts is a whole number from 1 to 100, and is shown if it was set" with scenarios {
@@ -2080,5 +2162,49 @@ test "with keep_attempts of 1, an attempt stays until a listing finds that it no
     again = class.list(omar, "A")
     wait(1m)  // for the sweep
     expect class.kept(omar) == [again] and unzip(omar.get("{again}/project.zip")) == app_with("A")
+  })
+}
+
+test "whatever fails, a listing is saved with its room made, or neither happens" with scenarios {
+  set_time_limit(120s)
+  with_server(() => {
+    class = new_class(keep_attempts: 2)
+    Class { app, omar, .. } = class
+    picture = written(["pic.png"])
+    (a, b) = (hand_in(omar, app, app_with("A") + picture), class.hand_in(omar, "B"))
+    (keyed, folder) = (omar.with_header("idempotency-key", "k"), app_with("C") + picture)
+    first = simulate(() => submit(keyed, app, folder))
+
+    after_first = class.kept(omar)
+    asking = submit(keyed, app, folder)
+    c = address_of(asking)
+    expect after_first == [c, b] or (after_first == [b, a] and first.end is not :status(201))
+    expect class.kept(omar) == [c, b] and column(asking, "needed", "path") == ["app.py"]
+
+    send_needed(omar, asking, folder)
+    wait(1m)  // for the sweep
+    expect unzip(omar.get("{c}/project.zip")) == folder
+    expect unzip(omar.get("{b}/project.zip")) == app_with("B")
+  })
+}
+
+test "listings that race each other and an upload leave keep_attempts, and lose no finished work"
+    with scenarios {
+  set_time_limit(120s)
+  with_server(() => {
+    class = new_class(keep_attempts: 2)
+    Class { app, omar, lina, .. } = class
+    (a, b) = (class.hand_in(omar, "A"), class.list(omar, "B"))
+    replies = simulate(only: [], () => tasks.map_index(4, at => match at {
+      0 => send_file(omar, b, "B")
+      1 => submit(lina, app, app_with("L"))
+      else => submit(omar, app, app_with("{at}"))
+    }))
+
+    expect replies.map(reply => reply.status()) is [200 | 404, 201, 201, 201]
+    (counted, text) = if replies[0].status() == 200 { (b, "B") } else { (a, "A") }
+    expect class.kept(omar) == [max(address_of(replies[2]), address_of(replies[3])), counted]
+    expect class.kept(lina) == [address_of(replies[1])]
+    expect unzip(omar.get("{counted}/project.zip")) == app_with(text)
   })
 }
