@@ -1,0 +1,69 @@
+#!/usr/bin/env python3
+"""Makes room where one listing has the most to save and withdraw. It takes a few minutes."""
+import pathlib
+import sys
+import time
+from concurrent.futures import ThreadPoolExecutor
+
+sys.path.append(str(pathlib.Path(__file__).parent.parent / "test"))
+from service import call, listing, sign_in, start_server
+
+PACKAGES = listing({f"node_modules/{n // 10}/{'folder/' * 30}{n}.js": b"x" for n in range(90_000)})
+
+
+def project(version):
+    return {f"src/{n}.js": b"%d of %d" % (n, version) for n in range(10_000)}
+
+
+def set_assignment(keep):
+    body = {"title": "Quiz", "starter": [], "ignore": ["node_modules/"], "keep_attempts": keep}
+    return f"/assignments/{call(teacher, 'POST', '/assignments', body, 201)['id']}/submissions"
+
+
+def send_listing(route, files):
+    return call(omar, "POST", route, {"files": files, "root": ""}, 201)["id"]
+
+
+def send_largest(route, folder):
+    began = time.monotonic()
+    id = send_listing(route, listing(folder) + PACKAGES)
+    print(f"{time.monotonic() - began:6.2f} s  a listing of 100,000 files, which leaves {len(kept(route))}", flush=True)
+    return id
+
+
+def upload(id, folder):
+    def send(file):
+        call(omar, "PUT", f"/submissions/{id}/files/{file['sha256']}", folder[file["path"]])
+
+    with ThreadPoolExecutor(4) as pool:
+        list(pool.map(send, listing(folder)))
+
+
+def kept(route):
+    return [each["id"] for each in call(omar, "GET", f"{route}?limit=200")["submissions"]][::-1]
+
+
+server = start_server()
+try:
+    teacher, omar = sign_in("/login", "rania"), sign_in("/join", "omar")
+
+    # Two of the largest attempts go at once, with 20,000 files that nothing else has.
+    single = set_assignment(1)
+    first = send_largest(single, project(1))
+    upload(first, project(1))
+    second = send_largest(single, project(2))
+    upload(second, project(2))
+    assert kept(single) == [first, second]
+    elsewhere = send_listing(set_assignment(1), listing(project(3)))
+    upload(elsewhere, project(3))
+    third = send_largest(single, project(3))
+    assert kept(single) == [third]
+
+    # The most attempts that can be kept all share their files.
+    most = set_assignment(100)
+    ids = [send_listing(most, listing(project(4))) for _ in range(100)]
+    for version in [4, 5]:
+        ids.append(send_largest(most, project(version)))
+        assert kept(most) == ids[-100:]
+finally:
+    server.kill()
