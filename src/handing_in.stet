@@ -14,7 +14,7 @@ import ./plan { Plan }
 import ./quota
 import ./room
 import ./roots
-import ./standing
+import ./standing { stored_attempt }
 import ./state { database, is_one_closer, is_recorded, opened, State }
 import ./submission { Question, Stage, Submission }
 import ./turns { in_turn }
@@ -22,6 +22,7 @@ import ./unpacking
 import ./vault { Upload }
 import ./views { NextStep, Status }
 import ./writes
+import ./deadline
 
 pub fn add_routes(edit router: http.Router<Text>) {
   router.with(intake.for_listings, group => {
@@ -330,6 +331,8 @@ fn withdraw(caller: SignedIn<Text>, request: Request, id: Str) -> Response {
 
 fn remove(edit state: State, tx: Tx, id: Str) {
   claim if standing.counts_past_deadline(old state, tx.user_id, id, tx.now) { fails }
+  claim every other: Text { other == id or state.keeps_submission(old state, other) }
+  claim if succeeds { state.only_withdraws_from(old state) }
   claim if succeeds and (old state).is_valid() { state.is_valid() }
 
   viewer = access.writer_for(tx)
@@ -353,11 +356,48 @@ fn remove(edit state: State, tx: Tx, id: Str) {
 
 // Withdraws the attempts that the assignment no longer keeps, now that `new_id` has been saved.
 fn make_room(edit state: State, tx: Tx, assignment: Str, new_id: Str) {
+  claim if succeeds and (old state).is_valid() { state.is_valid() }
+  claim if succeeds { state.only_withdraws_from(old state) }
+  claim if (old state).assignments.row(assignment)?.keep_attempts is none {
+    identical(state, old state)
+  }
+
+  // The new attempt is untouched, and so is all but this member's work at this assignment.
+  claim if succeeds {
+    every id: Text {
+      if id == new_id or stored_attempt(old state, tx.user_id, assignment, id) is none {
+        state.keeps_submission(old state, id)
+      }
+    }
+  }
+
+  // Whoever had handed work in still has some that's as good: as new, and on time if that was.
+  claim if succeeds {
+    limit = standing.stored_deadline(old state, tx.user_id, assignment)
+    every id: Text {
+      if stored_attempt(old state, tx.user_id, assignment, id) is some(work)
+          and work.submission.stage is :handed_in(_) {
+        any kept_id: Text {
+          stored_attempt(old state, tx.user_id, assignment, kept_id) is some(kept)
+            and deadline.is_as_good(kept, work, limit)
+            and state.keeps_submission(old state, kept_id)
+        }
+      }
+    }
+  }
+
   keep = state.assignments.get(assignment)?.keep_attempts else return
   viewer = access.writer_for(tx)
   attempts = standing.attempts_of(state, viewer, assignment)
   own = standing.deadline_of(state, viewer, assignment)
-  for attempt in room.to_withdraw(attempts, new_id, own, keep) {
+  leaving = room.to_withdraw(attempts, new_id, own, keep)
+  for done, attempt in leaving {
+    invariant if (old state).is_valid() { state.is_valid() }
+    invariant state.only_withdraws_from(old state)
+    invariant every id: Text {
+      leaving[..done].any(gone => gone.id == id) or state.keeps_submission(old state, id)
+    }
+
     remove(edit state, tx, attempt.id)
   }
 }

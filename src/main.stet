@@ -45,6 +45,13 @@ claim before handing_in.save_plan inside slots.run_when_free { true }
 claim before handing_in.receive inside slots.run_when_free { true }
 claim before vault.Vault.release inside slots.run_when_free { true }
 
+// Room is only made by the change that saves a new listing, and for that listing.
+claim before handing_in.make_room(_, _, listed_at, new_id) inside slots.run_when_free {
+  any handing_in.begin(_, _, assignment, _) returned id { assignment == listed_at and id == new_id }
+}
+
+claim never uses handing_in.remove except [handing_in.make_room, handing_in.withdraw]
+
 fn add_routes(edit router: http.Router<Text>) {
   accounts.add_routes(edit router)
   assignments.add_routes(edit router)

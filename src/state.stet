@@ -104,6 +104,21 @@ spec fn keeps_work(before: State, after: State) -> Bool {
     and identical(after.left_out, before.left_out)
 }
 
+pub spec fn State.keeps_submission(self, before: State, id: Str) -> Bool {
+  identical(@submissions.row(id), before.submissions.row(id))
+    and identical(@questions.row(id), before.questions.row(id))
+    and identical(@projects.row(id), before.projects.row(id))
+    and identical(@left_out.row(id), before.left_out.row(id))
+}
+
+pub spec fn State.only_withdraws_from(self, before: State) -> Bool {
+  @vault.loses_nothing_of(before.vault)
+    and @vault.adds_nothing_to(before.vault)
+    and every id: Text {
+      @projects.row(id) is none or identical(@projects.row(id), before.projects.row(id))
+    }
+}
+
 pub State is saved_state.Stored {
   keeps_members = true
 

@@ -265,9 +265,15 @@ pub spec fn Vault.is_released(
   }
 }
 
+// With this, several releases in a row lose nothing, since no content goes and then comes back.
+pub spec fn Vault.adds_nothing_to(self, before: Vault) -> Bool {
+  every key: Key { @slots.row(key) is none or before.slots.row(key) is not none }
+}
+
 // Undoes `reserve`, and discards the contents that then have no user.
 pub fn Vault.release(edit self, holder: Str, user: Str, contents: [Content], now: Moment) {
   claim @loses_nothing_of(old self)
+  claim @adds_nothing_to(old self)
   claim @is_released(old self, holder, user, contents)
   claim if (old self).has_no_user_twice() { @has_no_user_twice() }
 
