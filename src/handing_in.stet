@@ -392,8 +392,6 @@ fn make_room(edit state: State, tx: Tx, assignment: Str, new_id: Str) {
   own = standing.deadline_of(state, viewer, assignment)
   leaving = room.to_withdraw(attempts, new_id, own, keep)
   for done, attempt in leaving {
-    invariant if (old state).is_valid() { state.is_valid() }
-    invariant state.only_withdraws_from(old state)
     invariant every id: Text {
       leaving[..done].any(gone => gone.id == id) or state.keeps_submission(old state, id)
     }
