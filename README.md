@@ -60,7 +60,7 @@ Send the token from `/join` or `/login` as `Authorization: Bearer`. A listing is
 |-|-|-|
 | `POST /join`, `/login` | anyone | Takes `{name, password}`. `POST /logout` ends the session |
 | `PUT /members/:name/role` | teacher | Takes `{role}`: `student`, `mentor` or `teacher` |
-| `POST /assignments` | teacher | Takes `{title, starter, required, ignore}`, and optionally `due` and `grace_minutes`. Replies with the `needed` files |
+| `POST /assignments` | teacher | Takes `{title, starter, required, ignore}`, and optionally `due`, `grace_minutes` and `keep_attempts`. Replies with the `needed` files |
 | `PUT /assignments/:id/deadline` | teacher | Takes `{due, grace_minutes}`, and replaces both. `DELETE` removes them, and keeps the extensions |
 | `PUT /assignments/:id/extensions/:name` | teacher | Takes `{due}` for one member. `DELETE` removes it |
 | `PUT /assignments/:id/files/:sha256` | teacher | Takes a needed file. The last one opens the assignment |
@@ -81,6 +81,10 @@ Teachers may do all that mentors may. The three lists take `?limit=` and `?from=
 Handed-in work is on time if its `started_at` is no later than the member's deadline, and its `handed_in_at` is no later than that plus the grace, to the millisecond. With no deadline, it's on time. Late work is still accepted, and wherever a `status` is `handed_in`, `late` is true or false. Today's deadline always decides, so changing it rejudges earlier work.
 
 **The attempt that counts** is the member's newest on-time submission, or failing that, their newest late one. Newest means listed last, whichever finished last. Once their deadline has passed, withdrawing it gets 409 `attempt_counts`, and it still takes up their quota. An extension to a time that's yet to come frees it: they can then withdraw it.
+
+**Keeping only the last few attempts.** `keep_attempts` is a whole number from 1 to 100. It can't be edited, and an assignment is shown and listed with it if it was set. When a new listing takes a member past that many submissions there, in any status, those that they listed first are withdrawn to make room. That's one step, as though they had been withdrawn just after the new listing was saved. So a project whose root is settled at once reuses their files, and the quota is checked once they've gone. A listing that's refused, or repeated under its key, withdraws nothing.
+
+The new attempt always stays. So does the attempt that counts, and the next oldest goes in its place, even if that one is still uploading. With a `keep_attempts` of 1, a member can therefore have two.
 
 **The register** has a row for each student, and for any mentor or teacher with a submission there, sorted by name in code point order. A field with no value is left out. A row has:
 - `student`, their `due`, and `attempts`, which counts their submissions there;
@@ -114,7 +118,7 @@ So a folder with under half of the best fit can still be passed over. The reply 
 
 The reply is 400 `bad_path`, with that path as `field`, and a message that says what to rename. For a clash, it names both paths. A refused listing saves nothing, and a refused choice of root leaves the question open. Files that are left out don't count. An assignment is refused in the same way, with its starter paths checked as one set and its required paths as another.
 
-**Limits.** A listing has at most 100,000 files in 32 MiB of JSON. A project or a kit has at most 10,000 files and 256 MiB, with 32 MiB in one file, not counting what's left out. Those are sizes before any gzip. A student has at most 500 submissions and 1 GiB. Submissions that share thousands of files meet a limit of the store first: after about 190 with the same 10,000 files, the next gets 413 until one is withdrawn. Withdrawing a large one that shares its files with some 400 smaller ones can get 413 too, until some of those have gone. Reading one of the largest listings takes about 500 MB of memory, and if several students' don't fit at once, some get 500 or 503.
+**Limits.** A listing has at most 100,000 files in 32 MiB of JSON. A project or a kit has at most 10,000 files and 256 MiB, with 32 MiB in one file, not counting what's left out. Those are sizes before any gzip. A student has at most 500 submissions and 1 GiB. Submissions that share thousands of files meet a limit of the store first: after about 190 with the same 10,000 files, the next gets 413 until one is withdrawn. Withdrawing a large one that shares its files with some 400 smaller ones can get 413 too, until some of those have gone. A listing that makes room has that one limit for its own files and the withdrawn attempts' together. Reading one of the largest listings takes about 500 MB of memory, and if several students' don't fit at once, some get 500 or 503.
 
 Some paths are accepted, and may still unpack wrongly: names that differ only in the case of a letter outside A to Z, such as `É.js` and `é.js`; Windows devices, such as `CON` and `nul.txt`; a colon that isn't a drive's, as in `shot 10:30.png`; and other names for `.git`, such as `GIT~1` on Windows, or `.git` with a zero-width joiner in it on an older Mac disk.
 
@@ -169,8 +173,16 @@ The proofs that tie counts to stored files start from an empty store, and nothin
 
 It's only tested that a teacher's times are read and saved rightly. So are `due` and `late` in the other replies, who has a row, the order and the pages, and the rest of a row: `attempts`, `project`, `has_newer`, and `unfinished` or `nothing`.
 
+**Making room** (src/room.stet, and `make_room` in src/handing_in.stet). These proofs trust the store's ids too. It's proved that:
+- Room is only made for a listing that the same request saves, at that listing's assignment. Nothing else withdraws an attempt but `DELETE /submissions/:id`.
+- Making room leaves the new attempt as it is, and every submission of another member or at another assignment. Without `keep_attempts`, it changes nothing.
+- If the member had handed work in there, the attempt that counts stays. So a late or unfinished listing never costs them work that counted.
+- The attempts that are picked to go are the oldest, apart from the new one and the one that counts. No more are picked than it takes to leave `keep_attempts`, and fewer only if no other may go.
+
+What's proved of handing in covers these withdrawals too, so the attempts that stay keep their stored files. It's only tested that `keep_attempts` is saved, shown and never edited, that each listing does withdraw just the attempts that are picked for that number, that their files are reused, that the quota is checked afterward, and that a refusal or a repeat withdraws nothing.
+
 **Privacy** (src/access.stet). It's proved that a submission's rows, or an extension, are only opened for their student or for a mentor or teacher, given that sign-in is right. That a classmate can't reach the stored bytes, or learn anything from a reply, is only tested.
 
 **Checked at run time:** an upload has the checksum and size that were listed, only a teacher changes an assignment or an extension, and only its student changes a submission. The proofs also lean on checks that a new id is unused, that a kit being saved has no path twice, that a saved listing is sorted, that a submission's assignment is open, and that only its assignment waits for a starter file.
 
-**The tests** also cover the quotas and the other limits. They compare the search for the root, the patterns, clashing paths, and drawn sequences of uploads, withdrawals and deadlines with plain models. They try crashes, power losses, disk faults, simultaneous requests, and a classmate on each route. On the built server, test/like_git.py compares the patterns with git's own answers, test/largest.py hands in the largest listing and project, test/large_class.py reads a register of 201 large projects, test/body_limits.py tries the largest bodies with and without gzip, and test/crowding.py checks that one student's listings don't hold up their classmates'.
+**The tests** also cover the quotas and the other limits. They compare the search for the root, the patterns, clashing paths, and drawn sequences of uploads, withdrawals, deadlines and listings that make room with plain models. They try crashes, power losses, disk faults, simultaneous requests, and a classmate on each route. On the built server, test/like_git.py compares the patterns with git's own answers, test/largest.py hands in the largest listing and project, test/large_class.py reads a register of 201 large projects, test/body_limits.py tries the largest bodies with and without gzip, and test/crowding.py checks that one student's listings don't hold up their classmates'. slow/most_attempts.py makes room among the largest and the most attempts. The gate doesn't run it, so give it `PROGRAM` and `PORT` in an empty folder.
