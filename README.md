@@ -174,7 +174,7 @@ The proofs that tie counts to stored files start from an empty store, and nothin
 It's only tested that a teacher's times are read and saved rightly. So are `due` and `late` in the other replies, who has a row, the order and the pages, and the rest of a row: `attempts`, `project`, `has_newer`, and `unfinished` or `nothing`.
 
 **Making room** (src/room.stet, and `make_room` in src/handing_in.stet). These proofs trust the store's ids too. It's proved that:
-- Room is only made for a listing that the same request saves, at that listing's assignment. Nothing else withdraws an attempt but `DELETE /submissions/:id`.
+- Room is only made for a listing that the same request saves, at that listing's assignment. The function that withdraws an attempt is only called for that, and by `DELETE /submissions/:id`.
 - Making room leaves the new attempt as it is, and every submission of another member or at another assignment. Without `keep_attempts`, it changes nothing.
 - If the member had handed work in there, the attempt that counts stays. So a late or unfinished listing never costs them work that counted.
 - The attempts that are picked to go are the oldest, apart from the new one and the one that counts. No more are picked than it takes to leave `keep_attempts`, and fewer only if no other may go.
