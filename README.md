@@ -120,7 +120,7 @@ The reply is 400 `bad_path`, with that path as `field`, and a message that says 
 
 **Limits.** A listing has at most 100,000 files in 32 MiB of JSON. A project or a kit has at most 10,000 files and 256 MiB, with 32 MiB in one file, not counting what's left out. Those are sizes before any gzip. A student has at most 500 submissions and 1 GiB. Submissions that share thousands of files meet a limit of the store first: after about 190 with the same 10,000 files, the next gets 413 until one is withdrawn. Withdrawing a large one that shares its files with some 400 smaller ones can get 413 too, until some of those have gone. A listing that makes room has that one limit for its own files and the withdrawn attempts' together. Reading one of the largest listings takes about 500 MB of memory, and if several students' don't fit at once, some get 500 or 503.
 
-Some paths are accepted, and may still unpack wrongly: names that differ only in the case of a letter outside A to Z, such as `É.js` and `é.js`; Windows devices, such as `CON` and `nul.txt`; a colon that isn't a drive's, as in `shot 10:30.png`; and other names for `.git`, such as `GIT~1` on Windows, or `.git` with a zero-width joiner in it on an older Mac disk.
+Some paths are accepted, and may still unpack wrongly: names that differ only in the case of a letter outside A to Z, such as `É.js` and `é.js`; Windows devices, such as `CON` and `nul.txt`; a colon that isn't a drive's, as in `shot 10:30.png`, or another character that Windows forbids, such as `?`; a name of over 255 bytes, which Linux refuses; and other names for `.git`, such as `GIT~1` on Windows, or `.git` with a zero-width joiner in it on an older Mac disk.
 
 A starter that lists a Mac's folder icon is refused until the teacher leaves it out.
 
@@ -137,7 +137,7 @@ The proofs are about calls that finish without a panic, and they trust the store
 **Paths** (src/listing.stet, src/unpacking.stet). It's proved that:
 - A path may be listed just when it's within the limits and has no backslash, no NUL, and no name that's empty, `.` or `..`.
 - An accepted listing has the files that were sent, with their checksums. It has no path twice, and none that's both a file and a folder.
-- No route saves a new project or kit that breaks one of the four rules on unpacking above, and their check refuses no paths that keep them. The limits above give the dangers that those rules leave out.
+- No route saves a new project or kit that breaks one of the four rules on unpacking above, and their check refuses no paths that keep them. A path can keep those rules and still unpack wrongly, as in the examples above.
 
 That a good listing is accepted is only tested, as are the paths and the words in a refusal.
 
@@ -154,34 +154,36 @@ Offering the best of the poor fits is only tested, as are saving the decision, r
 - Every other listed file is reported as left out, and rightly as either outside the root or ignored.
 - A file is reported as unchanged if the kit has the same one at its path, changed if it has another there, and otherwise added. A starter file is reported as removed, and a required one as missing, just when it isn't listed below the root.
 
-It's also proved that a checked kit has just the teacher's required paths, and their patterns in order. What the patterns match, the two built-in ones included, is only tested, here and in the search for the root. So are the words of each reason, and the pattern that it names.
+It's also proved that a checked kit has just the teacher's required paths, and their patterns in order. What the patterns match, the two built-in ones included, is only tested, here and in the search for the root. So are the words of each reason, the pattern that it names, and the `project` summary in a reply.
 
 **Handing in** (src/debts.stet, src/vault.stet, src/views.stet). It's proved, whichever routes and sweeps have run, that:
 - A submission with a root is handed in just when the kit or its student has supplied every one of its files, and an assignment opens only once its kit has all arrived.
-- The `needed` list has just the project's files that aren't empty, aren't in the kit, and aren't already stored for that student.
+- A student is asked for just the project's files that aren't empty, aren't in the kit, and aren't already stored for them.
 - An upload's bytes are stored whole, and stay the same for as long as any submission or kit uses them.
-- A zip is only begun for work that's handed in. It's given the project's paths, each with what's stored for its checksum.
-- No route edits a starter kit, a submission's list of files, or a submission that's been handed in. Its student may still be able to withdraw it.
+- A project's zip is only begun for work that's handed in. It's given the project's paths, each with what's stored for its checksum.
+- No route edits a starter kit, a submission's list of files, or a submission that's been handed in. A submission can still be withdrawn, by its student or to make room.
 
-The proofs that tie counts to stored files start from an empty store, and nothing checks rows that an earlier version saved. It's only tested that a valid listing, upload or withdrawal is accepted and carried out. So are a repeat's reply, reading the bytes back and writing the zip.
+The proofs that tie counts to stored files start from an empty store, and nothing checks rows that an earlier version saved. It's only tested that a valid listing, upload or withdrawal is accepted and carried out. So are the files that a teacher is asked for, a repeat's reply, reading the bytes back and writing the zip.
 
 **Deadlines and the register** (src/deadline.stet, src/standing.stet, src/register.stet, and the rules in src/state.stet). These proofs trust the store to give a later listing a higher id. It's proved that:
 - A member's row has their deadline, which is the later of the assignment's and their extension, or none if the assignment has none.
-- If they've handed anything in there, their row names the attempt that counts, with its `handed_in_at`, and rightly calls it on time or late. So on-time work is never displaced by a late attempt, an unfinished one or an older one.
-- A withdrawal of the attempt that counts fails once the member's deadline has passed, and that check stops no other.
+- If they've handed anything in there, their row names the attempt that counts, with its `handed_in_at`, and calls it on time or late as its saved times say. So work that's been handed in on time is never displaced by a late attempt, an unfinished one or an older one.
+- Once a member's deadline has passed, the attempt that counts can't be withdrawn. That check blocks no other withdrawal.
 - No change to a deadline or an extension also changes a submission, its list of files or what its report is made from.
 
-It's only tested that a teacher's times are read and saved rightly. So are `due` and `late` in the other replies, who has a row, the order and the pages, and the rest of a row: `attempts`, `project`, `has_newer`, and `unfinished` or `nothing`.
+It's only tested that the right times are saved: a teacher's deadlines and extensions, and an attempt's `started_at` and `handed_in_at`. So are `due` and `late` in the other replies, who has a row, the order and the pages, and the rest of a row: `attempts`, `project`, `has_newer`, and `unfinished` or `nothing`.
 
 **Making room** (src/room.stet, and `make_room` in src/handing_in.stet). These proofs trust the store's ids too. It's proved that:
 - Room is only made for a listing that the same request saves, at that listing's assignment. The function that withdraws an attempt is only called for that, and by `DELETE /submissions/:id`.
 - Making room leaves the new attempt as it is, and every submission of another member or at another assignment. Without `keep_attempts`, it changes nothing.
-- If the member had handed work in there, the attempt that counts stays. So a late or unfinished listing never costs them work that counted.
+- The attempt that counts, once the new listing is saved, stays. So a late or unfinished listing never costs a member the on-time work that counted.
 - The attempts that are picked to go are the oldest, apart from the new one and the one that counts. No more are picked than it takes to leave `keep_attempts`, and fewer only if no other may go.
 
-What's proved of handing in covers these withdrawals too, so the attempts that stay keep their stored files. It's only tested that `keep_attempts` is saved, shown and never edited, that each listing does withdraw just the attempts that are picked for that number, that their files are reused, that the quota is checked afterward, and that a refusal or a repeat withdraws nothing.
+That protects no other attempt. One that's still uploading can go, even if it could have finished on time. And a listing that needs no upload may count at once, so the attempt that counted until then can go.
 
-**Privacy** (src/access.stet). It's proved that a submission's rows, or an extension, are only opened for their student or for a mentor or teacher, given that sign-in is right. That a classmate can't reach the stored bytes, or learn anything from a reply, is only tested.
+What's proved of handing in covers these withdrawals too, so the attempts that stay keep their stored files. It's only tested that a listing then withdraws just the attempts that were picked, reuses their files, and has the quota checked afterward. It's also only tested that a refusal or a repeat withdraws nothing, and that `keep_attempts` is saved, shown and never edited.
+
+**Privacy** (src/access.stet). It's proved that a submission, its listing and its report, or an extension, are only read for their student or for a mentor or teacher, given that sign-in and roles are right. That a classmate can't reach the stored bytes, or learn anything from a reply, is only tested.
 
 **Checked at run time:** an upload has the checksum and size that were listed, only a teacher changes an assignment or an extension, and only its student changes a submission. The proofs also lean on checks that a new id is unused, that a kit being saved has no path twice, that a saved listing is sorted, that a submission's assignment is open, and that only its assignment waits for a starter file.
 
