@@ -26,3 +26,35 @@ I saw each of these, worst first. All but the last follow from what README.md or
 5. **A question about the root can cost an upload again.** `keep_attempts` is 1. Omar uploads a picture to an unfinished attempt, and then lists the same project beside a spare copy. Once he has chosen the root, the picture is asked for again.
 6. **A stray file can get the wrong folder taken.** The kit has three files. `old/` has them untouched, with a `.DS_Store`, and `mine/` has just the changed, required `app.py`. `old/` is taken unasked.
 7. **Some accepted paths don't unpack.** `É.js` with `é.js`, `CON`, `GIT~1/config` and `a 1:2.png` are accepted, as README.md says. It didn't mention `why?.txt`, which Windows forbids, or a name of 130 Arabic letters, which is over Linux's 255 bytes. `unzip` fails on that one, with "File name too long".
+
+## 2027-01-08, a second look, at c085207
+
+The code is the same as above, so I didn't try those findings again.
+
+**Tried,** on the built server:
+- Kits that list files which the patterns ignore, among other projects on a student's desktop. That found the bug below.
+- 120 students at once, downloading a kit of 9,000 files or of 60 MiB, or listing 40,000 files. One student's 800 uploads at once, an upload beside 60 stalled ones, and an upload and a download of 150 s each. All succeeded.
+- Data saved by 5b295c9, with a handed-in attempt, an unfinished one and an open question. The first kept its zip and report, and the others could be finished.
+- 5 GB of projects with 1 GB of memory, and then a kill: every zip was whole. Withdrawn work's disk space is reused. An upload that can't be written gets 507, and can be sent again. With a data file cut short or a bit flipped, the zip was right, or it broke off, or the server refused to start.
+- 4,308 random lists of patterns against git 2.39. Only 11 differed, each with `**\/` or with `**/` straight after a letter, as in `/a**/***`. I don't count those.
+- Uploads with odd content types and encodings, odd JSON and roots, a key reused at another assignment or by another member, a mentor's writes, a mentor who's demoted, and withdrawals between pages.
+
+### One bug
+
+**If the kit lists its `.git` or its packages, an unrelated folder is handed in, unasked, in place of the homework.**
+- Input: the kit has `README.md`, `test.py` and the required `app.py`, after `git init` and one commit. The teacher lists the whole folder, as README.md's `listing` does, which makes 30 files. Omar lists `quiz/`, with those three files, `app.py` edited, and no `.git`. Beside it is `diary/`, another git repository, with only `diary.txt`.
+- Right answer: the root `quiz/`, or at least a question. SPEC.md has the service find the real project, and `diary/` has none of the kit's three files. It only shares ignored paths that nearly every repository has, such as `.git/HEAD` and `.git/hooks/*.sample`. If the kit is listed without `.git`, the same listing gets `quiz/`.
+- What it did: took `diary/` and asked for `diary.txt`. Once that was sent, the teacher's zip had just the private diary, and Omar's row was `on_time`. Only the summary, with its root and `missing_required`, shows the mistake. If `quiz/` keeps its `.git`, he's asked to choose between it and `diary/`.
+- A second input, which loses work: `node_modules/` is ignored, and two weeks' kits list the same 20 files in it. Week 1's also has `week1.js`. Week 2's has `week2.js` and `index.html`, and a `keep_attempts` of 1. Omar hands in each week's work. Then he improves `week2.js`, and for week 2 lists both `week1/`, with its packages, and `week2/`, without. `week1/` is `handed_in` at once, and his real attempt for week 2 gets 404.
+
+These answers do follow README.md's definition of fit, and its warning that a folder with under half of the best fit can be passed over. I count them as a bug since all of the winner's fit is from files that are never handed in.
+
+### For the owner to decide
+
+I saw each of these too. They follow from what README.md or NOTES.md says.
+
+1. **Moving the starter's files into a subfolder leaves the rest of the work out.** The kit has `style.css` and the required `index.html`. Omar lists `site/server.py`, `site/db.py`, and the kit's two files in `site/static/`, one of them edited. `site/static/` is taken unasked. His reply has nothing removed or missing, and doesn't say that two files were left out. Only the report does.
+2. **A student's secrets are asked for.** Omar's own `.gitignore` names `.env`, and the teacher's patterns don't. `.env` is among the `needed` files. NOTES.md gives that rule, but README.md doesn't warn students.
+3. **An ignored starter file can be shown as removed.** With the bug's first kit, `quiz/` alone gets `removed: 27`, all in `.git`, though Omar deleted none of the three. That's README.md's rule. But NOTES.md says that an ignored starter file "isn't shown as removed", which only holds if the student lists it.
+4. **Requiring a folder keeps nothing in it.** An assignment may require `dist` and ignore `dist/`, if its starter has no such folder. `dist/x.js` is then left out, and `dist` is flagged as missing. The teacher isn't warned, and can't edit the assignment.
+5. **A teacher who's appointed by mistake stays one.** Once Lina has been made a teacher, making her a student again gets 403 `outranked`. Names can look alike, too: `omar` and `оmar`, with a Cyrillic о, may both join.
