@@ -1184,6 +1184,60 @@ test "a freshly cloned starter has no work" with scenarios {
   })
 }
 
+// Twenty files in this folder, which are the same wherever they're listed.
+fn filler(folder: Str) -> Folder { List.filled_by(20, at => ("{folder}{at}", "filler {at}")) }
+
+const given_files: Folder = [("README.md", "Build a quiz."), ("test.py", "assert quiz()")]
+const quiz_work: Folder = inside("quiz/", given_files + written(["app.py"]))
+
+// The kit is a git repository, listed whole.
+fn set_repository(teacher: TestClient) -> Text {
+  client.set_assignment(teacher, given_files + app_with("# TODO") + filler(".git/"), ["app.py"], [])
+}
+
+test "another repository isn't taken for sharing the kit's .git" with scenarios {
+  with_server(() => {
+    diary = inside("diary/", written(["diary.txt"]) + filler(".git/"))
+    taken = submit(sign_up("omar"), set_repository(log_in("rania")), quiz_work + diary)
+    expect taken.text_at("project.root") == "quiz/"
+    expect column(taken, "needed", "path") == ["app.py"]
+    expect taken.int_at("project.changed") == 1 and taken.int_at("project.unchanged") == 2
+  })
+}
+
+test "last week's project isn't taken for sharing the kit's ignored packages" with scenarios {
+  with_server(() => {
+    (omar, page, packages) = (sign_up("omar"), written(["index.html"]), filler("node_modules/"))
+    given = page + [("week2.js", "// TODO")] + packages
+    assignment = client.set_assignment(log_in("rania"), given, [], ["node_modules/"])
+    week1 = inside("week1/", written(["week1.js"]) + packages)
+    taken = submit(omar, assignment, week1 + inside("week2/", written(["week2.js"]) + page))
+    expect taken.text_at("project.root") == "week2/"
+    expect column(taken, "needed", "path") == ["week2.js"]
+
+    asked = submit(omar, assignment, week1)
+    expect choices_in(asked).is_empty() and asked.text_at("why") == "no_match"
+  })
+}
+
+fn set_built_site(teacher: TestClient, ignore: [ignoring.Pattern]) -> Text {
+  given = written(["README.md", "dist/app.js", "dist/x.js"])
+  client.set_assignment(teacher, given, ["dist/app.js"], ignore)
+}
+
+test "a starter file in an ignored folder only matches if it's required or taken back"
+    with scenarios {
+  with_server(() => {
+    (teacher, omar) = (log_in("rania"), sign_up("omar"))
+    work = written(["README.md", "dist/x.js"]) + [("dist/app.js", "edited")]
+    twins = inside("a/", work) + inside("b/", work)
+    expect choices_in(submit(omar, set_built_site(teacher, ["dist/"]), twins))
+      == [("a/", 2, true), ("b/", 2, true)]
+    expect choices_in(submit(omar, set_built_site(teacher, ["dist/*", "!dist/x.js"]), twins))
+      == [("a/", 3, true), ("b/", 3, true)]
+  })
+}
+
 // Returns the path that's at fault.
 fn bad_path_in(refusal: Reply) -> Text {
   expect refusal.status() == 400 and refusal.text_at("error") == "bad_path"
