@@ -128,6 +128,13 @@ fn decide(starter: Kit, new: NewSubmission) -> Decision {
       or listing.checked(new.files).all(file => file.path.starts_with(project.root))
   }
 
+  // Files that are left out never get a folder taken: what it hands in has one of the kit's paths.
+  claim if succeeds and new.root is none and result is :accepted(taken) {
+    taken.plan.project.files.any(
+      file => starter.has_path(file.path) or starter.required.has(file.path)
+    )
+  }
+
   // Nor is it taken unless it's the only folder on offer.
   claim if succeeds and new.root is none and result is :accepted(taken) {
     roots.find(starter, listing.checked(new.files)) is [only]

@@ -10,11 +10,11 @@ import ./listing { File }
 //   node_modules.
 pub data Candidate { root: Text, fit: Int, has_work: Bool, is_buried: Bool }
 
-// Whether this file is at one of the kit's starter or required paths below the folder `root`.
+// Whether the folder `root` would hand this file in, at one of the kit's starter or required paths.
 spec fn adds_to_fit(lookup: Lookup, file: File, root: Str) -> Bool {
   listing.names_a_folder(root)
     and file.path.strip_prefix(root) is some(path)
-    and (lookup.starter.has(path) or lookup.required.has(path))
+    and (lookup.required.has(path) or (lookup.starter.has(path) and not lookup.rules.ignores(path)))
 }
 
 pub spec fn fit_of(lookup: Lookup, listed: [File], root: Str) -> Int {

@@ -215,8 +215,9 @@ fn plain_candidates(made: Kit, listed: [File]) -> List<Candidate> {
     }
   }
 
-  kit_paths = Set.of(made.files.map(file => file.path) + made.required).keys()
   rules = ignoring.Rules(made.ignore)
+  not_ignored = made.files.map(file => file.path).filter(path => not rules.ignores(path))
+  kit_paths = Set.of(not_ignored + made.required).keys()
   fitting = folders.keys()
     .sorted()
     .map(root => Candidate {
@@ -264,4 +265,14 @@ test "for any kit and any nesting, the search agrees with a plain one" (
 
   expect candidates(made.lookup(), listed) == left
   expect find(made, listed) == plain_offer(left)
+}
+
+test "starter files that are never handed in make no difference to what's on offer" (
+  drawn: DrawnKit,
+  copies: DrawnCopies,
+) {
+  (whole, listed) = (drawn.kit(), listing_of(copies))
+  handed_in = plan.make(whole, whole.files, "").project.files.map(file => file.path)
+  bare = Kit { ..whole, files: whole.files.filter(file => handed_in.has(file.path)) }
+  expect find(whole, listed) == find(bare, listed)
 }
