@@ -22,6 +22,7 @@
 16. Only my own new listing makes room, and only among my attempts at that assignment.
 17. A listing that's refused costs me no attempt.
 18. Every handed-in attempt that stays still downloads whole.
+19. Starter files that are never handed in never make a folder look like the assignment.
 
 ## Other rules
 - An assignment can't be deleted, and only its deadline and extensions can be edited. To correct anything else, the teacher sets another.

@@ -91,7 +91,7 @@ The new attempt always stays. So does the attempt that counts, and the next olde
 - `state`: `on_time` or `late` by the attempt that counts, else `unfinished` if they have a submission, else `nothing`;
 - for the attempt that counts, its id as `submission`, its `handed_in_at`, its `project` summary, and `has_newer`, which says whether they have a newer submission there, in any status.
 
-**The root.** A folder's *fit* is how many of the kit's starter and required paths are below it, whatever those files hold, and one with any is a *candidate*. It has *work* if it would hand in an added or changed file. These candidates are on offer:
+**The root.** A folder's *fit* is how many of the kit's starter and required paths are below it, whatever those files hold. A starter path adds nothing if the patterns ignore it, the built-in ones included, unless it's required. A choice shows its fit as `matching_files`. A folder with any fit is a *candidate*. It has *work* if it would hand in an added or changed file. These candidates are on offer:
 - Those with the best fit.
 - Every one that has work and at least half of the best fit, unless it lies in an ignored part of another candidate, as a package in node_modules does.
 - However poorly they fit, the best of those with work, and the best of those with work that lie in no such part.

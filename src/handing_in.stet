@@ -110,6 +110,22 @@ data NewSubmission is Json { files: Listing, root: Text? = none }
 
 type Decision = accepted(SafePlan) | ask(Question)
 
+proof fn what_fits_is_handed_in(starter: Kit, listed: [File], root: Str) {
+  claim if starter.lookup() returns lookup
+      and plan.make(starter, listed, root) returns made
+      and roots.fit_of(lookup, listed, root) > 0 {
+    made.project.files.any(file => starter.names(file.path))
+  }
+
+  if starter.lookup() returns lookup and plan.make(starter, listed, root) returns made {
+    prove every file in listed {
+      if roots.adds_to_fit(lookup, file, root) and file.path.strip_prefix(root) is some(path) {
+        starter.names(path) and made.project.files.any(kept => kept.path == path)
+      }
+    }
+  }
+}
+
 fn decide(starter: Kit, new: NewSubmission) -> Decision {
   // A root that the student didn't name is only taken if the project has something added or
   // changed, or if no listed file is outside it.
@@ -130,9 +146,7 @@ fn decide(starter: Kit, new: NewSubmission) -> Decision {
 
   // Files that are left out never get a folder taken: what it hands in has one of the kit's paths.
   claim if succeeds and new.root is none and result is :accepted(taken) {
-    taken.plan.project.files.any(
-      file => starter.has_path(file.path) or starter.required.has(file.path)
-    )
+    taken.plan.project.files.any(file => starter.names(file.path))
   }
 
   // Nor is it taken unless it's the only folder on offer.
@@ -201,6 +215,7 @@ fn decide(starter: Kit, new: NewSubmission) -> Decision {
   if choices is [only] and not roots.would_be_ignored(starter.lookup(), only.root) {
     // If the folder is untouched, the work may be in any file outside it, whatever that's called.
     if only.has_work or listed.all(file => file.path.starts_with(only.root)) {
+      proof what_fits_is_handed_in(starter, listed, only.root)
       return :accepted(accept(starter, listed, only.root))
     }
   }

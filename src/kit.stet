@@ -71,10 +71,21 @@ pub fn Lookup.leaves_out(self, path: Str) -> Bool {
   not @required.has(path) and @rules.ignores(path)
 }
 
+// Returns the starter and required paths that a project would hand in, if it had them.
+pub fn Lookup.expected_paths(self) -> Set<Text> {
+  claim every path: Text {
+    result.has(path) == (@required.has(path) or (@starter.has(path) and not @rules.ignores(path)))
+  }
+
+  Set.of(@starter.keys().filter(path => not @leaves_out(path))).union(@required)
+}
+
 pub type Change = added | changed | unchanged
 
 // These say what the kit means for a file, without the Lookup that the code uses.
 pub spec fn Kit.has_path(self, path: Str) -> Bool { @files.any(file => file.path == path) }
+
+pub spec fn Kit.names(self, path: Str) -> Bool { @has_path(path) or @required.has(path) }
 
 pub spec fn Kit.has_file(self, path: Str, content: Content) -> Bool {
   @files.any(

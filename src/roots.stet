@@ -3,7 +3,7 @@ import ./kit { Kit, Lookup }
 import ./listing { File }
 
 // A folder that may be the project's root.
-// - `fit` is how many of the kit's starter and required paths are below it. What the files hold
+// - `fit` is how many of the kit's starter and required paths it would hand in. What the files hold
 //   doesn't count, or an untouched copy of the starter would beat the student's work.
 // - `has_work` is whether it would hand in any added or changed file.
 // - `is_buried` is whether a candidate above it would ignore it, as it would a package in
@@ -11,7 +11,7 @@ import ./listing { File }
 pub data Candidate { root: Text, fit: Int, has_work: Bool, is_buried: Bool }
 
 // Whether the folder `root` would hand this file in, at one of the kit's starter or required paths.
-spec fn adds_to_fit(lookup: Lookup, file: File, root: Str) -> Bool {
+pub spec fn adds_to_fit(lookup: Lookup, file: File, root: Str) -> Bool {
   listing.names_a_folder(root)
     and file.path.strip_prefix(root) is some(path)
     and (lookup.required.has(path) or (lookup.starter.has(path) and not lookup.rules.ignores(path)))
@@ -275,21 +275,26 @@ pub fn would_be_ignored(lookup: Lookup, root: Str) -> Bool {
     .any(outer => outer != root and lookup.rules.ignores(root[outer.size..]))
 }
 
-// Returns the fit of each folder that has any of the kit's paths below it.
+// Returns the fit of each folder that has any.
 fn count_fits(lookup: Lookup, listed: [File]) -> Map<Text, Int> {
   claim every root: Text { (result.get(root) else 0) == fit_of(lookup, listed, root) }
   claim every _, fit in result { fit > 0 }
 
+  expected = lookup.expected_paths()
   var fits = Map<Text, Int>()
-  for file in listed { count_file(edit fits, lookup, file) }
+  for file in listed { count_file(edit fits, expected, file) }
 
   fits
 }
 
-fn count_file(edit fits: Map<Text, Int>, lookup: Lookup, file: File) {
+spec fn is_at_one_of(paths: Set<Text>, file: File, root: Str) -> Bool {
+  listing.names_a_folder(root) and file.path.strip_prefix(root) is some(path) and paths.has(path)
+}
+
+fn count_file(edit fits: Map<Text, Int>, expected: Set<Text>, file: File) {
   claim every root: Text {
     fits.get(root)
-      == if adds_to_fit(lookup, file, root) {
+      == if is_at_one_of(expected, file, root) {
         some(min(((old fits).get(root) else 0) + 1, Int.max_value()))
       } else {
         (old fits).get(root)
@@ -300,7 +305,7 @@ fn count_file(edit fits: Map<Text, Int>, lookup: Lookup, file: File) {
   for done, folder in folders {
     invariant every root: Text {
       fits.get(root)
-        == if adds_to_fit(lookup, file, root) and folders[..done].has(root) {
+        == if is_at_one_of(expected, file, root) and folders[..done].has(root) {
           some(min(((old fits).get(root) else 0) + 1, Int.max_value()))
         } else {
           (old fits).get(root)
@@ -308,8 +313,7 @@ fn count_file(edit fits: Map<Text, Int>, lookup: Lookup, file: File) {
     }
 
     prove not folders[..done].has(folder)
-    path = file.path[folder.size..]
-    if lookup.starter.has(path) or lookup.required.has(path) { fits.increment(folder) }
+    if expected.has(file.path[folder.size..]) { fits.increment(folder) }
   }
 }
 
