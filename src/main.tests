@@ -1189,6 +1189,7 @@ fn filler(folder: Str) -> Folder { List.filled_by(20, at => ("{folder}{at}", "fi
 
 const given_files: Folder = [("README.md", "Build a quiz."), ("test.py", "assert quiz()")]
 const quiz_work: Folder = inside("quiz/", given_files + written(["app.py"]))
+const diary: Folder = inside("diary/", written(["diary.txt"]) + filler(".git/"))
 
 // The kit is a git repository, listed whole.
 fn set_repository(teacher: TestClient) -> Text {
@@ -1197,7 +1198,6 @@ fn set_repository(teacher: TestClient) -> Text {
 
 test "another repository isn't taken for sharing the kit's .git" with scenarios {
   with_server(() => {
-    diary = inside("diary/", written(["diary.txt"]) + filler(".git/"))
     taken = submit(sign_up("omar"), set_repository(log_in("rania")), quiz_work + diary)
     expect taken.text_at("project.root") == "quiz/"
     expect column(taken, "needed", "path") == ["app.py"]
@@ -1235,6 +1235,34 @@ test "a starter file in an ignored folder only matches if it's required or taken
       == [("a/", 2, true), ("b/", 2, true)]
     expect choices_in(submit(omar, set_built_site(teacher, ["dist/*", "!dist/x.js"]), twins))
       == [("a/", 3, true), ("b/", 3, true)]
+  })
+}
+
+// Returns the paths that the report shows as removed, which the summary has to count.
+fn removed_by(student: TestClient, assignment: Str, folder: Folder) -> List<Text> {
+  taken = submit(student, assignment, folder)
+  removed = column(student.get("{address_of(taken)}/report"), "removed", "path")
+  expect taken.int_at("project.removed") == removed.size
+  removed
+}
+
+test "the kit's .git isn't shown as removed" with scenarios {
+  with_server(() => {
+    (quiz, omar) = (set_repository(log_in("rania")), sign_up("omar"))
+    folder = each(quiz_work, quiz_work + diary)
+    expect removed_by(omar, quiz, folder).is_empty()
+    expect removed_by(omar, quiz, without(folder, "quiz/test.py")) == ["test.py"]
+  })
+}
+
+test "a starter file in an ignored folder is only removed if it's required or taken back"
+    with scenarios {
+  with_server(() => {
+    (teacher, omar) = (log_in("rania"), sign_up("omar"))
+    readme: Folder = [("README.md", "edited")]
+    expect removed_by(omar, set_built_site(teacher, ["dist/"]), readme) == ["dist/app.js"]
+    expect removed_by(omar, set_built_site(teacher, ["dist/*", "!dist/x.js"]), readme)
+      == ["dist/app.js", "dist/x.js"]
   })
 }
 
