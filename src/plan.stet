@@ -82,12 +82,15 @@ pub fn make(starter: Kit, listed: [File], root: Str) -> Plan {
     every kept in result.project.files { kept.change == starter.change_of(kept.path, kept.content) }
   }
 
-  // A starter file is removed, and a required one is missing, just when it isn't below the root.
+  // A starter file is removed just when it isn't below the root, and would be handed in if it were.
   claim every file: File {
     result.project.removed.has(file)
-      == (starter.files.has(file) and not is_listed(listed, root, file.path))
+      == (starter.files.has(file)
+        and not is_listed(listed, root, file.path)
+        and (starter.required.has(file.path) or not Rules(starter.ignore).ignores(file.path)))
   }
 
+  // A required file is missing just when it isn't below the root.
   claim every path: Text {
     result.project.missing_required.has(path)
       == (starter.required.has(path) and not is_listed(listed, root, path))

@@ -53,6 +53,21 @@ test "an ignored starter file is left out, and doesn't count as removed" {
   expect made.project.removed.is_empty()
 }
 
+test "deleting the files that are left out makes no difference to the project" (
+  is_there: [Bool; 4],
+) {
+  pattern: Pattern = each("*.md", "src/", "old.js", "*")
+  strict = Kit { ..quiz_kit(), ignore: [pattern] }
+  var listed = List<File>()
+  for at, file in strict.files {
+    if is_there[at] { listed.push(file) }
+  }
+
+  made = make(strict, listed, "")
+  tidied = listed.filter(file => made.left_out.all(line => line.path != file.path))
+  expect make(strict, tidied, "").project == made.project
+}
+
 test "only bytes that the starter kit lacks are asked for, and only once" {
   expect paths_to_send(starter).is_empty()
   expect paths_to_send(homework) == ["index.html", "src/أسئلة.js", "test.log"]
