@@ -40,7 +40,7 @@
 - A submission's root is chosen once. To correct it, or if a file has changed since it was listed, the student sends a new listing. Files that they've already sent aren't asked for again, unless every submission that had them was withdrawn.
 - An upload that breaks off starts that one file again.
 - A starter file that was moved shows as removed and added, and isn't uploaded. Nor is an empty file.
-- A starter file that a pattern ignores is left out of the project, and isn't shown as removed.
+- A submission that has a root keeps its files, summary and report. So one from an earlier version may show ignored starter files as removed.
 - Only `.git`, `Icon[[:cntrl:]]` and the teacher's patterns apply. A student's own .gitignore is an ordinary file.
 - `!.git` takes back only that spelling, so `.GIT` stays ignored.
 - `Icon[[:cntrl:]]` matches only in that letter case. If a teacher's pattern takes the icon back, as `!*` does, a project that has one is refused.

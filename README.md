@@ -108,7 +108,7 @@ The `choices` are the folders on offer, but the student may choose any folder in
 
 So a folder with under half of the best fit can still be passed over. The reply shows which root was taken, and if it's wrong, the student sends the listing again and names the right one with `root`.
 
-**Ignore patterns** are the lines of a .gitignore at the root, so the last match wins and `!` takes a file back. Every assignment acts as though its patterns began with `.git`, in any letter case, and then `Icon[[:cntrl:]]`, which is a Mac's hidden folder icon, though its `ignore` shows only the teacher's. To get the history, write `!.git`. `required` has exact paths, which no pattern ignores. A project that lacks one is accepted, and flagged to its student and the mentors in `missing_required`.
+**Ignore patterns** are the lines of a .gitignore at the root, so the last match wins and `!` takes a file back. Every assignment acts as though its patterns began with `.git`, in any letter case, and then `Icon[[:cntrl:]]`, which is a Mac's hidden folder icon, though its `ignore` shows only the teacher's. To get the history, write `!.git`. `required` has exact paths, which no pattern ignores. A project that lacks one is accepted, and flagged to its student and the mentors in `missing_required`. A starter file that's ignored and isn't required is left out if the student lists it, and is never shown or counted as removed.
 
 **Paths that would unpack wrongly.** A project is refused, before any upload, if an included path, as it stands below the root:
 - begins with a letter from A to Z, in either case, and a colon;
@@ -152,7 +152,7 @@ Offering the best of the poor fits is only tested, as are saving the decision, r
 **The project and the report** (src/plan.stet, src/report.stet). Given a listing and a root, it's proved that:
 - The project is exactly the listed files below the root that are required or that the patterns don't ignore, each with its checksum at its path. So a deleted starter file is never in it, nor an ignored file that isn't required.
 - Every other listed file is reported as left out, and rightly as either outside the root or ignored.
-- A file is reported as unchanged if the kit has the same one at its path, changed if it has another there, and otherwise added. A starter file is reported as removed, and a required one as missing, just when it isn't listed below the root.
+- A file is reported as unchanged if the kit has the same one at its path, changed if it has another there, and otherwise added. A required file is reported as missing just when it isn't listed below the root. A starter file is reported as removed just when it isn't listed there, and is either required or not ignored.
 
 It's also proved that a checked kit has just the teacher's required paths, and their patterns in order. What the patterns match, the two built-in ones included, is only tested, here and in the search for the root. So are the words of each reason, the pattern that it names, and the `project` summary in a reply.
 

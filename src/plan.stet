@@ -154,7 +154,8 @@ pub fn make(starter: Kit, listed: [File], root: Str) -> Plan {
 
   present = Set.of(listed.filter_map(file => file.path.strip_prefix(root)))
   prove every path: Text { present.has(path) == is_listed(listed, root, path) }
-  removed = starter.files.filter(file => not present.has(file.path))
+  removed =
+    starter.files.filter(file => not present.has(file.path) and not lookup.leaves_out(file.path))
   missing_required = starter.required.filter(path => not present.has(path))
   Plan { project: Project { root, files, removed, missing_required }, left_out }
 }
