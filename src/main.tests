@@ -2290,3 +2290,61 @@ test "listings that race each other and an upload leave keep_attempts, and lose 
     expect unzip(omar.get("{counted}/project.zip")) == app_with(text)
   })
 }
+
+// A scene starts just after 09:00.
+const in_half_an_hour = "2027-03-01T09:30:00Z"
+
+test "a retry during the grace leaves the listing that can still finish on time" with scenarios {
+  with_server(() => {
+    class = new_class(keep_attempts: 2)
+    Class { app, teacher, omar, .. } = class
+    set_deadline(teacher, app, in_half_an_hour)
+    (a, b) = (class.hand_in(omar, "A"), class.list(omar, "B"))
+    wait(31m)
+    c = class.list(omar, "B")
+    expect class.kept(omar) == [c, b, a]
+
+    expect send_file(omar, c, "B").status() == 200
+    for _ in 0..2 {
+      expect class.counted("omar") == ("on_time", b, true) and class.row("omar").attempts == 3
+      power_loss()
+      start([])
+    }
+
+    d = class.list(omar, "D")
+    expect class.kept(omar) == [d, b]
+  })
+}
+
+test "once the grace is over, an unfinished attempt makes room" with scenarios {
+  with_server(() => {
+    class = new_class(keep_attempts: 2)
+    Class { app, teacher, omar, .. } = class
+    set_deadline(teacher, app, in_half_an_hour, 0)
+    (a, _) = (class.hand_in(omar, "A"), class.list(omar, "B"))
+    wait(31m)
+    c = class.list(omar, "B")
+    expect class.kept(omar) == [c, a]
+  })
+}
+
+test "an open question outlasts listings in the grace of its member's own deadline" with scenarios {
+  with_server(() => {
+    class = new_class(keep_attempts: 1)
+    Class { app, teacher, lina, .. } = class
+    has_extension = each(false, true)
+    set_deadline(teacher, app, if has_extension { "2027-02-22T09:30:00Z" } else { in_half_an_hour })
+    if has_extension { extend(teacher, app, "lina", in_half_an_hour) }
+
+    twins = written(["a/app.py", "b/app.py"])
+    (a, b) = (class.list(lina, "A"), address_of(submit(lina, app, twins)))
+    expect lina.get(a).status() == 404 and lina.get(b).text_at("status") == "choose_root"
+
+    wait(31m)
+    (_, d) = (class.list(lina, "C"), class.list(lina, "D"))
+    expect class.kept(lina) == [d, b]
+
+    send_needed(lina, choose(lina, b, "a"), twins)
+    expect class.counted("lina") == ("on_time", b, true)
+  })
+}
