@@ -47,6 +47,18 @@ pub fn is_late(submission: Submission, deadline: Deadline?) -> Bool? {
   submission.started_at > due or handed_in_at > due + 1m * grace_minutes
 }
 
+// Whether it's unfinished after its deadline, but would be on time if it were finished now.
+pub spec fn could_finish_in_grace(
+  submission: Submission,
+  deadline: Deadline?,
+  now: Moment,
+) -> Bool {
+  deadline is some(limit)
+    and now > limit.due
+    and submission.stage is not :handed_in(_)
+    and is_on_time(Submission { ..submission, stage: :handed_in(now) }, limit)
+}
+
 // Ids sort in the order that the listings were saved, even if the clock was set back between them.
 pub data Attempt { id: Text, submission: Submission }
 

@@ -15,7 +15,7 @@ import ./quota
 import ./room
 import ./roots
 import ./standing { stored_attempt }
-import ./state { database, is_one_closer, is_recorded, opened, State }
+import ./state { database, is_one_closer, is_recorded, keeps_attempts_in_grace, opened, State }
 import ./submission { Question, Stage, Submission }
 import ./turns { in_turn }
 import ./unpacking
@@ -392,6 +392,8 @@ fn make_room(edit state: State, tx: Tx, assignment: Str, new_id: Str) {
       }
     }
   }
+
+  claim if succeeds { keeps_attempts_in_grace(old state, state, tx.now) }
 
   // Whoever had handed work in still has some that's as good: as new, and on time if that was.
   claim if succeeds {

@@ -1929,13 +1929,23 @@ fn Term.counts(self, work: Work) -> Bool {
   @row(work.student).submission is some(id) and work.address.ends_with(id)
 }
 
+fn Term.is_in_grace(self, work: Work, now: Int) -> Bool {
+  due = @due_of(work.student) else return false
+  work.finished is none and work.started < due and due <= now < due + @grace
+}
+
 // Adds a listing that has files to upload, and makes room for it.
 fn Term.list(edit self, new: Work) {
   @works.push(new)
   keep = @keep_attempts else return
   while @row(new.student).attempts > keep {
-    oldest =
-      @works.find_where(work => work.student == new.student and work != new and not @counts(work))
+    oldest = @works.find_where(work => {
+      work.student == new.student
+        and work != new
+        and not @counts(work)
+        and not @is_in_grace(work, new.started)
+    })
+
     _ = @works.remove(oldest else return)
   }
 }
@@ -2022,6 +2032,18 @@ test "the register agrees with a plain model, as listings make room and deadline
   set_time_limit(120s)
   full = List.filled(keep, Event.hands_in(:omar))
   compare_with_term(keep, [Event.sets_deadline(due, grace)] + full + events)
+}
+
+test "the register agrees with a plain model, when the deadline finds attempts unfinished" (
+  keep: FewAttempts,
+  grace: Pick,
+  events: Events,
+) with scenarios {
+  set_time_limit(120s)
+
+  // The last of these is the first thing to happen after the deadline.
+  listings = List.filled(keep + 1, Event.lists(:omar))
+  compare_with_term(keep, [Event.sets_deadline(keep + 1, grace)] + listings + events)
 }
 
 test "keep_attempts is a whole number from 1 to 100, and is shown if it was set" with scenarios {

@@ -10,6 +10,7 @@ import ./kit { Kit }
 import ./listing { Content }
 import ./plan { LeftOut, Project }
 import ./roles { Role }
+import ./standing
 import ./submission { Question, Submission }
 import ./vault { Vault }
 
@@ -119,6 +120,22 @@ pub spec fn State.only_withdraws_from(self, before: State) -> Bool {
     }
 }
 
+spec fn adds_a_submission(before: State, after: State) -> Bool {
+  any id: Text {
+    before.submissions.row(id) is none and after.submissions.row(id) is not none
+  }
+}
+
+pub spec fn keeps_attempts_in_grace(before: State, after: State, now: Moment) -> Bool {
+  every id: Text {
+    if before.submissions.row(id)?.owner is some(member)
+        and opened(before.submissions.row(id)) is some(work) {
+      limit = standing.stored_deadline(before, member, work.assignment)
+      if deadline.could_finish_in_grace(work, limit, now) { after.keeps_submission(before, id) }
+    }
+  }
+}
+
 pub State is saved_state.Stored {
   keeps_members = true
 
@@ -165,6 +182,11 @@ pub State is saved_state.Stored {
 
       // Changing a deadline never changes a submission.
       proved require keeps_deadlines(before, after) or keeps_work(before, after)
+
+      // A listing in the grace never costs anyone an attempt that could still finish on time.
+      proved require if adds_a_submission(before, after) {
+        keeps_attempts_in_grace(before, after, tx.now)
+      }
     }
   }
 }
