@@ -23,11 +23,12 @@
 17. A listing that's refused costs me no attempt.
 18. Every handed-in attempt that stays still downloads whole.
 19. Starter files that are never handed in never make a folder look like the assignment.
+20. During the grace, making room never takes an attempt of mine that could still finish on time.
 
 ## Other rules
 - An assignment can't be deleted, and only its deadline and extensions can be edited. To correct anything else, the teacher sets another.
 - A student may hand in many times, and mentors see every attempt that hasn't been withdrawn.
-- When a new listing takes a member past an assignment's `keep_attempts`, their oldest there are withdrawn in the same step, and then the quota is checked. The new one stays, and so does the attempt that counts once the new one is saved.
+- During the grace, an unfinished attempt that started in time stays even if a newer one is already on time. The end of the grace withdraws nothing until the next listing.
 - If a `keep_attempts` of 1 has left two attempts, finishing the newer doesn't withdraw the older. The next listing does.
 - A listing that's left at `choose_root` makes room too, and reuses no files yet. So those that only a withdrawn attempt had are asked for again once the root is chosen.
 - Room is made by the deadline as it stands then. Changing it later brings no attempt back.

@@ -84,7 +84,12 @@ Handed-in work is on time if its `started_at` is no later than the member's dead
 
 **Keeping only the last few attempts.** `keep_attempts` is a whole number from 1 to 100. It can't be edited, and an assignment is shown and listed with it if it was set. When a new listing takes a member past that many submissions there, in any status, those that they listed first are withdrawn to make room. That's one step, as though they had been withdrawn just after the new listing was saved. So a project whose root is settled at once reuses their files, and the quota is checked once they've gone. A listing that's refused, or repeated under its key, withdraws nothing.
 
-The new attempt always stays. So does the attempt that counts, and the next oldest goes in its place, even if that one is still uploading. With a `keep_attempts` of 1, a member can therefore have two.
+These always stay, and the next oldest goes instead:
+- The new attempt.
+- The attempt that counts.
+- During the grace, every unfinished attempt that started by the member's deadline, even one at `choose_root`. That's when the new listing's `started_at` is after their deadline, and no later than that plus the grace. At other times, or with no deadline, unfinished attempts go like any other.
+
+If no other may go, the member has more than `keep_attempts` until a later listing makes room. Those that stay take up quota.
 
 **The register** has a row for each student, and for any mentor or teacher with a submission there, sorted by name in code point order. A field with no value is left out. A row has:
 - `student`, their `due`, and `attempts`, which counts their submissions there;
@@ -177,9 +182,10 @@ It's only tested that the right times are saved: a teacher's deadlines and exten
 - Room is only made for a listing that the same request saves, at that listing's assignment. The function that withdraws an attempt is only called for that, and by `DELETE /submissions/:id`.
 - Making room leaves the new attempt as it is, and every submission of another member or at another assignment. Without `keep_attempts`, it changes nothing.
 - The attempt that counts, once the new listing is saved, stays. So a late or unfinished listing never costs a member the on-time work that counted.
-- The attempts that are picked to go are the oldest, apart from the new one and the one that counts. No more are picked than it takes to leave `keep_attempts`, and fewer only if no other may go.
+- During a member's grace, no change that saves a listing withdraws or edits an unfinished attempt of theirs that started by their deadline.
+- The attempts that are picked to go are the oldest, apart from those that always stay. No more are picked than it takes to leave `keep_attempts`, and fewer only if no other may go.
 
-That protects no other attempt. One that's still uploading can go, even if it could have finished on time. And a listing that needs no upload may count at once, so the attempt that counted until then can go.
+That protects no other attempt. Before the deadline, one that's still uploading can go, even if it could have finished on time. And a listing that needs no upload may count at once, so the attempt that counted until then can go.
 
 What's proved of handing in covers these withdrawals too, so the attempts that stay keep their stored files. It's only tested that a listing then withdraws just the attempts that were picked, reuses their files, and has the quota checked afterward. It's also only tested that a refusal or a repeat withdraws nothing, and that `keep_attempts` is saved, shown and never edited.
 

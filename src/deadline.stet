@@ -59,6 +59,14 @@ pub spec fn could_finish_in_grace(
     and is_on_time(Submission { ..submission, stage: :handed_in(now) }, limit)
 }
 
+pub fn is_in_grace(submission: Submission, deadline: Deadline?, now: Moment) -> Bool {
+  claim result == could_finish_in_grace(submission, deadline, now)
+
+  if submission.stage is :handed_in(_) { return false }
+  Deadline { due, grace_minutes } = deadline else return false
+  submission.started_at <= due < now <= due + 1m * grace_minutes
+}
+
 // Ids sort in the order that the listings were saved, even if the clock was set back between them.
 pub data Attempt { id: Text, submission: Submission }
 

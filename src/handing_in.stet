@@ -321,6 +321,10 @@ fn receive(edit state: State, edit tx: Tx, id: Str, file: Upload) {
   // The student's other submissions may be waiting for the same bytes.
   waiting = state.vault.fill(edit tx, viewer.student(), file)
   for done, each_id in waiting {
+    invariant every other: Text {
+      if (old state).submissions.row(other) is none { state.submissions.row(other) is none }
+    }
+
     invariant if (old state).is_valid() {
       every other: Text {
         (was, now) = ((old state).submissions.row(other), state.submissions.row(other))
@@ -414,13 +418,18 @@ fn make_room(edit state: State, tx: Tx, assignment: Str, new_id: Str) {
   viewer = access.writer_for(tx)
   attempts = standing.attempts_of(state, viewer, assignment)
   own = standing.deadline_of(state, viewer, assignment)
-  leaving = room.to_withdraw(attempts, new_id, own, keep)
+  leaving = room.to_withdraw(attempts, new_id, own, keep, tx.now)
   for done, attempt in leaving {
     invariant every id: Text {
       leaving[..done].any(gone => gone.id == id) or state.keeps_submission(old state, id)
     }
 
     remove(edit state, tx, attempt.id)
+  }
+
+  prove if deadline.which_counts(attempts, own) is some(counted) {
+    stored_attempt(old state, tx.user_id, assignment, counted.id) == counted
+      and state.keeps_submission(old state, counted.id)
   }
 }
 

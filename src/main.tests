@@ -2338,6 +2338,25 @@ test "a retry during the grace leaves the listing that can still finish on time"
   })
 }
 
+test "retries that race each other and the upload in the grace leave the work on time"
+    with scenarios {
+  set_time_limit(120s)
+  with_server(() => {
+    class = new_class(keep_attempts: 1)
+    Class { app, teacher, omar, .. } = class
+    set_deadline(teacher, app, in_half_an_hour)
+    a = class.list(omar, "A")
+    wait(31m)
+    replies = simulate(only: [], () => tasks.map_index(3, at => {
+      if at == 2 { send_file(omar, a, "A") } else { submit(omar, app, app_with("A")) }
+    }))
+
+    expect replies.map(reply => reply.status()) == [201, 201, 200]
+    expect class.kept(omar) == [max(address_of(replies[0]), address_of(replies[1])), a]
+    expect class.counted("omar") == ("on_time", a, true)
+  })
+}
+
 test "once the grace is over, an unfinished attempt makes room" with scenarios {
   with_server(() => {
     class = new_class(keep_attempts: 2)

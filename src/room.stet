@@ -3,33 +3,39 @@ import ./deadline { Attempt, Deadline }
 import ./state { AttemptLimit }
 
 // Returns the oldest of `attempts`, which include the new one, until only `keep` would be left. It
-// passes over the new one and the one that counts, so that a listing which is late or is never
-// finished can't cost its student the work that they've handed in.
+// passes over the new one, the one that counts, and any that can still finish in the grace.
 pub fn to_withdraw(
   attempts: [Attempt],
   new_id: Str,
   own: Deadline?,
   keep: AttemptLimit,
+  now: Moment,
 ) -> List<Attempt> {
-  claim every gone in result { attempts.has(gone) and gone.id != new_id }
-  claim every gone in result { gone != deadline.which_counts(attempts, own) }
+  spec may_go = attempts.filter(attempt => {
+    attempt.id != new_id
+      and attempt != deadline.which_counts(attempts, own)
+      and not deadline.could_finish_in_grace(attempt.submission, own, now)
+  })
+
+  claim every gone in result { may_go.has(gone) }
 
   // It takes no more than it has to, and only takes fewer if there's no other that may go.
   claim result.size <= max(attempts.size - keep, 0)
-  claim result.size >= attempts.size - keep or every other in attempts {
-    result.has(other) or other.id == new_id or other == deadline.which_counts(attempts, own)
-  }
+  claim result.size >= attempts.size - keep or every other in may_go { result.has(other) }
 
   // Of those that may go, none stays that's older than one that goes.
   claim every gone in result {
-    every other in attempts {
-      if other.id < gone.id {
-        result.has(other) or other.id == new_id or other == deadline.which_counts(attempts, own)
-      }
+    every other in may_go {
+      if other.id < gone.id { result.has(other) }
     }
   }
 
   counted = deadline.which_counts(attempts, own)
-  spare = attempts.filter(attempt => attempt.id != new_id and attempt != counted)
+  spare = attempts.filter(attempt => {
+    attempt.id != new_id
+      and attempt != counted
+      and not deadline.is_in_grace(attempt.submission, own, now)
+  })
+
   spare.sorted_by(attempt => attempt.id).first_items(max(attempts.size - keep, 0))
 }
