@@ -2389,3 +2389,29 @@ test "an open question outlasts listings in the grace of its member's own deadli
     expect class.counted("lina") == ("on_time", b, true)
   })
 }
+
+test "a listing that counts at once leaves the attempt that counted before it" with scenarios {
+  with_server(() => {
+    class = new_class(keep_attempts: 1)
+    Class { app, teacher, omar, .. } = class
+    outcome = each("on_time", "late")
+    if outcome == "late" { set_deadline(teacher, app, new_year(2020)) }
+
+    (a, b) = (class.hand_in(omar, "A"), class.list(omar, "# TODO"))
+    expect class.counted("omar") == (outcome, b, false) and class.row("omar").attempts == 2
+    wait(1m)  // for any sweep
+    expect unzip(omar.get("{a}/project.zip")) == app_with("A")
+
+    c = class.list(omar, "C")
+    expect class.kept(omar) == [c, b]
+  })
+}
+
+test "withdrawing a starter that was listed by mistake makes the work count again" with scenarios {
+  with_server(() => {
+    class = new_class(keep_attempts: 1)
+    (a, b) = (class.hand_in(class.omar, "A"), class.list(class.omar, "# TODO"))
+    expect class.omar.delete(b).status() == 204
+    expect class.kept(class.omar) == [a] and class.counted("omar") == ("on_time", a, false)
+  })
+}
