@@ -727,15 +727,16 @@ fn Model.withdraw(edit self, at: Int) {
   wait(1s)  // for the sweep
 }
 
-// There's no deadline, so the last attempt that has all of its files counts.
+// There's no deadline, so what counted before the new attempt is the last with all of its files.
 fn Model.make_room(edit self, new: Attempt) {
   keep = @keep_attempts else return
   own = @attempts.filter(
     ((_, other)) => other.student == new.student and other.course == new.course
   )
-  counted = own.find_last_where(((_, other)) => not other.is_tied and @needed(other).is_empty())
+  earlier = own[..own.size - 1]
+  counted = earlier.find_last_where(((_, other)) => not other.is_tied and @needed(other).is_empty())
   var left = own.size
-  for at, older in own[..own.size - 1] {
+  for at, older in earlier {
     if left > keep and at != counted {
       @withdraw(@attempts.find(older) else panic("it hasn't been withdrawn yet"))
       left -= 1
@@ -1871,6 +1872,7 @@ type Minute = Int where 0 <= it <= 16
 type Event =
   | lists(Student)
   | hands_in(Student)
+  | lists_starter(Student)
   | finishes(Pick)
   | withdraws(Pick)
   | sets_deadline(due: Minute, grace: Pick)
@@ -1880,7 +1882,13 @@ type Event =
 
 type Events = List<Event> where 6 <= it.size <= 15
 
-data Work { address: Text, student: Student, started: Int, finished: Int? = none }
+data Work {
+  address: Text,
+  student: Student,
+  started: Int,
+  finished: Int? = none,
+  is_starter: Bool = false,
+}
 
 // `works` are in the order that they were listed.
 data Term {
@@ -1934,7 +1942,7 @@ fn Term.is_in_grace(self, work: Work, now: Int) -> Bool {
   work.finished is none and work.started < due and due <= now < due + @grace
 }
 
-// Adds a listing that has files to upload, and makes room for it.
+// Adds a listing that's yet to be marked as finished, so room is made by what counted before it.
 fn Term.list(edit self, new: Work) {
   @works.push(new)
   keep = @keep_attempts else return
@@ -1961,9 +1969,15 @@ fn Term.act(edit self, class: Class, students: [TestClient], now: Int, event: Ev
       @list(Work { address, student, started: now })
       @works[@works.size - 1].finished = now
     }
+    :lists_starter(student) => {
+      address = class.list(students[Int(student)], "# TODO")
+      @list(Work { address, student, started: now, is_starter: true })
+      @works[@works.size - 1].finished = now
+    }
     :finishes(pick) => if count > 0 {
       edit work = @works[count - 1 - pick % count]
-      expect send_file(students[Int(work.student)], work.address, "{work.started}").status() == 200
+      sent = send_file(students[Int(work.student)], work.address, "{work.started}")
+      expect sent.status() == if work.is_starter { 409 } else { 200 }
       if work.finished is none { work.finished = now }
     }
     :withdraws(pick) => if count > 0 {

@@ -64,15 +64,21 @@ pub fn attempts_of(state: State, member: Viewer, assignment: Str) -> List<Attemp
   attempts
 }
 
-pub spec fn counts_past_deadline(state: State, member: Str, id: Str, now: Moment) -> Bool {
+pub spec fn counts(state: State, member: Str, id: Str) -> Bool {
   submission = opened(state.submissions.row(id)) else return false
-  limit = stored_deadline(state, member, submission.assignment) else return false
-  now > limit.due and submission.stage is :handed_in(_) and every other_id: Text {
+  limit = stored_deadline(state, member, submission.assignment)
+  submission.stage is :handed_in(_) and every other_id: Text {
     if stored_attempt(state, member, submission.assignment, other_id) is some(other)
         and other.submission.stage is :handed_in(_) {
       deadline.is_as_good(Attempt { id, submission }, other, limit)
     }
   }
+}
+
+pub spec fn counts_past_deadline(state: State, member: Str, id: Str, now: Moment) -> Bool {
+  submission = opened(state.submissions.row(id)) else return false
+  limit = stored_deadline(state, member, submission.assignment) else return false
+  now > limit.due and counts(state, member, id)
 }
 
 // Whether this is the member's attempt that counts, and their deadline has passed.

@@ -126,6 +126,14 @@ spec fn adds_a_submission(before: State, after: State) -> Bool {
   }
 }
 
+spec fn keeps_attempts_that_count(before: State, after: State) -> Bool {
+  every id: Text {
+    if before.submissions.row(id)?.owner is some(member) and standing.counts(before, member, id) {
+      after.keeps_submission(before, id)
+    }
+  }
+}
+
 pub spec fn keeps_attempts_in_grace(before: State, after: State, now: Moment) -> Bool {
   every id: Text {
     if before.submissions.row(id)?.owner is some(member)
@@ -183,7 +191,12 @@ pub State is saved_state.Stored {
       // Changing a deadline never changes a submission.
       proved require keeps_deadlines(before, after) or keeps_work(before, after)
 
-      // A listing in the grace never costs anyone an attempt that could still finish on time.
+      // A listing never costs anyone the attempt that counted when it was sent.
+      proved require if adds_a_submission(before, after) {
+        keeps_attempts_that_count(before, after)
+      }
+
+      // Nor, during their grace, one that could still finish on time.
       proved require if adds_a_submission(before, after) {
         keeps_attempts_in_grace(before, after, tx.now)
       }
