@@ -1,7 +1,7 @@
 # Notes
 
 ## Open questions
-- **Should `keep_attempts` ever withdraw the attempt that counts?** The ticket withdraws the oldest, whatever they are. But then an unfinished or late listing could displace on-time work, against rule 13, or remove an attempt that can't be withdrawn since its deadline has passed. So the attempt that counts stays, and the next oldest goes in its place. With a `keep_attempts` of 1, that can leave two.
+None.
 
 ## Rules that must always hold
 1. My mentor gets every included file of mine, byte for byte, at its path below the chosen root. None is renamed or dropped to make a zip safe.
@@ -23,7 +23,7 @@
 17. A listing that's refused costs me no attempt.
 18. Every handed-in attempt that stays still downloads whole.
 19. Starter files that are never handed in never make a folder look like the assignment.
-20. During the grace, making room never takes an attempt of mine that could still finish on time.
+20. Making room never takes the attempt that counted when I sent my listing, nor, during the grace, one that could still finish on time.
 
 ## Other rules
 - An assignment can't be deleted, and only its deadline and extensions can be edited. To correct anything else, the teacher sets another.

@@ -86,7 +86,7 @@ Handed-in work is on time if its `started_at` is no later than the member's dead
 
 These always stay, and the next oldest goes instead:
 - The new attempt.
-- The attempt that counts.
+- The attempt that counted just before the listing, even if the new one needs no upload and counts in its place.
 - During the grace, every unfinished attempt that started by the member's deadline, even one at `choose_root`. That's when the new listing's `started_at` is after their deadline, and no later than that plus the grace. At other times, or with no deadline, unfinished attempts go like any other.
 
 If no other may go, the member has more than `keep_attempts` until a later listing makes room. Those that stay take up quota.
@@ -130,6 +130,8 @@ Some paths are accepted, and may still unpack wrongly: names that differ only in
 A starter that lists a Mac's folder icon is refused until the teacher leaves it out.
 
 An attempt starts when its whole listing has arrived and been saved, since otherwise a student could hold a request open and finish the work after the deadline. So a listing that's still arriving at the deadline is late.
+
+An attempt that no longer counts is only safe from the listing that replaced it. If a student lists an untouched starter by mistake, and that counts, their next listing may withdraw the real work to make room. They should withdraw the mistake first, which makes the work count again, but can't once their deadline has passed.
 
 Nobody can remove a member, and quotas are per account, so someone who joins twice has two.
 
@@ -178,14 +180,14 @@ The proofs that tie counts to stored files start from an empty store, and nothin
 
 It's only tested that the right times are saved: a teacher's deadlines and extensions, and an attempt's `started_at` and `handed_in_at`. So are `due` and `late` in the other replies, who has a row, the order and the pages, and the rest of a row: `attempts`, `project`, `has_newer`, and `unfinished` or `nothing`.
 
-**Making room** (src/room.stet, and `make_room` in src/handing_in.stet). These proofs trust the store's ids too. It's proved that:
+**Making room** (src/room.stet, `make_room` in src/handing_in.stet, and the rules in src/state.stet). These proofs trust the store's ids too. It's proved that:
 - Room is only made for a listing that the same request saves, at that listing's assignment. The function that withdraws an attempt is only called for that, and by `DELETE /submissions/:id`.
 - Making room leaves the new attempt as it is, and every submission of another member or at another assignment. Without `keep_attempts`, it changes nothing.
-- The attempt that counts, once the new listing is saved, stays. So a late or unfinished listing never costs a member the on-time work that counted.
+- No change that saves a listing withdraws or edits the attempt that counted just before it. The attempt that counts once it's saved stays too.
 - During a member's grace, no change that saves a listing withdraws or edits an unfinished attempt of theirs that started by their deadline.
 - The attempts that are picked to go are the oldest, apart from those that always stay. No more are picked than it takes to leave `keep_attempts`, and fewer only if no other may go.
 
-That protects no other attempt. Before the deadline, one that's still uploading can go, even if it could have finished on time. And a listing that needs no upload may count at once, so the attempt that counted until then can go.
+That protects no other attempt. Before the deadline, one that's still uploading can go, even if it could have finished on time. And once a newer attempt counts, the next listing can withdraw the one that counted before.
 
 What's proved of handing in covers these withdrawals too, so the attempts that stay keep their stored files. It's only tested that a listing then withdraws just the attempts that were picked, reuses their files, and has the quota checked afterward. It's also only tested that a refusal or a repeat withdraws nothing, and that `keep_attempts` is saved, shown and never edited.
 

@@ -1,5 +1,6 @@
 #!/usr/bin/env python3
 """Makes room where one listing has the most to save and withdraw. It takes a few minutes."""
+import json
 import pathlib
 import sys
 import time
@@ -47,22 +48,27 @@ server = start_server()
 try:
     teacher, omar = sign_in("/login", "rania"), sign_in("/join", "omar")
 
-    # Two of the largest attempts go at once, with 20,000 files that nothing else has.
-    single = set_assignment(1)
-    first = send_largest(single, project(1))
+    # A grace lets four of the largest attempts stay where two are kept.
+    pair = set_assignment(2)
+    deadline = pair.replace("/submissions", "/deadline")
+    first, second = send_largest(pair, project(1)), send_largest(pair, project(2))
+    started = call(omar, "GET", pair)["submissions"][0]["started_at"]
+    call(teacher, "PUT", deadline, json.dumps({"due": started}), 204, {"content-type": "application/json"})
+    third = send_largest(pair, project(3))
+    upload(third, project(3))
+    fourth = send_largest(pair, project(4))
+    assert kept(pair) == [first, second, third, fourth]
+
+    # Then three go at once, with 30,000 files that nothing else has.
     upload(first, project(1))
-    second = send_largest(single, project(2))
     upload(second, project(2))
-    assert kept(single) == [first, second]
-    elsewhere = send_listing(set_assignment(1), listing(project(3)))
-    upload(elsewhere, project(3))
-    third = send_largest(single, project(3))
-    assert kept(single) == [third]
+    fifth = send_largest(pair, project(5))
+    assert kept(pair) == [second, fifth]
 
     # The most attempts that can be kept all share their files.
     most = set_assignment(100)
-    ids = [send_listing(most, listing(project(4))) for _ in range(100)]
-    for version in [4, 5]:
+    ids = [send_listing(most, listing(project(6))) for _ in range(100)]
+    for version in [6, 7]:
         ids.append(send_largest(most, project(version)))
         assert kept(most) == ids[-100:]
 finally:

@@ -397,6 +397,15 @@ fn make_room(edit state: State, tx: Tx, assignment: Str, new_id: Str) {
     }
   }
 
+  // So is the attempt that counted before the new one, and any that could finish in the grace.
+  claim if succeeds {
+    every id: Text {
+      if standing.counts(old state, tx.user_id, id, but_for: new_id) {
+        state.keeps_submission(old state, id)
+      }
+    }
+  }
+
   claim if succeeds { keeps_attempts_in_grace(old state, state, tx.now) }
 
   // Whoever had handed work in still has some that's as good: as new, and on time if that was.

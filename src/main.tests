@@ -2276,10 +2276,11 @@ test "with keep_attempts of 1, an attempt stays until a listing finds that it no
     (a, b) = (class.hand_in(omar, "A"), class.hand_in(omar, "B"))
     expect class.kept(omar) == [b, a]
 
-    // This needs no upload, so it counts at once.
+    // This needs no upload, so it counts at once, but B counted when it was sent.
     again = class.list(omar, "A")
     wait(1m)  // for the sweep
-    expect class.kept(omar) == [again] and unzip(omar.get("{again}/project.zip")) == app_with("A")
+    expect class.kept(omar) == [again, b]
+    expect unzip(omar.get("{again}/project.zip")) == app_with("A")
   })
 }
 

@@ -64,11 +64,13 @@ pub fn attempts_of(state: State, member: Viewer, assignment: Str) -> List<Attemp
   attempts
 }
 
-pub spec fn counts(state: State, member: Str, id: Str) -> Bool {
+// With `but_for`, it's whether this attempt would count if that one weren't there.
+pub spec fn counts(state: State, member: Str, id: Str, but_for: Str?) -> Bool {
   submission = opened(state.submissions.row(id)) else return false
   limit = stored_deadline(state, member, submission.assignment)
   submission.stage is :handed_in(_) and every other_id: Text {
-    if stored_attempt(state, member, submission.assignment, other_id) is some(other)
+    if other_id != but_for
+        and stored_attempt(state, member, submission.assignment, other_id) is some(other)
         and other.submission.stage is :handed_in(_) {
       deadline.is_as_good(Attempt { id, submission }, other, limit)
     }
@@ -78,7 +80,7 @@ pub spec fn counts(state: State, member: Str, id: Str) -> Bool {
 pub spec fn counts_past_deadline(state: State, member: Str, id: Str, now: Moment) -> Bool {
   submission = opened(state.submissions.row(id)) else return false
   limit = stored_deadline(state, member, submission.assignment) else return false
-  now > limit.due and counts(state, member, id)
+  now > limit.due and counts(state, member, id, but_for: none)
 }
 
 // Whether this is the member's attempt that counts, and their deadline has passed.

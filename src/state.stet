@@ -128,7 +128,8 @@ spec fn adds_a_submission(before: State, after: State) -> Bool {
 
 spec fn keeps_attempts_that_count(before: State, after: State) -> Bool {
   every id: Text {
-    if before.submissions.row(id)?.owner is some(member) and standing.counts(before, member, id) {
+    if before.submissions.row(id)?.owner is some(member)
+        and standing.counts(before, member, id, but_for: none) {
       after.keeps_submission(before, id)
     }
   }
