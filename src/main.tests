@@ -2372,6 +2372,21 @@ test "retries that race each other and the upload in the grace leave the work on
   })
 }
 
+test "attempts that stay for the grace take up quota, until their student withdraws one"
+    with scenarios {
+  with_server(() => {
+    class = new_class(keep_attempts: 4)
+    Class { app, teacher, omar, .. } = class
+    set_deadline(teacher, app, in_half_an_hour)
+    for text in ["A", "B", "C", "D"] { expect list_films(omar, app, text).status() == 201 }
+    wait(31m)
+    expect list_films(omar, app, "E").text_at("error") == "over_quota"
+
+    expect omar.delete(class.kept(omar)[3]).status() == 204
+    expect list_films(omar, app, "E").status() == 201
+  })
+}
+
 test "once the grace is over, an unfinished attempt makes room" with scenarios {
   with_server(() => {
     class = new_class(keep_attempts: 2)
