@@ -24,6 +24,7 @@ None.
 18. Every handed-in attempt that stays still downloads whole.
 19. Starter files that are never handed in never make a folder look like the assignment.
 20. Making room never takes the attempt that counted when I sent my listing, nor, during the grace, one that could still finish on time.
+21. Whatever name I joined under, a teacher can give me a role.
 
 ## Other rules
 - An assignment can't be deleted, and only its deadline and extensions can be edited. To correct anything else, the teacher sets another.
@@ -34,7 +35,8 @@ None.
 - Room is made by the deadline as it stands then. Changing it later brings no attempt back.
 - A deadline has passed from the millisecond after `due`. So the attempt that counts can't be withdrawn during the grace.
 - A `due` ends in `Z` or an offset such as `+03:00`, and what's finer than a millisecond is dropped. A null `due` or `grace_minutes` gets 400.
-- Any member can be given an extension, whatever their role, and even while the assignment has no `due`. Their name is matched in any letter case.
+- Any member can be given an extension, whatever their role, and even while the assignment has no `due`.
+- For a role or an extension, a member's name is matched in any letter case.
 - A page of the register ends before its `limit` if its rows are very large, as with hundreds of long paths in `missing_required`. Its `next` leads to the rest.
 - An assignment that isn't open yet has a register, and its deadline and extensions can be set.
 - A change of a deadline or an extension that's repeated under its `Idempotency-Key` isn't made again, so it can't undo a later one.

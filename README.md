@@ -133,7 +133,7 @@ An attempt starts when its whole listing has arrived and been saved, since other
 
 An attempt that no longer counts is only safe from the listing that replaced it. If a student lists an untouched starter by mistake, and that counts, their next listing may withdraw the real work to make room. They should withdraw the mistake first, which makes the work count again, but can't once their deadline has passed.
 
-Nobody can remove a member, and quotas are per account, so someone who joins twice has two.
+Nobody can remove a member, and quotas are per account, so someone who joins twice has two. A name that's an email address isn't confirmed, so a teacher should check who joined under it before giving them a role.
 
 One stray file that no pattern ignores, such as a package-lock.json, makes a starter count as work. No listing can tell it from homework, so teachers should ignore such files.
 

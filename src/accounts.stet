@@ -2,7 +2,7 @@
 import error
 import json { Json }
 import server/http { Anyone, NoLimit, Request, Response, SignedIn, Staff }
-import server/members
+import server/members { Member, Members }
 import server/verbs { Verbs }
 import ./roles { Role }
 import ./state { database }
@@ -31,13 +31,18 @@ fn log_out(caller: SignedIn<Text>, request: Request) -> Response {
   members.log_out(request, caller, database)
 }
 
+// `by_name` would miss anyone whose name is an email address, since we confirm none.
+pub fn member_named(everyone: Members, name: Str) -> Member {
+  error.found(everyone.any_by_name(name))
+}
+
 data NewRole is Json { role: Role }
 
 // The library refuses to change the role of another teacher, or the caller's own.
 fn set_role(caller: Staff<Text>, request: Request, name: Str, new: NewRole) -> Response {
   if caller.role < Role.teacher.rank { fail error.forbidden("only a teacher gives roles") }
   database.write(request, caller, (_, tx) => {
-    member = error.found(tx.members.by_name(name))
+    member = member_named(tx.members, name)
     members.set_role(edit tx, member.id, new.role.rank, members.as_staff(caller), database)
     http.empty(204)
   })

@@ -4,6 +4,7 @@ import json { Json }
 import server/http { Request, Response }
 import server/private_rows { Private }
 import server/verbs { Verbs }
+import ./accounts
 import ./deadline { Deadline, Extension, GivenTime, Grace, usual_grace }
 import ./roles { Teacher }
 import ./state { database, State }
@@ -64,8 +65,7 @@ fn save_extension(
   database.write(request, teacher.caller, (state, tx) => {
     if not state.assignments.has(id) { fail error.not_found() }
 
-    // `by_name` would miss anyone whose name is an email address, since we confirm none.
-    member = error.found(tx.members.any_by_name(name))
+    member = accounts.member_named(tx.members, name)
     match new {
       some(extension) => state.extensions.put((id, member.id), Private(member.id, extension))
       none => state.extensions.remove((id, member.id))
