@@ -31,8 +31,6 @@ None.
 - A student may hand in many times, and mentors see every attempt that hasn't been withdrawn.
 - During the grace, an unfinished attempt that started in time stays even if a newer one is already on time. The end of the grace withdraws nothing until the next listing.
 - If a `keep_attempts` of 1 has left two attempts, finishing the newer doesn't withdraw the older. The next listing does.
-- A listing that's left at `choose_root` makes room too, and reuses no files yet. So those that only a withdrawn attempt had are asked for again once the root is chosen.
-- Room is made by the deadline as it stands then. Changing it later brings no attempt back.
 - A deadline has passed from the millisecond after `due`. So the attempt that counts can't be withdrawn during the grace.
 - A `due` ends in `Z` or an offset such as `+03:00`, and what's finer than a millisecond is dropped. A null `due` or `grace_minutes` gets 400.
 - Any member can be given an extension, whatever their role, and even while the assignment has no `due`.
@@ -44,12 +42,12 @@ None.
 - An upload that breaks off starts that one file again.
 - A starter file that was moved shows as removed and added, and isn't uploaded. Nor is an empty file.
 - A submission that has a root keeps its files, summary and report. So one from an earlier version may show ignored starter files as removed.
-- Only `.git`, `Icon[[:cntrl:]]` and the teacher's patterns apply. A student's own .gitignore is an ordinary file.
 - `!.git` takes back only that spelling, so `.GIT` stays ignored.
 - `Icon[[:cntrl:]]` matches only in that letter case. If a teacher's pattern takes the icon back, as `!*` does, a project that has one is refused.
 - No pattern applies to starter.zip, which has all that the teacher listed, even a `.git`.
 - An open question keeps the choices that it was saved with, even by an earlier version. Today's rules apply to the root that's then chosen.
 - A starter with files deleted, and none added or changed, counts as untouched. Any file outside it gets the student asked, even one that a pattern would ignore, such as .DS_Store.
+- A folder that shares only ignored paths with the kit is no candidate. So a package in its node_modules that has one of the kit's other paths, such as index.html, can be on offer.
 - In the search for the root, `dist/` makes the folder dist an ignored part of a candidate. As in git, `dist/*` only does that to what's inside it, so dist itself can be on offer.
 - Paths are compared with their case, and are stored in Unicode's NFC, so that a Mac's spelling of an Arabic name matches the kit's.
 - A path has at most 1,024 bytes and 64 names, joined by `/`. One with a backslash, a NUL, or a name that's empty, `.` or `..` gets the whole listing refused, even if it's outside the project. So does one that's listed twice, or as both a file and a folder, in exactly the same spelling. These checks come before the search for the root, so their `field` is the path as listed.
@@ -59,5 +57,4 @@ None.
 - An assignment has at most 1,000 required paths, and 500 patterns of 256 bytes each.
 - A zip has only files, with no empty folders, links, dates or permissions to run.
 - Each submission counts toward the quota for its listing and for all of its files that the kit lacks, even those that it shares with another.
-- A teacher can't change another teacher's role, or their own.
 - A student's listings, choices, uploads and withdrawals are handled one at a time, once each has arrived. One that waits 20 s behind their others gets 429, and may be sent again.

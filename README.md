@@ -4,6 +4,8 @@ An HTTP service that finds the real project in a student's messy folder, and ask
 
 **Students: your mentors and teachers see the name and size of every file that you list,** even outside your project, since that's how they spot a wrong folder. The contents of files outside it are never asked for. If you list your whole desktop, they see all its file names, so leave out what's private.
 
+**Your own .gitignore isn't applied.** So a `.env` or another secret in your project is asked for like any other file, unless your teacher's patterns ignore it. Leave it out of your listing.
+
 ## Run it
 
     stet build
@@ -131,11 +133,27 @@ A starter that lists a Mac's folder icon is refused until the teacher leaves it 
 
 An attempt starts when its whole listing has arrived and been saved, since otherwise a student could hold a request open and finish the work after the deadline. So a listing that's still arriving at the deadline is late.
 
-An attempt that no longer counts is only safe from the listing that replaced it. If a student lists an untouched starter by mistake, and that counts, their next listing may withdraw the real work to make room. They should withdraw the mistake first, which makes the work count again, but can't once their deadline has passed.
+Once a newer attempt counts, a later listing may withdraw the one that counted before. So if a student lists an untouched starter by mistake, and that counts, their next listing can cost them the real work. They should withdraw the mistake first, which makes the work count again, but can't once their deadline has passed.
 
-Nobody can remove a member, and quotas are per account, so someone who joins twice has two. A name that's an email address isn't confirmed, so a teacher should check who joined under it before giving them a role.
+Room is made by the deadline as it stands then. An extension doesn't bring back late work that has already been withdrawn.
 
-One stray file that no pattern ignores, such as a package-lock.json, makes a starter count as work. No listing can tell it from homework, so teachers should ignore such files.
+A listing that's left at `choose_root` makes room before it can reuse any files. Those that only a withdrawn attempt had must then be sent again.
+
+Attempts that count can fill a student's quota, and can't be withdrawn once their deadlines have passed. New work then gets 403, even with `keep_attempts`, until a teacher moves one of those deadlines or gives an extension, and the student withdraws that attempt.
+
+A download breaks off with an error if its attempt is withdrawn midway.
+
+Nobody can remove a member, and quotas are per account, so someone who joins twice has two.
+
+A teacher who's appointed by mistake stays one, since nobody can change a teacher's role. So check who has a name before giving it a role. An email address isn't confirmed, and names can look alike: `omar` and `оmar`, with a Cyrillic о, may both join.
+
+One stray file that no pattern ignores, such as a package-lock.json, makes a starter count as work. No listing can tell it from homework, so teachers should ignore such files. Otherwise an untouched copy with a .DS_Store can be taken unasked, if the real work has under half of its fit.
+
+If a student moves the starter's files into a subfolder, that can be taken as the root, and the rest of their work left out. Their reply shows the root, but only the report names the files outside it.
+
+Requiring a folder keeps nothing in it. If `dist` is required and `dist/` is ignored, `dist/x.js` is left out and `dist` is flagged as missing. Unless the starter has that folder, the teacher isn't warned, so they should require each file.
+
+A few oddly spelled patterns match differently than in git: those with `**\/`, or with `**/` straight after a letter.
 
 ## What's proved, and what's only tested
 
@@ -152,6 +170,7 @@ That a good listing is accepted is only tested, as are the paths and the words i
 - Each folder on offer has the fit and the work that the listing gives it.
 - Every candidate with the best fit is offered, unless a candidate with work that fits as well ignores it. So is every one with work and at least half of the best fit that's in no ignored part of another.
 - A root is only taken unasked if it's the one folder on offer, the patterns wouldn't ignore it from any folder above it, and either it has a file that isn't the kit's at that path, or no listed file is outside it.
+- A project that's taken unasked hands in a file at one of the kit's starter or required paths. So a folder is never taken just for files that are left out.
 - The student isn't asked if one folder has work, wouldn't be ignored from any folder above it, fits better than every other, and fits over twice as well as every other with work that's in no ignored part. They're asked about a single folder only if it would be ignored, or if it has no work and a listed file is outside it.
 
 Offering the best of the poor fits is only tested, as are saving the decision, replying with it and its `why`, and carrying out the student's choice.
@@ -185,7 +204,7 @@ It's only tested that the right times are saved: a teacher's deadlines and exten
 - Making room leaves the new attempt as it is, and every submission of another member or at another assignment. Without `keep_attempts`, it changes nothing.
 - No change that saves a listing withdraws or edits the attempt that counted just before it. The attempt that counts once it's saved stays too.
 - During a member's grace, no change that saves a listing withdraws or edits an unfinished attempt of theirs that started by their deadline.
-- The attempts that are picked to go are the oldest, apart from those that always stay. No more are picked than it takes to leave `keep_attempts`, and fewer only if no other may go.
+- The attempts that are picked to go are the oldest, apart from the new one, the one that counted before it, and those that can still finish in the grace. No more are picked than it takes to leave `keep_attempts`, and fewer only if no other may go.
 
 That protects no other attempt. Before the deadline, one that's still uploading can go, even if it could have finished on time. And once a newer attempt counts, the next listing can withdraw the one that counted before.
 
@@ -195,4 +214,4 @@ What's proved of handing in covers these withdrawals too, so the attempts that s
 
 **Checked at run time:** an upload has the checksum and size that were listed, only a teacher changes an assignment or an extension, and only its student changes a submission. The proofs also lean on checks that a new id is unused, that a kit being saved has no path twice, that a saved listing is sorted, that a submission's assignment is open, and that only its assignment waits for a starter file.
 
-**The tests** also cover the quotas and the other limits. They compare the search for the root, the patterns, clashing paths, and drawn sequences of uploads, withdrawals, deadlines and listings that make room with plain models. They try crashes, power losses, disk faults, simultaneous requests, and a classmate on each route. On the built server, test/like_git.py compares the patterns with git's own answers, test/largest.py hands in the largest listing and project, test/large_class.py reads a register of 201 large projects, test/body_limits.py tries the largest bodies with and without gzip, and test/crowding.py checks that one student's listings don't hold up their classmates'. slow/most_attempts.py makes room among the largest and the most attempts. The gate doesn't run it, so give it `PROGRAM` and `PORT` in an empty folder.
+**The tests** also cover giving roles by name, the quotas and the other limits. They compare the search for the root, the patterns, clashing paths, and drawn sequences of uploads, withdrawals, deadlines and listings that make room with plain models. They try crashes, power losses, disk faults, simultaneous requests, and a classmate on each route. On the built server, test/like_git.py compares the patterns with git's own answers, test/largest.py hands in the largest listing and project, test/large_class.py reads a register of 201 large projects, test/body_limits.py tries the largest bodies with and without gzip, and test/crowding.py checks that one student's listings don't hold up their classmates'. slow/most_attempts.py makes room among the largest and the most attempts. The gate doesn't run it, so give it `PROGRAM` and `PORT` in an empty folder.
