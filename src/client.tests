@@ -1,10 +1,11 @@
 // What a teacher's or a student's client does, for the tests that run the server.
 import crc
 import json
-import server/scenarios { Reply, TestClient, anonymous, as_user }
+import time
+import server/scenarios { anonymous, as_user, Reply, TestClient }
 import ./ignoring { Pattern }
 import ./listing { Content }
-import ./samples { Folder }
+import ./samples { app_with, filler, Folder, given_files, written }
 
 pub fn sign_up(name: Str) -> TestClient {
   as_user(name).with_login(anonymous().post("/join", "name={name}&password={name}+password", :form))
@@ -15,9 +16,39 @@ pub fn log_in(name: Str) -> TestClient {
     .with_login(anonymous().post("/login", "name={name}&password={name}+password", :form))
 }
 
+pub fn appoint_mentor(teacher: TestClient, name: Str) -> TestClient {
+  mentor = sign_up(name)
+  expect teacher.put("/members/{name}/role", `{"role":"mentor"}`).status() == 204
+  mentor
+}
+
+// Returns one field of each item in a list.
+pub fn column(reply: Reply, list: Str, field: Str) -> List<Text> {
+  List.filled_by(reply.int_at("{list}.size"), at => reply.text_at("{list}.{at}.{field}"))
+}
+
+pub fn reasons(report: Reply, group: Str) -> List<Text> {
+  whys = column(report, group, "why")
+  paths = column(report, group, "path")
+  List.filled_by(paths.size, at => "{paths[at]}: {whys[at]}")
+}
+
+// Returns the path that's at fault.
+pub fn bad_path_in(refusal: Reply) -> Text {
+  expect refusal.status() == 400 and refusal.text_at("error") == "bad_path"
+  (path, message) = (refusal.text_at("field"), refusal.text_at("message"))
+  expect message.starts_with("{path}: ") and message.contains("rename")
+  path
+}
+
 // The folder as it's given, whether or not the server would accept it.
 pub fn listed(folder: Folder) -> List<listing.File> {
   folder.map(((path, text)) => samples.file(path, text))
+}
+
+// `address` is that of an assignment or a submission.
+pub fn send_file(client: TestClient, address: Str, text: Str) -> Reply {
+  client.call_with_bytes("PUT", "{address}/files/{Content.of(text).sha256}", text)
 }
 
 pub fn assignment_body(
@@ -34,14 +65,8 @@ pub fn assignment_body(
   if keep_attempts is some(keep) { body.put("keep_attempts", keep).finish() } else { body.finish() }
 }
 
-// `address` is that of an assignment or a submission.
-pub fn send_file(client: TestClient, address: Str, text: Str) -> Reply {
-  client.call_with_bytes("PUT", "{address}/files/{Content.of(text).sha256}", text)
-}
-
-// Returns one field of each item in a list.
-pub fn column(reply: Reply, list: Str, field: Str) -> List<Text> {
-  List.filled_by(reply.int_at("{list}.size"), at => reply.text_at("{list}.{at}.{field}"))
+pub fn post_assignment_with(teacher: TestClient, fields: Str) -> Reply {
+  teacher.post("/assignments", `{"title":"App","starter":[],` + fields + "}")
 }
 
 // Returns the assignment's address.
@@ -62,11 +87,51 @@ pub fn set_quiz(teacher: TestClient) -> Text {
   set_assignment(teacher, samples.starter, samples.required, samples.ignore)
 }
 
+pub fn set_app(
+  teacher: TestClient,
+  required: [Text] = ["app.py"],
+  ignore: [Pattern] = ["venv/", "tmp/"],
+  keep_attempts: Int? = none,
+) -> Text {
+  set_assignment(teacher, [("app.py", "# TODO")], required, ignore, keep_attempts)
+}
+
+// The kit is a git repository, listed whole.
+pub fn set_repository(teacher: TestClient) -> Text {
+  set_assignment(teacher, given_files + app_with("# TODO") + filler(".git/"), ["app.py"], [])
+}
+
+pub fn set_built_site(teacher: TestClient, ignore: [Pattern]) -> Text {
+  given = written(["README.md", "dist/app.js", "dist/x.js"])
+  set_assignment(teacher, given, ["dist/app.js"], ignore)
+}
+
+pub fn new_year(year: Int) -> Text { "{year}-01-01T00:00:00.000Z" }
+
+// A scene starts just after 09:00.
+pub const in_half_an_hour = "2027-03-01T09:30:00Z"
+
+pub fn moment_of(text: Str) -> Moment { time.parse(text) else panic("{text} is a time") }
+
+pub fn set_deadline(teacher: TestClient, assignment: Str, due: Str, grace_minutes: Int = 60) {
+  body = json.object().put("due", due).put("grace_minutes", grace_minutes).finish()
+  expect teacher.put("{assignment}/deadline", body).status() == 204
+}
+
+pub fn extend(teacher: TestClient, assignment: Str, name: Str, due: Str) {
+  body = json.object().put("due", due).finish()
+  expect teacher.put("{assignment}/extensions/{name.percent_encode()}", body).status() == 204
+}
+
 pub fn submit(student: TestClient, assignment: Str, folder: Folder) -> Reply {
   student.post("{assignment}/submissions", json.object().put("files", listed(folder)).finish())
 }
 
 pub fn address_of(submitted: Reply) -> Text { "/submissions/{submitted.text_at("id")}" }
+
+pub fn choose(student: TestClient, address: Str, root: Str) -> Reply {
+  student.put("{address}/root", json.object().put("root", root).finish())
+}
 
 // Uploads each file of the folder that a reply asks for.
 pub fn send_needed(student: TestClient, asking: Reply, folder: Folder) {
@@ -82,6 +147,12 @@ pub fn hand_in(student: TestClient, assignment: Str, folder: Folder) -> Text {
   asking = submit(student, assignment, folder)
   send_needed(student, asking, folder)
   address_of(asking)
+}
+
+pub fn expect_it_stays(student: TestClient, address: Str) {
+  refusal = student.delete(address)
+  expect refusal.status() == 409 and refusal.text_at("error") == "attempt_counts"
+  expect student.get("{address}/project.zip").status() == 200
 }
 
 fn number_at(bytes: [u8], at: Int, size: Int) -> Int {

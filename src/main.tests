@@ -5,15 +5,20 @@ import tasks
 import time
 import server/access_test { Customer }
 import server/request_search
-import server/scenarios { power_loss, start, Call, Reply, TestClient, anonymous, wait }
+import server/scenarios { anonymous, Call, power_loss, Reply, start, TestClient, wait }
 import server/two_worlds
+import ./classroom { Class, new_class, rows_in, ShownRow }
 import ./client {
-  assignment_body, column, log_in, send_file, send_needed, hand_in, set_quiz, sign_up, unzip,
-  submit, address_of,
+  address_of, appoint_mentor, assignment_body, bad_path_in, choose, column, expect_it_stays, extend,
+  hand_in, in_half_an_hour, listed, log_in, moment_of, new_year, post_assignment_with, reasons,
+  send_file, send_needed, set_app, set_assignment, set_built_site, set_deadline, set_quiz,
+  set_repository, sign_up, submit, unzip,
 }
 import ./listing { Content }
-import ./samples { Folder, homework, inside, starter }
-import ./ignoring
+import ./samples {
+  app_with, diary, filler, Folder, homework, inside, messy, quiz_work, starter, two_tries,
+  with_long_names, without, written,
+}
 
 fn with_server(scene: fn()) {
   scenarios.run(main, settings: ["TEACHER_NAME=rania", "TEACHER_PASSWORD=rania password"], scene)
@@ -125,11 +130,6 @@ test "a bad starter kit is refused, with the place of its fault" with scenarios 
   })
 }
 
-const messy: Folder = inside(
-  "Desktop/quiz/",
-  homework + [("node_modules/a/index.html", "a package")],
-) + [("Desktop/photo.jpg", "a photo")]
-
 test "a listing is answered with the root, and the new and changed files" with scenarios {
   with_server(() => {
     omar = sign_up("omar")
@@ -169,7 +169,7 @@ test "a file that's too large is refused only if it would be included" with scen
   with_server(() => {
     (quiz, omar) = (set_quiz(log_in("rania")), sign_up("omar"))
     path = each("film.mp4", "film.log")
-    files = client.listed(homework) + [listing.File { ..samples.file(path), size: 1 << 40 }]
+    files = listed(homework) + [listing.File { ..samples.file(path), size: 1 << 40 }]
     reply = omar.post("{quiz}/submissions", json.object().put("files", files).finish())
     if path == "film.log" {
       expect reply.status() == 201
@@ -177,12 +177,6 @@ test "a file that's too large is refused only if it would be included" with scen
       expect reply.status() == 413 and reply.text_at("field") == path
     }
   })
-}
-
-const two_tries: Folder = inside("a/", homework) + inside("b/", homework + [("extra.js", "extra")])
-
-fn choose(student: TestClient, address: Str, root: Str) -> Reply {
-  student.put("{address}/root", json.object().put("root", root).finish())
 }
 
 test "when two roots fit equally well, the student chooses one" with scenarios {
@@ -224,7 +218,7 @@ test "a student can name a root that the search didn't find" with scenarios {
     expect asked.text_at("status") == "choose_root" and asked.int_at("choices.size") == 0
     expect column(choose(omar, address_of(asked), "mine"), "needed", "path") == ["quiz.py"]
 
-    body = json.object().put("files", client.listed(messy)).put("root", "").finish()
+    body = json.object().put("files", listed(messy)).put("root", "").finish()
     expect omar.post("{quiz}/submissions", body).text_at("project.root") == ""
   })
 }
@@ -240,10 +234,8 @@ const site: Folder = [
 ]
 
 fn set_site(teacher: TestClient) -> Text {
-  client.set_assignment(teacher, site, ["src/app.js"], ["node_modules/"])
+  set_assignment(teacher, site, ["src/app.js"], ["node_modules/"])
 }
-
-fn without(folder: Folder, path: Str) -> Folder { folder.filter(file => file.0 != path) }
 
 const site_try: Folder = without(site, "src/app.js") + [("src/app.js", "first_try()")]
 
@@ -335,7 +327,7 @@ test "an untouched starter is handed in if it's all that's listed, or if it's na
   with_server(() => {
     assignment = set_site(log_in("rania"))
     alone = submit(sign_up("omar"), assignment, inside("starter/", site))
-    body = json.object().put("files", client.listed(from_scratch)).put("root", "starter").finish()
+    body = json.object().put("files", listed(from_scratch)).put("root", "starter").finish()
     named = sign_up("huda").post("{assignment}/submissions", body)
     for reply in [alone, named] {
       expect reply.text_at("status") == "handed_in" and reply.text_at("project.root") == "starter/"
@@ -433,12 +425,6 @@ test "a slow listing or upload doesn't hold up its student's other requests" wit
   })
 }
 
-fn appoint_mentor(teacher: TestClient, name: Str) -> TestClient {
-  mentor = sign_up(name)
-  expect teacher.put("/members/{name}/role", `{"role":"mentor"}`).status() == 204
-  mentor
-}
-
 test "a mentor downloads the project, without the starter file that was deleted" with scenarios {
   with_server(() => {
     (teacher, omar) = (log_in("rania"), sign_up("omar"))
@@ -482,12 +468,6 @@ test "a student downloads the starter kit" with scenarios {
   with_server(() => {
     expect unzip(sign_up("omar").get("{set_quiz(log_in("rania"))}/starter.zip")) == starter
   })
-}
-
-fn reasons(report: Reply, group: Str) -> List<Text> {
-  whys = column(report, group, "why")
-  paths = column(report, group, "path")
-  List.filled_by(paths.size, at => "{paths[at]}: {whys[at]}")
 }
 
 test "a mentor sees what was added, changed, removed or left out, and why" with scenarios {
@@ -580,7 +560,7 @@ test "withdrawing a submission leaves the files that another shares with it" wit
 
 // A listing of two roots, each with 224 MiB of files.
 fn heavy_listing(root: Str?) -> Text {
-  var files = client.listed(two_tries)
+  var files = listed(two_tries)
   for folder in ["a", "b"] {
     for at in 0..7 {
       files.push(listing.File { ..samples.file("{folder}/{at}", "{at}"), size: 32 << 20 })
@@ -628,7 +608,7 @@ test "listings, files and replies may all be gzipped" with scenarios {
   with_server(() => {
     (quiz, omar) = (set_quiz(log_in("rania")), sign_up("omar"))
     folder = starter + [("z.js", "zzz")]
-    body = json.object().put("files", client.listed(folder)).finish()
+    body = json.object().put("files", listed(folder)).finish()
     address = address_of(send_gzipped(omar, "POST", "{quiz}/submissions", body))
     expect send_gzipped(omar, "PUT", "{address}/files/{Content.of("zzz").sha256}", "zzz").status()
       == 200
@@ -836,13 +816,7 @@ fn compare_with_model(keep_attempts: Int?, first: [Attempt], actions: [Action]) 
   with_server(() => {
     (teacher, students) = (log_in("rania"), Student.all.map(student => sign_up(student.name)))
     courses = Course.all.map(
-      course => client.set_assignment(
-        teacher,
-        [("main.js", course.words.text)],
-        [],
-        [],
-        keep_attempts,
-      )
+      course => set_assignment(teacher, [("main.js", course.words.text)], [], [], keep_attempts)
     )
     var model = Model { keep_attempts }
     for action in first.map(attempt => Action.submit(attempt)) + actions {
@@ -932,11 +906,6 @@ test "a kit that's sent again with its key shows the assignment as it is now" wi
   })
 }
 
-// Each new file adds about 1 KB to the reply that asks for it.
-fn with_long_names(count: Size) -> Folder {
-  starter + List.filled_by(count, at => ("{"a".repeat(1_000)}{at}", "{at}"))
-}
-
 test "a listing can be sent again with its key, however long the reply is" with scenarios {
   with_server(() => {
     quiz = set_quiz(log_in("rania"))
@@ -1006,7 +975,7 @@ test "any POST or PUT, repeated under its key after any later one, says what's t
       history.repeat_all(teacher)
     }
 
-    body = json.object().put("files", client.listed(two_tries)).finish()
+    body = json.object().put("files", listed(two_tries)).finish()
     address = history.post(omar, "{quiz}/submissions", body, "/submissions")
     history.put(omar, address, "root", `{"root":"a"}`)
     history.repeat_all(teacher)
@@ -1063,8 +1032,7 @@ fn set_up_student(name: Str) -> Customer {
   _ = hand_in(student, quiz, inside("{name}/", homework + [("by {name}.txt", "written by {name}")]))
   _ = choose(student, address_of(submit(student, quiz, two_tries)), "b")
   _ = submit(student, quiz, inside("{name}/", two_tries))
-  named =
-    json.object().put("files", client.listed(inside("{name}/", homework + [(name, "unsent")])))
+  named = json.object().put("files", listed(inside("{name}/", homework + [(name, "unsent")])))
   _ = student.post("{quiz}/submissions", named.put("root", name).finish())
 
   teacher = log_in("rania")
@@ -1115,18 +1083,6 @@ test "a classmate can't tell what Omar has handed in" with scenarios {
   })
 }
 
-fn set_app(
-  teacher: TestClient,
-  required: [Text] = ["app.py"],
-  ignore: [ignoring.Pattern] = ["venv/", "tmp/"],
-  keep_attempts: Int? = none,
-) -> Text {
-  client.set_assignment(teacher, [("app.py", "# TODO")], required, ignore, keep_attempts)
-}
-
-// Each file has new contents of its own.
-fn written(paths: [Str]) -> Folder { paths.map(path => (copy path, "in {path}")) }
-
 const flask = "hw/venv/lib/site-packages/flask/"
 
 test "a package isn't taken unasked, even if it's the only folder on offer" with scenarios {
@@ -1153,7 +1109,7 @@ test "a student who works in an ignored folder chooses it, or names it" with sce
     asked = submit(omar, app, folder)
     expect choices_in(asked) == [("tmp/hw/", 1, true)]
 
-    body = json.object().put("files", client.listed(folder)).put("root", "tmp/hw/").finish()
+    body = json.object().put("files", listed(folder)).put("root", "tmp/hw/").finish()
     named = omar.post("{app}/submissions", body)
     for reply in [named, choose(omar, address_of(asked), "tmp/hw/")] {
       expect reply.text_at("status") == "uploading"
@@ -1224,18 +1180,6 @@ test "a freshly cloned starter has no work" with scenarios {
   })
 }
 
-// Twenty files in this folder, which are the same wherever they're listed.
-fn filler(folder: Str) -> Folder { List.filled_by(20, at => ("{folder}{at}", "filler {at}")) }
-
-const given_files: Folder = [("README.md", "Build a quiz."), ("test.py", "assert quiz()")]
-const quiz_work: Folder = inside("quiz/", given_files + written(["app.py"]))
-const diary: Folder = inside("diary/", written(["diary.txt"]) + filler(".git/"))
-
-// The kit is a git repository, listed whole.
-fn set_repository(teacher: TestClient) -> Text {
-  client.set_assignment(teacher, given_files + app_with("# TODO") + filler(".git/"), ["app.py"], [])
-}
-
 test "another repository isn't taken for sharing the kit's .git" with scenarios {
   with_server(() => {
     taken = submit(sign_up("omar"), set_repository(log_in("rania")), quiz_work + diary)
@@ -1249,7 +1193,7 @@ test "last week's project isn't taken for sharing the kit's ignored packages" wi
   with_server(() => {
     (omar, page, packages) = (sign_up("omar"), written(["index.html"]), filler("node_modules/"))
     given = page + [("week2.js", "// TODO")] + packages
-    assignment = client.set_assignment(log_in("rania"), given, [], ["node_modules/"])
+    assignment = set_assignment(log_in("rania"), given, [], ["node_modules/"])
     week1 = inside("week1/", written(["week1.js"]) + packages)
     taken = submit(omar, assignment, week1 + inside("week2/", written(["week2.js"]) + page))
     expect taken.text_at("project.root") == "week2/"
@@ -1258,11 +1202,6 @@ test "last week's project isn't taken for sharing the kit's ignored packages" wi
     asked = submit(omar, assignment, week1)
     expect choices_in(asked).is_empty() and asked.text_at("why") == "no_match"
   })
-}
-
-fn set_built_site(teacher: TestClient, ignore: [ignoring.Pattern]) -> Text {
-  given = written(["README.md", "dist/app.js", "dist/x.js"])
-  client.set_assignment(teacher, given, ["dist/app.js"], ignore)
 }
 
 test "a starter file in an ignored folder only matches if it's required or taken back"
@@ -1304,14 +1243,6 @@ test "a starter file in an ignored folder is only removed if it's required or ta
     expect removed_by(omar, set_built_site(teacher, ["dist/*", "!dist/x.js"]), readme)
       == ["dist/app.js", "dist/x.js"]
   })
-}
-
-// Returns the path that's at fault.
-fn bad_path_in(refusal: Reply) -> Text {
-  expect refusal.status() == 400 and refusal.text_at("error") == "bad_path"
-  (path, message) = (refusal.text_at("field"), refusal.text_at("message"))
-  expect message.starts_with("{path}: ") and message.contains("rename")
-  path
 }
 
 fn expect_clash(refusal: Reply, one: Str, other: Str) {
@@ -1412,13 +1343,6 @@ test "a Mac's folder icon is left out, and doesn't get the project refused" with
   })
 }
 
-fn new_year(year: Int) -> Text { "{year}-01-01T00:00:00.000Z" }
-
-fn set_deadline(teacher: TestClient, assignment: Str, due: Str, grace_minutes: Int = 60) {
-  body = json.object().put("due", due).put("grace_minutes", grace_minutes).finish()
-  expect teacher.put("{assignment}/deadline", body).status() == 204
-}
-
 // A field that has no value has to be left out, and not be null.
 data ShownDeadline { due: Text? = none, grace_minutes: Int? = none }
 ShownDeadline is json.Json { null_is_none = false }
@@ -1429,10 +1353,6 @@ fn shown_deadline(client: TestClient, assignment: Str) -> ShownDeadline {
   expect json.try_decode<ShownDeadline>(client.get("/assignments").json_at("assignments.0"))
     == shown
   shown
-}
-
-fn post_assignment_with(teacher: TestClient, fields: Str) -> Reply {
-  teacher.post("/assignments", `{"title":"App","starter":[],` + fields + "}")
 }
 
 test "a deadline is set with its assignment, replaced and removed" with scenarios {
@@ -1506,34 +1426,6 @@ test "a deadline is refused if it's bad, or isn't a teacher's" with scenarios {
     expect shown_deadline(teacher, app) == ShownDeadline { due: new_year(2098), grace_minutes: 5 }
     expect teacher.get("/assignments").int_at("assignments.size") == 1
   })
-}
-
-fn extend(teacher: TestClient, assignment: Str, name: Str, due: Str) {
-  body = json.object().put("due", due).finish()
-  expect teacher.put("{assignment}/extensions/{name.percent_encode()}", body).status() == 204
-}
-
-data Class {
-  app: Text,
-  teacher: TestClient,
-  mentor: TestClient,
-  omar: TestClient,
-  lina: TestClient,
-  hala: TestClient,
-}
-
-// Sami is a student too, and never sends anything.
-fn new_class(keep_attempts: Int? = none) -> Class {
-  teacher = log_in("rania")
-  (_, omar, lina, hala) = (sign_up("sami"), sign_up("omar"), sign_up("lina"), sign_up("hala"))
-  Class {
-    app: set_app(teacher, keep_attempts: keep_attempts),
-    mentor: appoint_mentor(teacher, "nour"),
-    teacher,
-    omar,
-    lina,
-    hala,
-  }
 }
 
 test "a member's deadline is the later of the assignment's and their extension" with scenarios {
@@ -1625,19 +1517,6 @@ test "a classmate can't tell that Omar has an extension" with scenarios {
   })
 }
 
-fn moment_of(text: Str) -> Moment { time.parse(text) else panic("{text} is a time") }
-
-fn app_with(text: Str) -> Folder { [("app.py", text)] }
-
-// Sends a listing whose app.py has this text, and returns the submission's address.
-fn Class.list(self, student: TestClient, text: Str) -> Text {
-  address_of(submit(student, @app, app_with(text)))
-}
-
-fn Class.newest_line(self, field: Str) -> Text {
-  @mentor.get("{@app}/submissions").text_at("submissions.0.{field}")
-}
-
 // Whether Omar's only submission is late, which every reply about it has to agree on.
 fn Class.says_late(self, address: Str, text: Str) -> Bool {
   late = @omar.get(address).json_at("late")
@@ -1708,16 +1587,6 @@ test "late work is accepted, and is only called late once it's handed in" with s
   })
 }
 
-fn Class.hand_in(self, student: TestClient, text: Str) -> Text {
-  hand_in(student, @app, app_with(text))
-}
-
-fn expect_it_stays(student: TestClient, address: Str) {
-  refusal = student.delete(address)
-  expect refusal.status() == 409 and refusal.text_at("error") == "attempt_counts"
-  expect student.get("{address}/project.zip").status() == 200
-}
-
 test "the attempt that counts can be withdrawn until the deadline, but not in the grace"
     with scenarios {
   with_server(() => {
@@ -1756,32 +1625,6 @@ test "withdrawals that race each other and an upload leave the attempt that coun
     expect statuses is [409, 204, 404] | [409, 409, 200] | [204, 409, 200]
     expect_it_stays(omar, if statuses[1] == 204 { a } else { b })
   })
-}
-
-data ShownRow {
-  student: Text,
-  due: Text? = none,
-  attempts: Int,
-  state: Text,
-  submission: Text? = none,
-  has_newer: Bool? = none,
-}
-
-ShownRow is json.Json { null_is_none = false }
-
-fn rows_in(reply: Reply) -> List<ShownRow> {
-  json.decode<List<ShownRow>>(reply.json_at("students")) catch e { panic("{e}") }
-}
-
-fn Class.row(self, name: Str) -> ShownRow {
-  rows_in(@mentor.get("{@app}/register")).first_where(row => row.student == name)
-    else panic("{name} has a row")
-}
-
-// Returns the row's state, the address of the attempt that counts, and whether there's a newer one.
-fn Class.counted(self, name: Str) -> (Text, Text, Bool?) {
-  row = @row(name)
-  (row.state, "/submissions/{row.submission else panic("an attempt counts")}", row.has_newer)
 }
 
 test "the register has a row for each student, with the attempt that counts" with scenarios {
@@ -2122,11 +1965,6 @@ test "keep_attempts is a whole number from 1 to 100, and is shown if it was set"
   })
 }
 
-// Returns the addresses of the submissions that the reader is shown, with the newest first.
-fn Class.kept(self, reader: TestClient) -> List<Text> {
-  column(reader.get("{@app}/submissions"), "submissions", "id").map(id => "/submissions/{id}")
-}
-
 test "a new listing withdraws the oldest attempt past keep_attempts" with scenarios {
   with_server(() => {
     class = new_class(keep_attempts: 2)
@@ -2234,7 +2072,7 @@ test "only a member's own new listing makes room, and only at its assignment" wi
 
 // Lists an app.py and seven new files of 32 MiB, all made from this text.
 fn list_films(student: TestClient, assignment: Str, text: Str) -> Reply {
-  files = client.listed(app_with(text))
+  files = listed(app_with(text))
     + List.filled_by(7, at => listing.File { ..samples.file("{at}", "{text}{at}"), size: 32 << 20 })
   student.post("{assignment}/submissions", json.object().put("files", files).finish())
 }
@@ -2366,9 +2204,6 @@ test "listings that race each other and an upload leave keep_attempts, and lose 
     expect unzip(omar.get("{counted}/project.zip")) == app_with(text)
   })
 }
-
-// A scene starts just after 09:00.
-const in_half_an_hour = "2027-03-01T09:30:00Z"
 
 test "a retry during the grace leaves the listing that can still finish on time" with scenarios {
   with_server(() => {

@@ -18,6 +18,13 @@ pub fn inside(prefix: Str, folder: Folder) -> Folder {
   folder.map(((path, text)) => ("{prefix}{path}", text))
 }
 
+pub fn without(folder: Folder, path: Str) -> Folder { folder.filter(file => file.0 != path) }
+
+// Each file has new contents of its own.
+pub fn written(paths: [Str]) -> Folder { paths.map(path => (copy path, "in {path}")) }
+
+pub fn app_with(text: Str) -> Folder { [("app.py", text)] }
+
 pub const starter: Folder = [
   ("README.md", "Build a quiz."),
   ("index.html", "<h1>TODO</h1>"),
@@ -38,3 +45,26 @@ pub const homework: Folder = [
   ("src/أسئلة.js", "ask()"),
   ("test.log", "3 passed"),
 ]
+
+// The homework on a desktop, with a package inside it and a photo beside it.
+pub const messy: Folder = inside(
+  "Desktop/quiz/",
+  homework + [("node_modules/a/index.html", "a package")],
+) + [("Desktop/photo.jpg", "a photo")]
+
+// Two copies of the homework that fit equally well.
+pub const two_tries: Folder =
+  inside("a/", homework) + inside("b/", homework + [("extra.js", "extra")])
+
+// Each new file adds about 1 KB to the reply that asks for it.
+pub fn with_long_names(count: Size) -> Folder {
+  starter + List.filled_by(count, at => ("{"a".repeat(1_000)}{at}", "{at}"))
+}
+
+// Twenty files in this folder, which are the same wherever they're listed.
+pub fn filler(folder: Str) -> Folder { List.filled_by(20, at => ("{folder}{at}", "filler {at}")) }
+
+// These go with `client.set_repository`. The diary shares only its .git with that kit.
+pub const given_files: Folder = [("README.md", "Build a quiz."), ("test.py", "assert quiz()")]
+pub const quiz_work: Folder = inside("quiz/", given_files + written(["app.py"]))
+pub const diary: Folder = inside("diary/", written(["diary.txt"]) + filler(".git/"))
