@@ -4,7 +4,7 @@ import json
 import time
 import server/scenarios { anonymous, as_user, Reply, TestClient }
 import ./ignoring { Pattern }
-import ./listing { Content }
+import ./listing { Content, File }
 import ./samples { app_with, filler, Folder, given_files, written }
 
 pub fn sign_up(name: Str) -> TestClient {
@@ -42,7 +42,7 @@ pub fn bad_path_in(refusal: Reply) -> Text {
 }
 
 // The folder as it's given, whether or not the server would accept it.
-pub fn listed(folder: Folder) -> List<listing.File> {
+pub fn listed(folder: Folder) -> List<File> {
   folder.map(((path, text)) => samples.file(path, text))
 }
 
@@ -123,8 +123,23 @@ pub fn extend(teacher: TestClient, assignment: Str, name: Str, due: Str) {
   expect teacher.put("{assignment}/extensions/{name.percent_encode()}", body).status() == 204
 }
 
-pub fn submit(student: TestClient, assignment: Str, folder: Folder) -> Reply {
-  student.post("{assignment}/submissions", json.object().put("files", listed(folder)).finish())
+pub fn listing_body(files: [File], root: Str? = none) -> Text {
+  body = json.object().put("files", files)
+  if root is some(given) { body.put("root", given).finish() } else { body.finish() }
+}
+
+// This can list files that are too large to write out.
+pub fn submit_files(
+  student: TestClient,
+  assignment: Str,
+  files: [File],
+  root: Str? = none,
+) -> Reply {
+  student.post("{assignment}/submissions", listing_body(files, root))
+}
+
+pub fn submit(student: TestClient, assignment: Str, folder: Folder, root: Str? = none) -> Reply {
+  submit_files(student, assignment, listed(folder), root)
 }
 
 pub fn address_of(submitted: Reply) -> Text { "/submissions/{submitted.text_at("id")}" }

@@ -10,11 +10,11 @@ import server/two_worlds
 import ./classroom { Class, new_class, rows_in, ShownRow }
 import ./client {
   address_of, appoint_mentor, assignment_body, bad_path_in, choose, column, expect_it_stays, extend,
-  hand_in, in_half_an_hour, listed, log_in, moment_of, new_year, post_assignment_with, reasons,
-  send_file, send_needed, set_app, set_assignment, set_built_site, set_deadline, set_quiz,
-  set_repository, sign_up, submit, unzip,
+  hand_in, in_half_an_hour, listed, listing_body, log_in, moment_of, new_year, post_assignment_with,
+  reasons, send_file, send_needed, set_app, set_assignment, set_built_site, set_deadline, set_quiz,
+  set_repository, sign_up, submit, submit_files, unzip,
 }
-import ./listing { Content }
+import ./listing { Content, File }
 import ./samples {
   app_with, diary, filler, Folder, homework, inside, messy, quiz_work, starter, two_tries,
   with_long_names, without, written,
@@ -169,8 +169,8 @@ test "a file that's too large is refused only if it would be included" with scen
   with_server(() => {
     (quiz, omar) = (set_quiz(log_in("rania")), sign_up("omar"))
     path = each("film.mp4", "film.log")
-    files = listed(homework) + [listing.File { ..samples.file(path), size: 1 << 40 }]
-    reply = omar.post("{quiz}/submissions", json.object().put("files", files).finish())
+    files = listed(homework) + [File { ..samples.file(path), size: 1 << 40 }]
+    reply = submit_files(omar, quiz, files)
     if path == "film.log" {
       expect reply.status() == 201
     } else {
@@ -218,8 +218,7 @@ test "a student can name a root that the search didn't find" with scenarios {
     expect asked.text_at("status") == "choose_root" and asked.int_at("choices.size") == 0
     expect column(choose(omar, address_of(asked), "mine"), "needed", "path") == ["quiz.py"]
 
-    body = json.object().put("files", listed(messy)).put("root", "").finish()
-    expect omar.post("{quiz}/submissions", body).text_at("project.root") == ""
+    expect submit(omar, quiz, messy, root: "").text_at("project.root") == ""
   })
 }
 
@@ -327,8 +326,7 @@ test "an untouched starter is handed in if it's all that's listed, or if it's na
   with_server(() => {
     assignment = set_site(log_in("rania"))
     alone = submit(sign_up("omar"), assignment, inside("starter/", site))
-    body = json.object().put("files", listed(from_scratch)).put("root", "starter").finish()
-    named = sign_up("huda").post("{assignment}/submissions", body)
+    named = submit(sign_up("huda"), assignment, from_scratch, root: "starter")
     for reply in [alone, named] {
       expect reply.text_at("status") == "handed_in" and reply.text_at("project.root") == "starter/"
     }
@@ -558,27 +556,24 @@ test "withdrawing a submission leaves the files that another shares with it" wit
   })
 }
 
-// A listing of two roots, each with 224 MiB of files.
-fn heavy_listing(root: Str?) -> Text {
-  var files = listed(two_tries)
-  for folder in ["a", "b"] {
-    for at in 0..7 {
-      files.push(listing.File { ..samples.file("{folder}/{at}", "{at}"), size: 32 << 20 })
-    }
-  }
+// Seven files of 32 MiB in this folder, all made from this text. Four such projects fit in a quota.
+fn films(folder: Str, text: Str) -> List<File> {
+  List.filled_by(7, at => File { ..samples.file("{folder}{at}", "{text}{at}"), size: 32 << 20 })
+}
 
-  body = json.object().put("files", files)
-  if root is some(given) { body.put("root", given).finish() } else { body.finish() }
+fn list_films(student: TestClient, assignment: Str, text: Str) -> Reply {
+  submit_files(student, assignment, listed(app_with(text)) + films("", text))
 }
 
 test "a student who is over their quota is refused before any upload" with scenarios {
   with_server(() => {
     (quiz, omar) = (set_quiz(log_in("rania")), sign_up("omar"))
-    replies = tasks.map_index(5, _ => omar.post("{quiz}/submissions", heavy_listing("a")))
+    heavy = listed(two_tries) + films("a/", "") + films("b/", "")
+    replies = tasks.map_index(5, _ => submit_files(omar, quiz, heavy, root: "a"))
     expect replies.map(reply => reply.status()).sorted() == [201, 201, 201, 201, 403]
-    expect sign_up("huda").post("{quiz}/submissions", heavy_listing("a")).status() == 201
+    expect submit_files(sign_up("huda"), quiz, heavy, root: "a").status() == 201
 
-    undecided = address_of(omar.post("{quiz}/submissions", heavy_listing(none)))
+    undecided = address_of(submit_files(omar, quiz, heavy))
     expect choose(omar, undecided, "b").text_at("error") == "over_quota"
     accepted = replies.first_where(reply => reply.status() == 201) else panic("four were accepted")
     expect omar.delete(address_of(accepted)).status() == 204
@@ -608,7 +603,7 @@ test "listings, files and replies may all be gzipped" with scenarios {
   with_server(() => {
     (quiz, omar) = (set_quiz(log_in("rania")), sign_up("omar"))
     folder = starter + [("z.js", "zzz")]
-    body = json.object().put("files", listed(folder)).finish()
+    body = listing_body(listed(folder))
     address = address_of(send_gzipped(omar, "POST", "{quiz}/submissions", body))
     expect send_gzipped(omar, "PUT", "{address}/files/{Content.of("zzz").sha256}", "zzz").status()
       == 200
@@ -975,7 +970,7 @@ test "any POST or PUT, repeated under its key after any later one, says what's t
       history.repeat_all(teacher)
     }
 
-    body = json.object().put("files", listed(two_tries)).finish()
+    body = listing_body(listed(two_tries))
     address = history.post(omar, "{quiz}/submissions", body, "/submissions")
     history.put(omar, address, "root", `{"root":"a"}`)
     history.repeat_all(teacher)
@@ -1032,8 +1027,7 @@ fn set_up_student(name: Str) -> Customer {
   _ = hand_in(student, quiz, inside("{name}/", homework + [("by {name}.txt", "written by {name}")]))
   _ = choose(student, address_of(submit(student, quiz, two_tries)), "b")
   _ = submit(student, quiz, inside("{name}/", two_tries))
-  named = json.object().put("files", listed(inside("{name}/", homework + [(name, "unsent")])))
-  _ = student.post("{quiz}/submissions", named.put("root", name).finish())
+  _ = submit(student, quiz, inside("{name}/", homework + [(name, "unsent")]), root: name)
 
   teacher = log_in("rania")
   for role in ["mentor", "student"] {
@@ -1109,8 +1103,7 @@ test "a student who works in an ignored folder chooses it, or names it" with sce
     asked = submit(omar, app, folder)
     expect choices_in(asked) == [("tmp/hw/", 1, true)]
 
-    body = json.object().put("files", listed(folder)).put("root", "tmp/hw/").finish()
-    named = omar.post("{app}/submissions", body)
+    named = submit(omar, app, folder, root: "tmp/hw/")
     for reply in [named, choose(omar, address_of(asked), "tmp/hw/")] {
       expect reply.text_at("status") == "uploading"
         and column(reply, "needed", "path") == ["app.py"]
@@ -1592,7 +1585,7 @@ test "the attempt that counts can be withdrawn until the deadline, but not in th
   with_server(() => {
     class = new_class()
     Class { app, teacher, omar, .. } = class
-    set_deadline(teacher, app, "2027-03-01T09:30:00Z")
+    set_deadline(teacher, app, in_half_an_hour)
     (a, b, c) = (class.hand_in(omar, "A"), class.hand_in(omar, "B"), class.hand_in(omar, "C"))
     expect omar.delete(c).status() == 204
 
@@ -2068,13 +2061,6 @@ test "only a member's own new listing makes room, and only at its assignment" wi
     (d, e) = (class.hand_in(omar, "D"), class.hand_in(omar, "E"))
     expect submit(keyed, app, app_with("C")).status() == 404 and class.kept(omar) == [e, d]
   })
-}
-
-// Lists an app.py and seven new files of 32 MiB, all made from this text.
-fn list_films(student: TestClient, assignment: Str, text: Str) -> Reply {
-  files = listed(app_with(text))
-    + List.filled_by(7, at => listing.File { ..samples.file("{at}", "{text}{at}"), size: 32 << 20 })
-  student.post("{assignment}/submissions", json.object().put("files", files).finish())
 }
 
 test "the quota is checked once room has been made" with scenarios {
