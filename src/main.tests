@@ -20,114 +20,8 @@ import ./samples {
   with_long_names, without, written,
 }
 
-fn with_server(scene: fn()) {
+pub fn with_server(scene: fn()) {
   scenarios.run(main, settings: ["TEACHER_NAME=rania", "TEACHER_PASSWORD=rania password"], scene)
-}
-
-test "only a teacher sets an assignment" with scenarios {
-  with_server(() => {
-    body = assignment_body()
-    expect log_in("rania").post("/assignments", body).text_at("title") == "Quiz"
-    expect sign_up("omar").post("/assignments", body).status() == 403
-    expect anonymous().post("/assignments", body).status() == 401
-  })
-}
-
-test "only a teacher gives roles" with scenarios {
-  with_server(() => {
-    (teacher, lina, omar) = (log_in("rania"), sign_up("lina"), sign_up("omar"))
-    expect omar.put("/members/omar/role", `{"role":"mentor"}`).status() == 403
-    expect teacher.put("/members/nobody/role", `{"role":"mentor"}`).status() == 404
-
-    expect teacher.put("/members/lina/role", `{"role":"mentor"}`).status() == 204
-    expect lina.put("/members/omar/role", `{"role":"mentor"}`).status() == 403
-
-    expect teacher.put("/members/lina/role", `{"role":"teacher"}`).status() == 204
-    expect lina.put("/members/omar/role", `{"role":"mentor"}`).status() == 204
-    expect lina.put("/members/rania/role", `{"role":"student"}`).status() == 403
-  })
-}
-
-test "a member who's named by an email address is given a role, however it's spelled"
-    with scenarios {
-  with_server(() => {
-    (teacher, namesake, sara) = (log_in("rania"), sign_up("sara"), sign_up("sara@school.jo"))
-    archive = "{hand_in(sign_up("omar"), set_quiz(teacher), homework)}/project.zip"
-    name = each("sara@school.jo", "sara%40school.jo", "SARA@School.jo")
-    expect teacher.put("/members/{name}/role", `{"role":"mentor"}`).status() == 204
-    expect unzip(sara.get(archive)) == homework and namesake.get(archive).status() == 404
-    expect teacher.put("/members/nobody@school.jo/role", `{"role":"mentor"}`).status() == 404
-
-    expect teacher.put("/members/{name}/role", `{"role":"teacher"}`).status() == 204
-    for caller in [teacher, sara] {
-      expect caller.put("/members/{name}/role", `{"role":"student"}`).status() == 403
-    }
-  })
-}
-
-test "a role reaches a member with any name" with scenarios {
-  with_server(() => {
-    teacher = log_in("rania")
-    work = hand_in(sign_up("omar"), set_quiz(teacher), homework)
-    for name in [
-      "عمر خالد",
-      "Sami",
-      "50% + 1?",
-      `a\b`,
-      "a%2Fb",
-      "...",
-      "A+b@x.jo",
-      "سارة@مدرسة.jo",
-    ] {
-      member = sign_up(name.percent_encode())
-      route = "/members/{name.lower_ascii().percent_encode()}/role"
-      expect teacher.put(route, `{"role":"mentor"}`).status() == 204
-      expect member.get(work).status() == 200
-    }
-  })
-}
-
-test "an assignment opens once its starter kit has arrived" with scenarios {
-  with_server(() => {
-    teacher = log_in("rania")
-    made =
-      teacher.post("/assignments", assignment_body([("a", "A"), ("b", "B"), ("c", "B"), ("d", "")]))
-    quiz = "/assignments/{made.text_at("id")}"
-    expect made.status() == 201 and column(made, "needed", "path") == ["a", "b"]
-
-    for _ in 0..2 {
-      expect send_file(teacher, quiz, "A").body == `{"is_open":false,"remaining":1}`
-    }
-
-    expect column(teacher.get(quiz), "needed", "path") == ["b"]
-    expect send_file(teacher, quiz, "B").body == `{"is_open":true,"remaining":0}`
-    expect teacher.get(quiz).json_at("is_open") == "true"
-  })
-}
-
-test "a starter kit takes only its own files, and only from a teacher" with scenarios {
-  with_server(() => {
-    teacher = log_in("rania")
-    quiz = set_quiz(teacher)
-    expect send_file(teacher, quiz, "other").text_at("error") == "not_needed"
-    expect send_file(teacher, "/assignments/none", "// TODO").status() == 404
-    expect send_file(sign_up("omar"), quiz, "// TODO").status() == 403
-
-    forged =
-      teacher.call_with_bytes("PUT", "{quiz}/files/{Content.of("// TODO").sha256}", "// DONE")
-    expect forged.text_at("error") == "wrong_checksum"
-  })
-}
-
-test "a bad starter kit is refused, with the place of its fault" with scenarios {
-  with_server(() => {
-    teacher = log_in("rania")
-    bad_path = teacher.post("/assignments", assignment_body([("../a", "A")]))
-    expect bad_path.status() == 400 and bad_path.text_at("field") == "../a"
-
-    bad_pattern = teacher.post("/assignments", assignment_body().replace("*.log", "[log"))
-    expect bad_pattern.status() == 400 and bad_pattern.text_at("field") == "ignore[1]"
-  })
 }
 
 test "a listing is answered with the root, and the new and changed files" with scenarios {
@@ -420,109 +314,6 @@ test "a slow listing or upload doesn't hold up its student's other requests" wit
     })
 
     expect statuses == [201, 200, 200]
-  })
-}
-
-test "a mentor downloads the project, without the starter file that was deleted" with scenarios {
-  with_server(() => {
-    (teacher, omar) = (log_in("rania"), sign_up("omar"))
-    archive = "{hand_in(omar, set_quiz(teacher), messy)}/project.zip"
-    lina = appoint_mentor(teacher, "lina")
-    expect unzip(lina.get(archive)) == homework
-    expect unzip(omar.get(archive)) == homework
-    expect sign_up("huda").get(archive).status() == 404
-
-    expect teacher.put("/members/lina/role", `{"role":"student"}`).status() == 204
-    expect lina.get(archive).status() == 404
-  })
-}
-
-test "moved, copied, empty and large files are all reproduced" with scenarios {
-  with_server(() => {
-    folder: Folder = [
-      ("README.md", "// TODO"),
-      ("a copy", "twice"),
-      ("empty", ""),
-      ("large", "0123456".repeat(100_000)),
-      ("lib/app.js", "// TODO"),
-      ("lib/copy", "twice"),
-    ]
-
-    omar = sign_up("omar")
-    expect unzip(omar.get("{hand_in(omar, set_quiz(log_in("rania")), folder)}/project.zip"))
-      == folder
-  })
-}
-
-test "a project can't be downloaded until all of it has arrived" with scenarios {
-  with_server(() => {
-    teacher = log_in("rania")
-    address = address_of(submit(sign_up("omar"), set_quiz(teacher), each(messy, two_tries)))
-    expect teacher.get("{address}/project.zip").text_at("error") == "not_handed_in"
-  })
-}
-
-test "a student downloads the starter kit" with scenarios {
-  with_server(() => {
-    expect unzip(sign_up("omar").get("{set_quiz(log_in("rania"))}/starter.zip")) == starter
-  })
-}
-
-test "a mentor sees what was added, changed, removed or left out, and why" with scenarios {
-  with_server(() => {
-    (teacher, omar) = (log_in("rania"), sign_up("omar"))
-    quiz = set_quiz(teacher)
-    address = hand_in(omar, quiz, messy)
-    report = appoint_mentor(teacher, "lina").get("{address}/report")
-    expect report.text_at("root") == "Desktop/quiz/"
-    expect reasons(report, "added") == [
-      "src/أسئلة.js: not in the starter kit",
-      "test.log: not in the starter kit, and required, so kept despite the pattern *.log",
-    ]
-
-    expect reasons(report, "changed") == ["index.html: differs from the starter kit's"]
-    expect column(report, "unchanged", "path") == ["README.md", "src/app.js"]
-    expect reasons(report, "removed") == ["src/old.js: in the starter kit, but not in the project"]
-    expect reasons(report, "left_out") == [
-      "Desktop/photo.jpg: outside the project's root",
-      "Desktop/quiz/node_modules/a/index.html: ignored by the pattern node_modules/",
-    ]
-
-    expect omar.get("{address}/report").body == report.body
-    expect sign_up("huda").get("{address}/report").status() == 404
-
-    untouched = teacher.get("{hand_in(omar, quiz, starter)}/report")
-    expect untouched.json_at("missing_required") == `["test.log"]`
-    undecided = teacher.get("{address_of(submit(omar, quiz, two_tries))}/report")
-    expect undecided.text_at("error") == "no_root_yet"
-  })
-}
-
-test "a mentor lists everyone's submissions, and a student their own" with scenarios {
-  with_server(() => {
-    (teacher, omar, huda) = (log_in("rania"), sign_up("omar"), sign_up("huda"))
-    (quiz, other_quiz) = (set_quiz(teacher), set_quiz(teacher))
-    _ = hand_in(omar, quiz, homework)
-    _ = hand_in(omar, other_quiz, homework)
-    _ = submit(huda, quiz, homework)
-
-    everyones = appoint_mentor(teacher, "lina").get("{quiz}/submissions")
-    expect column(everyones, "submissions", "student") == ["huda", "omar"]
-    expect column(everyones, "submissions", "status") == ["uploading", "handed_in"]
-    expect everyones.is_time_near("submissions.1.handed_in_at", 0s)
-    expect column(omar.get("{quiz}/submissions"), "submissions", "student") == ["omar"]
-    expect omar.get("/assignments/none/submissions").status() == 404
-  })
-}
-
-test "assignments are listed a page at a time, with the newest first" with scenarios {
-  with_server(() => {
-    (teacher, omar) = (log_in("rania"), sign_up("omar"))
-    (older, newer) = (set_quiz(teacher), set_quiz(teacher))
-    first = omar.get("/assignments?limit=1")
-    second = omar.get("/assignments?limit=1&from={first.text_at("next")}")
-    expect newer.ends_with(first.text_at("assignments.0.id"))
-    expect older.ends_with(second.text_at("assignments.0.id")) and not second.contains("next")
   })
 }
 
