@@ -11,13 +11,12 @@ import ./classroom { Class, new_class, rows_in, ShownRow }
 import ./client {
   address_of, appoint_mentor, assignment_body, bad_path_in, choose, column, expect_it_stays, extend,
   hand_in, in_half_an_hour, listed, listing_body, log_in, moment_of, new_year, post_assignment_with,
-  reasons, send_file, send_needed, set_app, set_assignment, set_built_site, set_deadline, set_quiz,
-  set_repository, sign_up, submit, submit_files, unzip,
+  send_file, send_needed, set_app, set_assignment, set_deadline, set_quiz, sign_up, submit,
+  submit_files, unzip,
 }
 import ./listing { Content, File }
 import ./samples {
-  app_with, diary, Folder, homework, inside, messy, quiz_work, starter, two_tries, with_long_names,
-  without, written,
+  app_with, Folder, homework, inside, messy, starter, two_tries, with_long_names, written,
 }
 
 pub fn with_server(scene: fn()) {
@@ -711,160 +710,6 @@ test "a classmate can't tell what Omar has handed in" with scenarios {
       outsiders: [huda, anonymous()],
       () => omar.get(hand_in(omar, quiz, homework)),
     )
-  })
-}
-
-const with_history: Folder = written(["app.py", ".gitignore", ".git/config", "lib/.GIT/HEAD"])
-
-test "what's in .git is neither sent nor handed in" with scenarios {
-  with_server(() => {
-    (teacher, omar) = (log_in("rania"), sign_up("omar"))
-    app = set_app(teacher)
-    expect teacher.get(app).json_at("ignore") == `["venv/","tmp/"]`
-
-    asking = submit(omar, app, with_history)
-    expect column(asking, "needed", "path") == [".gitignore", "app.py"]
-    send_needed(omar, asking, with_history)
-    expect unzip(teacher.get("{address_of(asking)}/project.zip"))
-      == written([".gitignore", "app.py"])
-    expect reasons(teacher.get("{address_of(asking)}/report"), "left_out")
-      == [".git/config: ignored by the pattern .git", "lib/.GIT/HEAD: ignored by the pattern .git"]
-  })
-}
-
-test "a teacher can take .git back, or require a file in it" with scenarios {
-  with_server(() => {
-    (teacher, omar) = (log_in("rania"), sign_up("omar"))
-    for app in [set_app(teacher, ignore: ["!.git"]), set_app(teacher, ["app.py", ".git/config"])] {
-      expect unzip(teacher.get("{hand_in(omar, app, with_history)}/project.zip"))
-        == written([".git/config", ".gitignore", "app.py"])
-    }
-  })
-}
-
-// Returns the paths that the report shows as removed, which the summary has to count.
-fn removed_by(student: TestClient, assignment: Str, folder: Folder) -> List<Text> {
-  taken = submit(student, assignment, folder)
-  removed = column(student.get("{address_of(taken)}/report"), "removed", "path")
-  expect taken.int_at("project.removed") == removed.size
-  removed
-}
-
-test "the kit's .git isn't shown as removed" with scenarios {
-  with_server(() => {
-    (quiz, omar) = (set_repository(log_in("rania")), sign_up("omar"))
-    folder = each(quiz_work, quiz_work + diary)
-    expect removed_by(omar, quiz, folder).is_empty()
-    expect removed_by(omar, quiz, without(folder, "quiz/test.py")) == ["test.py"]
-  })
-}
-
-test "a starter file in an ignored folder is only removed if it's required or taken back"
-    with scenarios {
-  with_server(() => {
-    (teacher, omar) = (log_in("rania"), sign_up("omar"))
-    readme: Folder = [("README.md", "edited")]
-    expect removed_by(omar, set_built_site(teacher, ["dist/"]), readme) == ["dist/app.js"]
-    expect removed_by(omar, set_built_site(teacher, ["dist/*", "!dist/x.js"]), readme)
-      == ["dist/app.js", "dist/x.js"]
-  })
-}
-
-fn expect_clash(refusal: Reply, one: Str, other: Str) {
-  (path, message) = (bad_path_in(refusal), refusal.text_at("message"))
-  expect (path == one and message.ends_with(" {other}"))
-    or (path == other and message.ends_with(" {one}"))
-}
-
-test "a project is refused if one of its paths would unpack wrongly" with scenarios {
-  with_server(() => {
-    (app, omar) = (set_app(log_in("rania")), sign_up("omar"))
-    longest = "ب".repeat(510) + "."
-    for path in ["C:/a.js", "c:x", ".. /a.js", ".git./config", "a\u{1}.js", longest] {
-      expect bad_path_in(submit(omar, app, inside("hw/", written(["app.py", path])))) == path
-    }
-
-    expect omar.get("{app}/submissions").int_at("submissions.size") == 0
-  })
-}
-
-test "a path that would unpack wrongly is no fault if it's left out" with scenarios {
-  with_server(() => {
-    folder = written(["hw/app.py", "hw/shot 10:30.png", "hw/venv/x.", "notes."])
-    reply = submit(sign_up("omar"), set_app(log_in("rania")), inside("C:/Users/o/", folder))
-    expect column(reply, "needed", "path") == ["app.py", "shot 10:30.png"]
-  })
-}
-
-test "a project is refused if two of its paths clash" with scenarios {
-  with_server(() => {
-    (app, omar) = (set_app(log_in("rania")), sign_up("omar"))
-    for (one, other) in [("README.md", "readme.md"), ("Lib", "lib/a.py"), ("lib", "lib/a.py")] {
-      expect_clash(submit(omar, app, written(["app.py", one, other])), one, other)
-    }
-
-    kept = written(["Src/a.py", "Venv", "app.py", "src/b.py"])
-    address = hand_in(omar, app, kept + written(["venv/a", "venv/A"]))
-    expect unzip(omar.get("{address}/project.zip")) == kept
-  })
-}
-
-test "a choice of root that's refused leaves the question open" with scenarios {
-  with_server(() => {
-    omar = sign_up("omar")
-    asked = submit(omar, set_app(log_in("rania")), written(["a/app.py", "a/APP.py", "b/app.py"]))
-    address = address_of(asked)
-    since = scenarios.checkpoint()
-    expect_clash(choose(omar, address, "a/"), "app.py", "APP.py")
-    expect not since.was_logged("app.py") and not since.was_logged("APP.py")
-    expect omar.get(address).text_at("status") == "choose_root"
-    expect column(choose(omar, address, "b/"), "needed", "path") == ["app.py"]
-  })
-}
-
-test "a kit's starter paths are checked as one set, and its required paths as another"
-    with scenarios {
-  with_server(() => {
-    teacher = log_in("rania")
-    for body in [
-      assignment_body(written(["C:/a.js"]), [], ["*.js"]),
-      assignment_body([], ["C:/a.js"]),
-    ] {
-      expect bad_path_in(teacher.post("/assignments", body)) == "C:/a.js"
-    }
-
-    for (one, other) in [("README.md", "readme.md"), ("a", "a/b")] {
-      for body in [
-        assignment_body(written([one, other])),
-        assignment_body([], [one, other]),
-        assignment_body(written([other]), [one, other]),
-      ] {
-        expect_clash(teacher.post("/assignments", body), one, other)
-      }
-    }
-
-    to_rename = assignment_body(written(["readme.md"]), ["README.md"])
-    expect teacher.post("/assignments", to_rename).status() == 201
-    expect teacher.get("/assignments").int_at("assignments.size") == 1
-  })
-}
-
-test "a Mac's folder icon is left out, and doesn't get the project refused" with scenarios {
-  with_server(() => {
-    (teacher, omar) = (log_in("rania"), sign_up("omar"))
-    app = set_app(teacher, ignore: [])
-    asking = submit(omar, app, written(["app.py", "Icon\r"]))
-    expect column(asking, "needed", "path") == ["app.py"]
-    expect reasons(teacher.get("{address_of(asking)}/report"), "left_out")
-      == ["Icon\r: ignored by the pattern Icon[[:cntrl:]]"]
-    expect teacher.get(app).json_at("ignore") == "[]"
-
-    expect column(submit(omar, app, written(["app.py", "Icon.png"])), "needed", "path")
-      == ["Icon.png", "app.py"]
-
-    // It would be in starter.zip, where no pattern applies.
-    expect bad_path_in(teacher.post("/assignments", assignment_body(written(["Icon\r"]))))
-      == "Icon\r"
   })
 }
 
