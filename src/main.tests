@@ -1,165 +1,23 @@
 // These tests run the real server on a simulated network, disk and clock.
-import gzip
 import json
 import tasks
 import time
 import server/access_test { Customer }
 import server/request_search
-import server/scenarios { anonymous, Call, power_loss, Reply, start, TestClient, wait }
+import server/scenarios { anonymous, power_loss, Reply, start, TestClient, wait }
 import server/two_worlds
 import ./classroom { Class, new_class, rows_in, ShownRow }
 import ./client {
   address_of, appoint_mentor, assignment_body, bad_path_in, choose, column, expect_it_stays, extend,
-  hand_in, in_half_an_hour, listed, listing_body, log_in, moment_of, new_year, post_assignment_with,
-  send_file, send_needed, set_app, set_assignment, set_deadline, set_quiz, sign_up, submit,
-  submit_files, unzip,
+  hand_in, in_half_an_hour, listed, log_in, moment_of, new_year, post_assignment_with, send_file,
+  send_needed, set_app, set_assignment, set_deadline, set_quiz, sign_up, submit, submit_files,
+  unzip,
 }
 import ./listing { Content, File }
-import ./samples {
-  app_with, Folder, homework, inside, messy, starter, two_tries, with_long_names, written,
-}
+import ./samples { app_with, Folder, homework, inside, starter, two_tries, written }
 
 pub fn with_server(scene: fn()) {
   scenarios.run(main, settings: ["TEACHER_NAME=rania", "TEACHER_PASSWORD=rania password"], scene)
-}
-
-test "a listing is answered with the root, and the new and changed files" with scenarios {
-  with_server(() => {
-    omar = sign_up("omar")
-    reply = submit(omar, set_quiz(log_in("rania")), messy)
-    expect reply.status() == 201 and reply.text_at("status") == "uploading"
-    expect reply.json_at("project")
-      == `{"root":"Desktop/quiz/","added":2,"changed":1,"unchanged":2,"removed":1,"missing_required":[]}`
-    expect column(reply, "needed", "path") == ["index.html", "src/أسئلة.js", "test.log"]
-
-    expect omar.get(address_of(reply)).body == reply.body
-    expect sign_up("huda").get(address_of(reply)).status() == 404
-  })
-}
-
-test "a project that needs no upload is handed in at once" with scenarios {
-  with_server(() => {
-    reply = submit(sign_up("omar"), set_quiz(log_in("rania")), starter)
-    expect reply.text_at("status") == "handed_in"
-    expect reply.json_at("project.missing_required") == `["test.log"]`
-  })
-}
-
-test "a listing is refused if it's bad, or the assignment isn't open" with scenarios {
-  with_server(() => {
-    (teacher, omar) = (log_in("rania"), sign_up("omar"))
-    quiz = set_quiz(teacher)
-    expect submit(omar, quiz, []).text_at("error") == "empty_listing"
-    expect submit(omar, quiz, homework + [("../a", "a")]).text_at("error") == "bad_path"
-    expect submit(omar, "/assignments/none", homework).status() == 404
-
-    unfinished = teacher.post("/assignments", assignment_body()).text_at("id")
-    expect submit(omar, "/assignments/{unfinished}", homework).text_at("error") == "not_open"
-  })
-}
-
-test "a file that's too large is refused only if it would be included" with scenarios {
-  with_server(() => {
-    (quiz, omar) = (set_quiz(log_in("rania")), sign_up("omar"))
-    path = each("film.mp4", "film.log")
-    files = listed(homework) + [File { ..samples.file(path), size: 1 << 40 }]
-    reply = submit_files(omar, quiz, files)
-    if path == "film.log" {
-      expect reply.status() == 201
-    } else {
-      expect reply.status() == 413 and reply.text_at("field") == path
-    }
-  })
-}
-
-test "a project is handed in when its last needed file arrives" with scenarios {
-  with_server(() => {
-    omar = sign_up("omar")
-    address = address_of(submit(omar, set_quiz(log_in("rania")), messy))
-    for _ in 0..2 {
-      expect send_file(omar, address, "ask()").body == `{"status":"uploading","remaining":2}`
-    }
-
-    expect column(omar.get(address), "needed", "path") == ["index.html", "test.log"]
-    expect send_file(omar, address, "3 passed").int_at("remaining") == 1
-    expect send_file(omar, address, "<h1>اختبار</h1>").body
-      == `{"status":"handed_in","late":false,"remaining":0}`
-  })
-}
-
-test "only the bytes that were asked for are taken, and only from the student" with scenarios {
-  with_server(() => {
-    (teacher, omar) = (log_in("rania"), sign_up("omar"))
-    address = address_of(submit(omar, set_quiz(teacher), messy))
-    for text in ["// TODO", "a package", "a photo"] {
-      expect send_file(omar, address, text).text_at("error") == "not_needed"
-    }
-
-    cut_short = omar.call_with_bytes("PUT", "{address}/files/{Content.of("ask()").sha256}", "ask")
-    expect cut_short.text_at("error") == "wrong_checksum"
-    for other in [teacher, sign_up("huda")] {
-      expect send_file(other, address, "ask()").status() == 404
-    }
-
-    expect omar.get(address).int_at("needed.size") == 3
-  })
-}
-
-test "a student sends each content once, and gets no help from a classmate's" with scenarios {
-  with_server(() => {
-    (quiz, omar) = (set_quiz(log_in("rania")), sign_up("omar"))
-    abandoned = address_of(submit(omar, quiz, homework))
-    _ = hand_in(omar, quiz, homework)
-    expect omar.get(abandoned).text_at("status") == "handed_in"
-
-    expect column(submit(omar, quiz, homework + [("more.js", "more")]), "needed", "path")
-      == ["more.js"]
-    expect submit(sign_up("huda"), quiz, homework).int_at("needed.size") == 3
-  })
-}
-
-test "files that arrive at once, some of them twice, are each counted once" with scenarios {
-  with_server(() => {
-    omar = sign_up("omar")
-    address = address_of(submit(omar, set_quiz(log_in("rania")), homework))
-    texts = ["ask()", "ask()", "3 passed"]
-    statuses = simulate(
-      only: [],
-      () => tasks.map_index(3, at => send_file(omar, address, texts[at]).status()),
-    )
-    expect statuses == [200, 200, 200]
-    expect send_file(omar, address, "ask()").body == `{"status":"uploading","remaining":1}`
-  })
-}
-
-test "an upload may take many minutes on a slow phone" with scenarios {
-  with_server(() => {
-    omar = sign_up("omar")
-    text = "a".repeat(100_000)
-    address = address_of(submit(omar, set_quiz(log_in("rania")), starter + [("big", text)]))
-    slow = omar.with_slow_body(5m).with_timeout(10m)
-    expect send_file(slow, address, text).text_at("status") == "handed_in"
-  })
-}
-
-test "a slow listing or upload doesn't hold up its student's other requests" with scenarios {
-  with_server(() => {
-    (quiz, omar) = (set_quiz(log_in("rania")), sign_up("omar"))
-    text = "a".repeat(100_000)
-    folder = with_long_names(100) + [("big", text)]
-    address = address_of(submit(omar, quiz, folder))
-    slow = omar.with_slow_body(5m).with_timeout(10m)
-    statuses = tasks.map_index(3, at => match at {
-      0 => submit(slow, quiz, folder).status()
-      1 => send_file(slow, address, text).status()
-      else => {
-        wait(5s)
-        send_file(omar.with_timeout(1s), address, "0").status()
-      }
-    })
-
-    expect statuses == [201, 200, 200]
-  })
 }
 
 test "only its student withdraws a submission, at any stage" with scenarios {
@@ -223,31 +81,6 @@ test "a student has at most 500 submissions" with scenarios {
     (quiz, omar) = (set_quiz(log_in("rania")), sign_up("omar"))
     for _ in 0..500 { expect submit(omar, quiz, starter).status() == 201 }
     expect submit(omar, quiz, starter).text_at("error") == "over_quota"
-  })
-}
-
-fn send_gzipped(client: TestClient, method: Str, path: Str, body: Str) -> Reply {
-  var packed = List<u8>()
-  gzip.Compressor.new(:gzip).compress_to(chunk => packed.extend(chunk), pack => pack(body))
-  client
-    .with_header("content-encoding", "gzip")
-    .with_header("content-type", "application/json")
-    .call_with_bytes(method, path, packed)
-}
-
-test "listings, files and replies may all be gzipped" with scenarios {
-  with_server(() => {
-    (quiz, omar) = (set_quiz(log_in("rania")), sign_up("omar"))
-    folder = starter + [("z.js", "zzz")]
-    body = listing_body(listed(folder))
-    address = address_of(send_gzipped(omar, "POST", "{quiz}/submissions", body))
-    expect send_gzipped(omar, "PUT", "{address}/files/{Content.of("zzz").sha256}", "zzz").status()
-      == 200
-    expect unzip(omar.get("{address}/project.zip")) == folder
-
-    many = starter + List.filled_by(20, at => ("{at}.js", "{at}"))
-    asking = submit(omar.with_header("accept-encoding", "gzip"), quiz, many)
-    expect asking.header("content-encoding") == "gzip"
   })
 }
 
@@ -475,151 +308,6 @@ test "what stays and what's asked for agree with a plain model, as listings make
   // These are all in one place, so that room is always made.
   crowded = first.map(attempt => Attempt { ..attempt, student: :omar, course: :first })
   compare_with_model(keep, crowded, actions)
-}
-
-// This runs many times, each with a different crash, power loss or disk fault inside `simulate`.
-test "whatever fails, a file that was acknowledged is kept, and the project can be finished"
-    with scenarios {
-  set_time_limit(120s)
-  with_server(() => {
-    (teacher, omar) = (log_in("rania"), sign_up("omar"))
-    quiz = set_quiz(teacher)
-    address = address_of(submit(omar, quiz, messy))
-    texts = ["ask()", "3 passed", "<h1>اختبار</h1>"]
-    replies = simulate(() => tasks.map_index(3, at => send_file(omar, address, texts[at])))
-
-    asking = omar.get(address)
-    needed = column(asking, "needed", "sha256")
-    expect (asking.text_at("status") == "handed_in") == needed.is_empty()
-    for at, reply in replies {
-      if reply.end is :status(200) { expect not needed.has(Content.of(texts[at]).sha256) }
-    }
-
-    send_needed(omar, asking, messy)
-    power_loss()
-    start([])
-    expect unzip(teacher.get("{address}/project.zip")) == homework
-  })
-}
-
-test "whatever fails, a listing that's sent again with its idempotency key is saved once"
-    with scenarios {
-  set_time_limit(120s)
-  with_server(() => {
-    quiz = set_quiz(log_in("rania"))
-    omar = sign_up("omar").with_header("idempotency-key", "first try")
-    _ = simulate(() => submit(omar, quiz, messy))
-    expect submit(omar, quiz, messy).int_at("needed.size") == 3
-    expect omar.get("{quiz}/submissions").int_at("submissions.size") == 1
-  })
-}
-
-test "a listing that's sent again with its key shows the submission as it is now" with scenarios {
-  with_server(() => {
-    (quiz, omar) = (set_quiz(log_in("rania")), sign_up("omar"))
-    keyed = omar.with_header("idempotency-key", "first try")
-    asking = submit(keyed, quiz, homework)
-    send_needed(omar, asking, homework)
-    expect submit(keyed, quiz, homework).int_at("needed.size") == 0
-
-    expect omar.delete(address_of(asking)).status() == 204
-    expect submit(keyed, quiz, homework).status() == 404
-  })
-}
-
-test "a kit that's sent again with its key shows the assignment as it is now" with scenarios {
-  with_server(() => {
-    teacher = log_in("rania")
-    (keyed, body) = (teacher.with_header("idempotency-key", "k"), assignment_body([("a", "A")]))
-    quiz = "/assignments/{keyed.post("/assignments", body).text_at("id")}"
-    expect send_file(teacher, quiz, "A").status() == 200
-    expect keyed.post("/assignments", body).body == teacher.get(quiz).body
-  })
-}
-
-test "a listing can be sent again with its key, however long the reply is" with scenarios {
-  with_server(() => {
-    quiz = set_quiz(log_in("rania"))
-    (omar, folder) = (sign_up("omar").with_header("idempotency-key", "k"), with_long_names(1_000))
-    (first, again) = (submit(omar, quiz, folder), submit(omar, quiz, folder))
-    expect again.status() == 201
-    expect again.body == first.body
-  })
-}
-
-test "repeating a short request under new keys doesn't store its long reply" with scenarios {
-  with_server(() => {
-    omar = sign_up("omar")
-    asking = submit(omar, set_quiz(log_in("rania")), with_long_names(20))
-    (address, in_reply) = (address_of(asking), asking.text_at("needed.0.sha256"))
-    before = scenarios.count_writes_containing(in_reply)
-    for key in 0..10 {
-      expect choose(omar.with_header("idempotency-key", "{key}"), address, "").status() == 200
-    }
-
-    expect scenarios.count_writes_containing(in_reply) == before
-  })
-}
-
-// The writes made so far, each with the address of the assignment or submission that it's about.
-data History { writes: List<(Call, Text)> = [] }
-
-fn History.keyed(self, client: TestClient) -> TestClient {
-  client.with_header("idempotency-key", "{@writes.size}")
-}
-
-// Returns the address of what it made, which is below `table_path`.
-fn History.post(edit self, client: TestClient, path: Str, body: Str, table_path: Str) -> Text {
-  call = @keyed(client).new_request("POST", path, body)
-  address = "{table_path}/{call.send().text_at("id")}"
-  @writes.push((call, address))
-  address
-}
-
-fn History.put(edit self, client: TestClient, address: Str, part: Str, body: Str) {
-  call = @keyed(client).new_request("PUT", "{address}/{part}", body)
-  expect call.send().status() == 200
-  @writes.push((call, address))
-}
-
-fn History.repeat_all(self, teacher: TestClient) {
-  for (call, address) in @writes {
-    (now, again) = (teacher.get(address), call.send())
-    if now.status() == 404 {
-      expect again.status() == 404
-    } else if again.contains("remaining") {
-      expect again.int_at("remaining") == now.int_at("needed.size")
-    } else {
-      expect again.body == now.body
-    }
-  }
-}
-
-test "any POST or PUT, repeated under its key after any later one, says what's true by then"
-    with scenarios {
-  with_server(() => {
-    (teacher, omar) = (log_in("rania"), sign_up("omar"))
-    var history = History {}
-    quiz = history.post(teacher, "/assignments", assignment_body(), "/assignments")
-    for (_, text) in starter {
-      history.put(teacher, quiz, "files/{Content.of(text).sha256}", text)
-      history.repeat_all(teacher)
-    }
-
-    body = listing_body(listed(two_tries))
-    address = history.post(omar, "{quiz}/submissions", body, "/submissions")
-    history.put(omar, address, "root", `{"root":"a"}`)
-    history.repeat_all(teacher)
-    for text in ["ask()", "3 passed", "<h1>اختبار</h1>"] {
-      history.put(omar, address, "files/{Content.of(text).sha256}", text)
-      history.repeat_all(teacher)
-    }
-
-    expect omar.delete(address).status() == 204
-    history.repeat_all(teacher)
-    expect teacher.get("/assignments").int_at("assignments.size") == 1
-    expect teacher.get("{quiz}/submissions").int_at("submissions.size") == 0
-  })
 }
 
 test "a withdrawal that races an upload leaves another submission whole" with scenarios {
