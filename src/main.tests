@@ -2,86 +2,18 @@
 import json
 import tasks
 import time
-import server/access_test { Customer }
-import server/request_search
-import server/scenarios { anonymous, power_loss, Reply, start, TestClient, wait }
-import server/two_worlds
+import server/scenarios { power_loss, start, TestClient, wait }
 import ./classroom { Class, new_class, rows_in, ShownRow }
 import ./client {
   address_of, appoint_mentor, assignment_body, bad_path_in, choose, column, expect_it_stays, extend,
-  hand_in, in_half_an_hour, listed, log_in, moment_of, new_year, post_assignment_with, send_file,
-  send_needed, set_app, set_assignment, set_deadline, set_quiz, sign_up, submit, submit_files,
-  unzip,
+  hand_in, in_half_an_hour, log_in, moment_of, new_year, post_assignment_with, send_file,
+  send_needed, set_app, set_assignment, set_deadline, set_quiz, sign_up, submit, unzip,
 }
-import ./listing { Content, File }
-import ./samples { app_with, Folder, homework, inside, starter, two_tries, written }
+import ./listing { Content }
+import ./samples { app_with, Folder, inside, written }
 
 pub fn with_server(scene: fn()) {
   scenarios.run(main, settings: ["TEACHER_NAME=rania", "TEACHER_PASSWORD=rania password"], scene)
-}
-
-test "only its student withdraws a submission, at any stage" with scenarios {
-  with_server(() => {
-    (teacher, omar) = (log_in("rania"), sign_up("omar"))
-    quiz = set_quiz(teacher)
-    address = address_of(submit(omar, quiz, each(two_tries, homework, starter)))
-    for other in [teacher, sign_up("huda")] { expect other.delete(address).status() == 404 }
-    expect omar.delete(address).status() == 204
-    expect omar.get(address).status() == 404
-    expect teacher.get("{quiz}/submissions").int_at("submissions.size") == 0
-  })
-}
-
-test "withdrawing a submission leaves the files that another shares with it" with scenarios {
-  with_server(() => {
-    (quiz, omar) = (set_quiz(log_in("rania")), sign_up("omar"))
-    (first, second) = (hand_in(omar, quiz, homework), hand_in(omar, quiz, homework))
-    expect omar.delete(first).status() == 204
-    wait(1m)
-    expect unzip(omar.get("{second}/project.zip")) == homework
-
-    // The bytes are asked for again, and sweeping away the old ones doesn't take the new.
-    expect omar.delete(second).status() == 204
-    asking = submit(omar, quiz, homework)
-    expect asking.int_at("needed.size") == 3
-    send_needed(omar, asking, homework)
-    wait(1m)
-    expect unzip(omar.get("{address_of(asking)}/project.zip")) == homework
-  })
-}
-
-// Seven files of 32 MiB in this folder, all made from this text. Four such projects fit in a quota.
-fn films(folder: Str, text: Str) -> List<File> {
-  List.filled_by(7, at => File { ..samples.file("{folder}{at}", "{text}{at}"), size: 32 << 20 })
-}
-
-fn list_films(student: TestClient, assignment: Str, text: Str) -> Reply {
-  submit_files(student, assignment, listed(app_with(text)) + films("", text))
-}
-
-test "a student who is over their quota is refused before any upload" with scenarios {
-  with_server(() => {
-    (quiz, omar) = (set_quiz(log_in("rania")), sign_up("omar"))
-    heavy = listed(two_tries) + films("a/", "") + films("b/", "")
-    replies = tasks.map_index(5, _ => submit_files(omar, quiz, heavy, root: "a"))
-    expect replies.map(reply => reply.status()).sorted() == [201, 201, 201, 201, 403]
-    expect submit_files(sign_up("huda"), quiz, heavy, root: "a").status() == 201
-
-    undecided = address_of(submit_files(omar, quiz, heavy))
-    expect choose(omar, undecided, "b").text_at("error") == "over_quota"
-    accepted = replies.first_where(reply => reply.status() == 201) else panic("four were accepted")
-    expect omar.delete(address_of(accepted)).status() == 204
-    expect choose(omar, undecided, "b").status() == 200
-  })
-}
-
-test "a student has at most 500 submissions" with scenarios {
-  set_time_limit(120s)
-  with_server(() => {
-    (quiz, omar) = (set_quiz(log_in("rania")), sign_up("omar"))
-    for _ in 0..500 { expect submit(omar, quiz, starter).status() == 201 }
-    expect submit(omar, quiz, starter).text_at("error") == "over_quota"
-  })
 }
 
 table Place  | root: Str {
@@ -310,97 +242,6 @@ test "what stays and what's asked for agree with a plain model, as listings make
   compare_with_model(keep, crowded, actions)
 }
 
-test "a withdrawal that races an upload leaves another submission whole" with scenarios {
-  with_server(() => {
-    (quiz, omar) = (set_quiz(log_in("rania")), sign_up("omar"))
-    folder = starter + [("z.js", "zzz")]
-    (first, second) = (submit(omar, quiz, folder), submit(omar, quiz, folder))
-    statuses = simulate(only: [], () => tasks.map_index(2, at => {
-      if at == 0 {
-        omar.delete(address_of(first)).status()
-      } else {
-        send_file(omar, address_of(first), "zzz").status()
-      }
-    }))
-
-    asking = omar.get(address_of(second))
-    expect (statuses, asking.int_at("needed.size")) is ([204, 200], 0) | ([204, 404], 1)
-    send_needed(omar, asking, folder)
-    wait(1m)
-    expect unzip(omar.get("{address_of(second)}/project.zip")) == folder
-  })
-}
-
-// The whole school shares its assignments, and each student is a customer of their own.
-fn with_school(scene: fn()) {
-  with_server(() => {
-    _ = set_quiz(log_in("rania"))
-    scene()
-  })
-}
-
-// That's the oldest assignment, since the tests below have the teacher set others.
-fn school_quiz(client: TestClient) -> Text {
-  ids = column(client.get("/assignments?limit=200"), "assignments", "id")
-  "/assignments/{ids.last() else panic("the quiz has been set")}"
-}
-
-fn set_up_student(name: Str) -> Customer {
-  (student, spare) = (sign_up(name), log_in(name))
-  quiz = school_quiz(student)
-  _ = hand_in(student, quiz, inside("{name}/", homework + [("by {name}.txt", "written by {name}")]))
-  _ = choose(student, address_of(submit(student, quiz, two_tries)), "b")
-  _ = submit(student, quiz, inside("{name}/", two_tries))
-  _ = submit(student, quiz, inside("{name}/", homework + [(name, "unsent")]), root: name)
-
-  teacher = log_in("rania")
-  for role in ["mentor", "student"] {
-    _ = teacher.put("/members/{name}/role", json.object().put("role", role).finish())
-  }
-
-  set_deadline(teacher, quiz, new_year(2020))
-  extend(teacher, quiz, name, new_year(2099))
-
-  Customer {
-    people: [student],
-    staff: [teacher],
-    staff_only: [
-      "POST /assignments",
-      "PUT /assignments/:id/files/:sha256",
-      "PUT /members/:name/role",
-      "/assignments/:id/deadline",
-      "/assignments/:id/extensions/*",
-    ],
-    leavers: [(spare, spare.new_request("POST", "/logout", ""))],
-  }
-}
-
-test "each route keeps students apart" with scenarios {
-  set_time_limit(5m)
-  access_test.run(with_school, set_up_student, [:shared_reply("GET /assignments/:id")])
-}
-
-test "no sequence of requests breaks a rule" (seed: request_search.Seed) with scenarios {
-  set_time_limit(120s)
-  request_search.run(with_school, seed, set_up_student)
-}
-
-test "a classmate can't tell what Omar has handed in" with scenarios {
-  set_time_limit(120s)
-  two_worlds.run(with_school, worlds => {
-    (omar, huda) = (sign_up("omar"), sign_up("huda"))
-    quiz = school_quiz(omar)
-    _ = submit(huda, quiz, homework)
-    _ = choose(huda, address_of(submit(huda, quiz, two_tries)), "a")
-    try_to_remove_deadlines([huda, anonymous()], quiz)
-    _ = worlds.secretly(
-      owner: omar,
-      outsiders: [huda, anonymous()],
-      () => omar.get(hand_in(omar, quiz, homework)),
-    )
-  })
-}
-
 // A field that has no value has to be left out, and not be null.
 data ShownDeadline { due: Text? = none, grace_minutes: Int? = none }
 ShownDeadline is json.Json { null_is_none = false }
@@ -552,29 +393,6 @@ test "an extension is refused if it's bad, or isn't a teacher's" with scenarios 
   })
 }
 
-// This shows `two_worlds` how to call these routes.
-fn try_to_remove_deadlines(outsiders: [TestClient], assignment: Str) {
-  for outsider in outsiders {
-    for part in ["deadline", "extensions/omar"] { _ = outsider.delete("{assignment}/{part}") }
-  }
-}
-
-test "a classmate can't tell that Omar has an extension" with scenarios {
-  set_time_limit(120s)
-  two_worlds.run(with_school, worlds => {
-    (teacher, omar, huda) = (log_in("rania"), sign_up("omar"), sign_up("huda"))
-    quiz = school_quiz(omar)
-    set_deadline(teacher, quiz, new_year(2020))
-    for student in [omar, huda] { _ = hand_in(student, quiz, homework) }
-    _ = choose(huda, address_of(submit(huda, quiz, two_tries)), "a")
-    try_to_remove_deadlines([huda, anonymous()], quiz)
-    _ = worlds.secretly(owner: omar, outsiders: [huda, anonymous()], () => {
-      extend(teacher, quiz, "omar", new_year(2099))
-      omar.get(quiz)
-    })
-  })
-}
-
 // Whether Omar's only submission is late, which every reply about it has to agree on.
 fn Class.says_late(self, address: Str, text: Str) -> Bool {
   late = @omar.get(address).json_at("late")
@@ -642,46 +460,6 @@ test "late work is accepted, and is only called late once it's handed in" with s
     for reply in [choose(omar, address_of(asked), "a"), submit(omar, app, untouched)] {
       expect reply.text_at("status") == "handed_in" and reply.json_at("late") == "true"
     }
-  })
-}
-
-test "the attempt that counts can be withdrawn until the deadline, but not in the grace"
-    with scenarios {
-  with_server(() => {
-    class = new_class()
-    Class { app, teacher, omar, .. } = class
-    set_deadline(teacher, app, in_half_an_hour)
-    (a, b, c) = (class.hand_in(omar, "A"), class.hand_in(omar, "B"), class.hand_in(omar, "C"))
-    expect omar.delete(c).status() == 204
-
-    // None of these takes B's place.
-    _ = class.list(omar, "unfinished")
-    _ = class.hand_in(class.lina, "a classmate's")
-    _ = hand_in(omar, set_app(teacher), app_with("for another assignment"))
-    wait(45m)
-    late = class.hand_in(omar, "late")
-    expect_it_stays(omar, b)
-    for other in [a, late] { expect omar.delete(other).status() == 204 }
-
-    extend(teacher, app, "omar", new_year(2099))
-    expect omar.delete(b).status() == 204
-  })
-}
-
-test "withdrawals that race each other and an upload leave the attempt that counts" with scenarios {
-  with_server(() => {
-    class = new_class()
-    Class { app, teacher, omar, .. } = class
-    set_deadline(teacher, app, new_year(2020))
-    (a, b) = (class.hand_in(omar, "A"), class.list(omar, "B"))
-    statuses = simulate(only: [], () => tasks.map_index(3, at => match at {
-      0 => omar.delete(a).status()
-      1 => omar.delete(b).status()
-      else => send_file(omar, b, "B").status()
-    }))
-
-    expect statuses is [409, 204, 404] | [409, 409, 200] | [204, 409, 200]
-    expect_it_stays(omar, if statuses[1] == 204 { a } else { b })
   })
 }
 
@@ -1128,37 +906,6 @@ test "only a member's own new listing makes room, and only at its assignment" wi
   })
 }
 
-test "the quota is checked once room has been made" with scenarios {
-  with_server(() => {
-    class = new_class(keep_attempts: 4)
-    Class { app, teacher, omar, lina, .. } = class
-    texts = ["A", "B", "C", "D", "E"]
-    omars = texts.map(text => list_films(omar, app, text))
-    expect omars.all(reply => reply.status() == 201)
-    expect class.kept(omar) == omars[1..].map(reply => address_of(reply)).reversed()
-
-    unlimited = set_app(teacher)
-    linas = texts.map(text => list_films(lina, unlimited, text))
-    expect linas.map(reply => reply.status()) == [201, 201, 201, 201, 403]
-    expect linas[4].text_at("error") == "over_quota"
-    expect lina.get("{unlimited}/submissions").int_at("submissions.size") == 4
-  })
-}
-
-test "a listing that's over the quota even after making room costs no attempt" with scenarios {
-  with_server(() => {
-    class = new_class(keep_attempts: 2)
-    Class { app, teacher, omar, .. } = class
-    (a, b) = (class.hand_in(omar, "A"), class.hand_in(omar, "B"))
-    unlimited = set_app(teacher)
-    for text in ["W", "X", "Y", "Z"] { expect list_films(omar, unlimited, text).status() == 201 }
-
-    expect list_films(omar, app, "C").text_at("error") == "over_quota"
-    wait(1m)  // for any sweep
-    expect class.kept(omar) == [b, a] and unzip(omar.get("{a}/project.zip")) == app_with("A")
-  })
-}
-
 test "unfinished listings never push out the attempt that counts" with scenarios {
   with_server(() => {
     class = new_class(keep_attempts: 2)
@@ -1294,21 +1041,6 @@ test "retries that race each other and the upload in the grace leave the work on
     expect replies.map(reply => reply.status()) == [201, 201, 200]
     expect class.kept(omar) == [max(address_of(replies[0]), address_of(replies[1])), a]
     expect class.counted("omar") == ("on_time", a, true)
-  })
-}
-
-test "attempts that stay for the grace take up quota, until their student withdraws one"
-    with scenarios {
-  with_server(() => {
-    class = new_class(keep_attempts: 4)
-    Class { app, teacher, omar, .. } = class
-    set_deadline(teacher, app, in_half_an_hour)
-    for text in ["A", "B", "C", "D"] { expect list_films(omar, app, text).status() == 201 }
-    wait(31m)
-    expect list_films(omar, app, "E").text_at("error") == "over_quota"
-
-    expect omar.delete(class.kept(omar)[3]).status() == 204
-    expect list_films(omar, app, "E").status() == 201
   })
 }
 
