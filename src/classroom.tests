@@ -1,7 +1,9 @@
 // A class with one assignment, for the tests that follow several attempts at it.
 import json
 import server/scenarios { Reply, TestClient }
-import ./client { address_of, appoint_mentor, column, hand_in, log_in, set_app, sign_up, submit }
+import ./client {
+  address_of, addresses_on, appoint_mentor, hand_in, log_in, set_app, sign_up, submit,
+}
 import ./samples { app_with }
 
 pub data Class {
@@ -38,7 +40,7 @@ pub fn Class.hand_in(self, student: TestClient, text: Str) -> Text {
 
 // Returns the addresses of the submissions that the reader is shown, with the newest first.
 pub fn Class.kept(self, reader: TestClient) -> List<Text> {
-  column(reader.get("{@app}/submissions"), "submissions", "id").map(id => "/submissions/{id}")
+  addresses_on(reader.get("{@app}/submissions"))
 }
 
 pub fn Class.newest_line(self, field: Str) -> Text {

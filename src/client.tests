@@ -144,6 +144,11 @@ pub fn submit(student: TestClient, assignment: Str, folder: Folder, root: Str? =
 
 pub fn address_of(submitted: Reply) -> Text { "/submissions/{submitted.text_at("id")}" }
 
+// Returns the address of each submission on a page of them.
+pub fn addresses_on(page: Reply) -> List<Text> {
+  column(page, "submissions", "id").map(id => "/submissions/{id}")
+}
+
 pub fn choose(student: TestClient, address: Str, root: Str) -> Reply {
   student.put("{address}/root", json.object().put("root", root).finish())
 }

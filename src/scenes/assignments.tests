@@ -1,6 +1,7 @@
 // Setting an assignment, uploading its starter kit, and reading both back.
-import server/scenarios { anonymous }
-import ../client { assignment_body, column, log_in, send_file, set_quiz, sign_up, unzip }
+import json
+import server/scenarios { anonymous, Reply, TestClient }
+import ../client { assignment_body, column, listed, log_in, send_file, set_quiz, sign_up, unzip }
 import ../listing { Content }
 import ../main { with_server }
 import ../samples { starter }
@@ -54,6 +55,39 @@ test "a bad starter kit is refused, with the place of its fault" with scenarios 
 
     bad_pattern = teacher.post("/assignments", assignment_body().replace("*.log", "[log"))
     expect bad_pattern.status() == 400 and bad_pattern.text_at("field") == "ignore[1]"
+  })
+}
+
+fn post_with_sizes(
+  teacher: TestClient,
+  title: Size = 1,
+  required: Size = 0,
+  ignore: Size = 0,
+) -> Reply {
+  body = json.object()
+    .put("title", "ب".repeat(title))
+    .put("starter", listed([]))
+    .put("required", List.filled_by(required, at => "{at}.py"))
+    .put("ignore", List.filled_by(ignore, at => "{at}.log"))
+  teacher.post("/assignments", body.finish())
+}
+
+test "a title, the required paths and the patterns may each reach their limit, and not pass it"
+    with scenarios {
+  with_server(() => {
+    teacher = log_in("rania")
+    expect post_with_sizes(teacher, title: 200).status() == 201
+    expect post_with_sizes(teacher, required: 1_000).status() == 201
+    expect post_with_sizes(teacher, ignore: 500).status() == 201
+
+    for (refusal, field) in [
+      (post_with_sizes(teacher, title: 0), "title"),
+      (post_with_sizes(teacher, title: 201), "title"),
+      (post_with_sizes(teacher, required: 1_001), "required"),
+      (post_with_sizes(teacher, ignore: 501), "ignore"),
+    ] {
+      expect refusal.status() == 400 and refusal.text_at("field") == field
+    }
   })
 }
 

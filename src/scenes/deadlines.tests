@@ -62,6 +62,22 @@ test "a deadline outlasts its kit's upload, and a repeat of an earlier one" with
   })
 }
 
+test "an assignment that isn't open has deadlines and a register, but no starter.zip"
+    with scenarios {
+  with_server(() => {
+    (teacher, omar) = (log_in("rania"), sign_up("omar"))
+    made = teacher.post("/assignments", assignment_body(app_with("# TODO"), ["app.py"], []))
+    app = "/assignments/{made.text_at("id")}"
+    archive = omar.get("{app}/starter.zip")
+    expect archive.status() == 409 and archive.text_at("error") == "not_open"
+
+    set_deadline(teacher, app, "2098-01-01T00:00:00Z")
+    extend(teacher, app, "omar", "2099-01-01T00:00:00Z")
+    expect rows_in(omar.get("{app}/register"))
+      == [ShownRow { student: "omar", due: new_year(2099), attempts: 0, state: "nothing" }]
+  })
+}
+
 test "a deadline is refused if it's bad, or isn't a teacher's" with scenarios {
   with_server(() => {
     teacher = log_in("rania")

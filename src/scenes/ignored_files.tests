@@ -2,10 +2,10 @@
 import server/scenarios { TestClient }
 import ../client {
   address_of, assignment_body, bad_path_in, column, hand_in, log_in, reasons, send_needed, set_app,
-  set_built_site, set_repository, sign_up, submit, unzip,
+  set_assignment, set_built_site, set_repository, sign_up, submit, unzip,
 }
 import ../main { with_server }
-import ../samples { diary, Folder, quiz_work, without, written }
+import ../samples { app_with, diary, Folder, quiz_work, without, written }
 
 const with_history: Folder = written(["app.py", ".gitignore", ".git/config", "lib/.GIT/HEAD"])
 
@@ -32,6 +32,18 @@ test "a teacher can take .git back, or require a file in it" with scenarios {
       expect unzip(teacher.get("{hand_in(omar, app, with_history)}/project.zip"))
         == written([".git/config", ".gitignore", "app.py"])
     }
+  })
+}
+
+test "requiring a folder keeps nothing in it" with scenarios {
+  with_server(() => {
+    (teacher, omar) = (log_in("rania"), sign_up("omar"))
+    app = set_app(teacher, ["app.py", "dist"], ["dist/"])
+    asking = submit(omar, app, written(["app.py", "dist/x.js"]))
+    expect column(asking, "needed", "path") == ["app.py"]
+    expect asking.json_at("project.missing_required") == `["dist"]`
+    expect reasons(teacher.get("{address_of(asking)}/report"), "left_out")
+      == ["dist/x.js: ignored by the pattern dist/"]
   })
 }
 
@@ -68,6 +80,21 @@ test "the kit's .git isn't shown as removed" with scenarios {
     folder = each(quiz_work, quiz_work + diary)
     expect removed_by(omar, quiz, folder).is_empty()
     expect removed_by(omar, quiz, without(folder, "quiz/test.py")) == ["test.py"]
+  })
+}
+
+test "a kit's ignored files are in starter.zip, and are left out of a project" with scenarios {
+  with_server(() => {
+    (teacher, omar) = (log_in("rania"), sign_up("omar"))
+    ignored = written([".git/HEAD", "debug.log"])
+    given = app_with("# TODO") + ignored
+    app = set_assignment(teacher, given, ["app.py"], ["*.log"])
+    expect unzip(omar.get("{app}/starter.zip")) == given.sorted()
+
+    address = hand_in(omar, app, app_with("A") + ignored)
+    expect unzip(teacher.get("{address}/project.zip")) == app_with("A")
+    expect column(teacher.get("{address}/report"), "left_out", "path") == [".git/HEAD", "debug.log"]
+    expect omar.get(address).int_at("project.removed") == 0
   })
 }
 

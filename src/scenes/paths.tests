@@ -1,11 +1,11 @@
 // Which paths a project or a kit may have.
 import server/scenarios { Reply }
 import ../client {
-  address_of, assignment_body, bad_path_in, choose, column, hand_in, log_in, set_app, sign_up,
-  submit, unzip,
+  address_of, assignment_body, bad_path_in, choose, column, hand_in, log_in, send_needed, set_app,
+  set_assignment, sign_up, submit, unzip,
 }
 import ../main { with_server }
-import ../samples { inside, written }
+import ../samples { app_with, Folder, inside, written }
 
 fn expect_clash(refusal: Reply, one: Str, other: Str) {
   (path, message) = (bad_path_in(refusal), refusal.text_at("message"))
@@ -83,5 +83,22 @@ test "a kit's starter paths are checked as one set, and its required paths as an
     to_rename = assignment_body(written(["readme.md"]), ["README.md"])
     expect teacher.post("/assignments", to_rename).status() == 201
     expect teacher.get("/assignments").int_at("assignments.size") == 1
+  })
+}
+
+test "a Mac's spelling of an Arabic name matches the kit's, which the zip has" with scenarios {
+  with_server(() => {
+    (teacher, omar) = (log_in("rania"), sign_up("omar"))
+    composed: Folder = [("\u{623}.txt", "given")]
+    app = set_assignment(teacher, app_with("# TODO") + composed, ["app.py"], [])
+
+    folder = app_with("A") + [("\u{627}\u{654}.txt", "given")]
+    asking = submit(omar, app, folder)
+    expect column(asking, "needed", "path") == ["app.py"]
+    expect asking.json_at("project")
+      == `{"root":"","added":0,"changed":1,"unchanged":1,"removed":0,"missing_required":[]}`
+
+    send_needed(omar, asking, folder)
+    expect unzip(omar.get("{address_of(asking)}/project.zip")) == app_with("A") + composed
   })
 }

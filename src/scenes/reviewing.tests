@@ -1,7 +1,9 @@
 // Looking at what was handed in: the zip, the report and the list of submissions.
 import server/scenarios
+import ../classroom { Class, new_class }
 import ../client {
-  address_of, appoint_mentor, column, hand_in, log_in, reasons, set_quiz, sign_up, submit, unzip,
+  address_of, addresses_on, appoint_mentor, column, hand_in, log_in, reasons, set_app, set_quiz,
+  sign_up, submit, unzip,
 }
 import ../main { with_server }
 import ../samples { Folder, homework, messy, starter, two_tries }
@@ -89,5 +91,30 @@ test "a mentor lists everyone's submissions, and a student their own" with scena
     expect everyones.is_time_near("submissions.1.handed_in_at", 0s)
     expect column(omar.get("{quiz}/submissions"), "submissions", "student") == ["omar"]
     expect omar.get("/assignments/none/submissions").status() == 404
+  })
+}
+
+test "the next page of submissions is found after the last one shown is withdrawn" with scenarios {
+  with_server(() => {
+    class = new_class()
+    Class { app, teacher, omar, .. } = class
+    (a, b, c) = (class.list(omar, "A"), class.list(omar, "B"), class.list(omar, "C"))
+    first = teacher.get("{app}/submissions?limit=2")
+    expect addresses_on(first) == [c, b]
+
+    expect omar.delete(b).status() == 204
+    second = teacher.get("{app}/submissions?limit=2&from={first.text_at("next")}")
+    expect addresses_on(second) == [a] and not second.contains(`"next"`)
+  })
+}
+
+test "each list takes a limit from 1 to 200" with scenarios {
+  with_server(() => {
+    teacher = log_in("rania")
+    app = set_app(teacher)
+    for list in ["/assignments", "{app}/submissions", "{app}/register"] {
+      expect [0, 1, 200, 201].map(limit => teacher.get("{list}?limit={limit}").status())
+        == [400, 200, 200, 400]
+    }
   })
 }

@@ -7,7 +7,7 @@ import ../client {
   post_assignment_with, send_file, send_needed, set_app, set_deadline, sign_up, submit, unzip,
 }
 import ../main { with_server }
-import ../samples { app_with, written }
+import ../samples { app_with, Folder, inside, written }
 
 test "keep_attempts is a whole number from 1 to 100, and is shown if it was set" with scenarios {
   with_server(() => {
@@ -111,6 +111,27 @@ test "a project reuses the files of the attempt that makes room for it" with sce
       expect unzip(omar.get("{address_of(asking)}/project.zip")) == folder
       power_loss()
       start([])
+    }
+  })
+}
+
+test "a listing that's asked for its root makes room before it can reuse any files" with scenarios {
+  with_server(() => {
+    Class { app, omar, .. } = new_class(keep_attempts: 1)
+    folder = app_with("A") + [("pic.png", "a picture")]
+    a = address_of(submit(omar, app, folder))
+    expect send_file(omar, a, "a picture").int_at("remaining") == 1
+
+    has_twin = each(true, false)
+    twin: Folder = if has_twin { inside("b/", folder) } else { [] }
+    reply = submit(omar, app, inside("a/", folder) + twin)
+    expect omar.get(a).status() == 404
+    if has_twin {
+      expect reply.text_at("status") == "choose_root"
+      expect column(choose(omar, address_of(reply), "a/"), "needed", "path")
+        == ["app.py", "pic.png"]
+    } else {
+      expect column(reply, "needed", "path") == ["app.py"]
     }
   })
 }
