@@ -157,14 +157,15 @@ fn decide(starter: Kit, new: NewSubmission) -> Decision {
 
   // Nor if the patterns would ignore it, as they would someone else's package.
   claim if succeeds and new.root is none and result is :accepted(taken) {
-    not roots.is_ignored(starter.lookup(), taken.plan.project.root)
+    not roots.is_ignored_spec(starter.lookup(), taken.plan.project.root)
   }
 
   // It's never taken over another folder that ties with it, or that looks like the work.
   claim if succeeds and new.root is none and result is :accepted(taken) {
     (lookup, files) = (starter.lookup(), listing.checked(new.files))
     every root: Text {
-      if roots.fits_best(lookup, files, root) or roots.looks_like_the_work(lookup, files, root) {
+      if roots.fits_best_in_listing(lookup, files, root)
+          or roots.looks_like_work_in_listing(lookup, files, root) {
         root == taken.plan.project.root
       }
     }
@@ -174,7 +175,8 @@ fn decide(starter: Kit, new: NewSubmission) -> Decision {
   claim if succeeds and new.root is none {
     (lookup, files) = (starter.lookup(), listing.checked(new.files))
     every root: Text {
-      if roots.stands_out(lookup, files, root) and not roots.is_ignored(lookup, root) {
+      if roots.stands_out_in_listing(lookup, files, root)
+          and not roots.is_ignored_spec(lookup, root) {
         result is :accepted(taken) and taken.plan.project.root == root
       }
     }
@@ -195,7 +197,7 @@ fn decide(starter: Kit, new: NewSubmission) -> Decision {
   claim if succeeds and result is :ask(question) {
     question.choices == roots.find(starter, listing.checked(new.files))
       and if question.choices is [only] {
-        roots.is_ignored(starter.lookup(), only.root)
+        roots.is_ignored_spec(starter.lookup(), only.root)
           or (not only.has_work
             and question.listed.any(file => not file.path.starts_with(only.root)))
       }
@@ -212,7 +214,7 @@ fn decide(starter: Kit, new: NewSubmission) -> Decision {
   if new.root is some(given) { return :accepted(accept(starter, listed, named_root(given))) }
 
   choices = roots.find(starter, listed)
-  if choices is [only] and not roots.would_be_ignored(starter.lookup(), only.root) {
+  if choices is [only] and not roots.is_ignored(starter.lookup(), only.root) {
     // If the folder is untouched, the work may be in any file outside it, whatever that's called.
     if only.has_work or listed.all(file => file.path.starts_with(only.root)) {
       proof what_fits_is_handed_in(starter, listed, only.root)

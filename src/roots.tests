@@ -51,11 +51,11 @@ test "a better fit inside an ignored folder is neither taken nor passed over" {
 test "a folder is ignored if it would be from any folder above it, even by a pattern with a slash" {
   lookup = Kit { files: [], required: [], ignore: ["/vendor/", "lib/pkg", "dist/*"] }.lookup()
   for root in ["vendor/", "hw/vendor/a/", "lib/pkg/", "a/b/lib/pkg/c/", "dist/a/"] {
-    expect would_be_ignored(lookup, root)
+    expect is_ignored(lookup, root)
   }
 
   for root in ["", "hw/", "my-vendor/", "lib/", "lib/a/pkg/", "dist/"] {
-    expect not would_be_ignored(lookup, root)
+    expect not is_ignored(lookup, root)
   }
 }
 
@@ -139,8 +139,8 @@ test "wherever the student worked, it's offered if it has half of the best fit" 
   offered = roots_in(folder)
   for place in Place.all {
     fit = plain_fit(folder, place.root)
-    is_ignored = place == :package and plain_fit(folder, "") > 0
-    if fit > 0 and 2 * fit >= best and hands_in_work(folder, place.root) and not is_ignored {
+    is_buried = place == :package and plain_fit(folder, "") > 0
+    if fit > 0 and 2 * fit >= best and hands_in_work(folder, place.root) and not is_buried {
       expect offered.has(place.root)
     }
   }

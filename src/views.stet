@@ -37,7 +37,7 @@ type Why = no_match | several_match | ignored_folder | no_work
 fn why_asked(starter: Kit, offered: [Candidate]) -> Why {
   match offered {
     [] => :no_match
-    [only] if roots.would_be_ignored(starter.lookup(), only.root) => :ignored_folder
+    [only] if roots.is_ignored(starter.lookup(), only.root) => :ignored_folder
     [_] => :no_work
     else => :several_match
   }
