@@ -48,7 +48,7 @@ pub fn is_late(submission: Submission, deadline: Deadline?) -> Bool? {
 }
 
 // Whether it's unfinished after its deadline, but would be on time if it were finished now.
-pub spec fn could_finish_in_grace(
+pub spec fn could_finish_in_grace_spec(
   submission: Submission,
   deadline: Deadline?,
   now: Moment,
@@ -59,8 +59,8 @@ pub spec fn could_finish_in_grace(
     and is_on_time(Submission { ..submission, stage: :handed_in(now) }, limit)
 }
 
-pub fn is_in_grace(submission: Submission, deadline: Deadline?, now: Moment) -> Bool {
-  claim result == could_finish_in_grace(submission, deadline, now)
+pub fn could_finish_in_grace(submission: Submission, deadline: Deadline?, now: Moment) -> Bool {
+  claim result == could_finish_in_grace_spec(submission, deadline, now)
 
   if submission.stage is :handed_in(_) { return false }
   Deadline { due, grace_minutes } = deadline else return false

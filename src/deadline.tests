@@ -38,13 +38,18 @@ test "work is on time up to the deadline's millisecond, and the grace's" {
 test "an unfinished attempt is in its grace from just after the deadline to the last millisecond" {
   deadline = Deadline { due: noon, grace_minutes: 60 }
   unfinished = Submission { ..timed(0s, 0s), stage: each(:choosing_root, :uploading(1)) }
-  expect [0s, 1ms, 1h, 1h + 1ms].map(since => is_in_grace(unfinished, deadline, noon + since))
-    == [false, true, true, false]
+  expect [0s, 1ms, 1h, 1h + 1ms].map(
+    since => could_finish_in_grace(unfinished, deadline, noon + since)
+  ) == [false, true, true, false]
 
   now = noon + 1m
-  expect not is_in_grace(Submission { ..unfinished, started_at: noon + 1ms }, deadline, now)
-  expect not is_in_grace(timed(0s, 0s), deadline, now)
-  expect not is_in_grace(unfinished, none, now)
+  expect not could_finish_in_grace(
+    Submission { ..unfinished, started_at: noon + 1ms },
+    deadline,
+    now,
+  )
+  expect not could_finish_in_grace(timed(0s, 0s), deadline, now)
+  expect not could_finish_in_grace(unfinished, none, now)
 }
 
 test "the newest attempt is found by its id, whatever the order and the times" {

@@ -358,14 +358,14 @@ fn withdraw(caller: SignedIn<Text>, request: Request, id: Str) -> Response {
 }
 
 fn remove(edit state: State, tx: Tx, id: Str) {
-  claim if standing.counts_past_deadline(old state, tx.user_id, id, tx.now) { fails }
+  claim if standing.counts_past_deadline_spec(old state, tx.user_id, id, tx.now) { fails }
   claim every other: Text { other == id or state.keeps_submission(old state, other) }
   claim if succeeds { state.only_withdraws_from(old state) }
   claim if succeeds and (old state).is_valid() { state.is_valid() }
 
   viewer = access.writer_for(tx)
   submission = viewer.open(state.submissions.get(id))
-  if standing.must_stay(state, viewer, id, tx.now) {
+  if standing.counts_past_deadline(state, viewer, id, tx.now) {
     fail error.conflict("this attempt counts, and its deadline has passed", code: "attempt_counts")
   }
 

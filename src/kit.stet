@@ -7,7 +7,8 @@ import ./unpacking
 pub data Kit { files: List<File>, required: List<Text>, ignore: List<Pattern> }
 
 pub spec fn Kit.unpacks_safely(self) -> Bool {
-  unpacking.is_safe(@files.map(file => file.path)) and unpacking.is_safe(@required)
+  unpacking.all_unpack_safely(@files.map(file => file.path))
+    and unpacking.all_unpack_safely(@required)
 }
 
 // A required file needn't be in the starter, since the student may have to create it.
@@ -18,7 +19,7 @@ pub fn checked(given_files: [File], given_required: [Text], given_ignore: [Patte
   // The required paths are the teacher's, spelled as a listing's are.
   claim if succeeds {
     (every path in given_required { result.required.has(listing.clean_path(path)) })
-      and every path in result.required { listing.is_safe(path) }
+      and every path in result.required { listing.stays_inside_spec(path) }
   }
 
   claim if succeeds {

@@ -56,10 +56,17 @@ pub table Fault  | message: Literal {
 // `other` is the path that it clashes with.
 pub data BadPath { path: Text, fault: Fault, other: Text? = none }
 
-pub spec fn is_safe(path: [u8]) -> Bool {
+// A mentor unpacks these paths, so none may lead out of their folder. See also unpacking.stet.
+pub spec fn stays_inside_spec(path: [u8]) -> Bool {
   not path.has('\\')
     and not path.has(0)
     and every name in path.parts('/') { name != "" and name != "." and name != ".." }
+}
+
+fn stays_inside(path: Str) -> Bool {
+  not path.has('\\')
+    and not path.has(0)
+    and path.split('/').all(name => name != "" and name != "." and name != "..")
 }
 
 spec fn is_short(path: [u8]) -> Bool { path.size <= 1_024 and path.parts('/').size <= 64 }
@@ -67,7 +74,7 @@ spec fn is_short(path: [u8]) -> Bool { path.size <= 1_024 and path.parts('/').si
 // Returns the one spelling of a path that's stored and compared. A Mac may list the letter أ as two
 // characters where other systems list one, and the starter's file has to be found either way.
 pub fn clean_path(given: Str) -> Text {
-  claim succeeds == (is_safe(unicode.nfc(given)) and is_short(unicode.nfc(given)))
+  claim succeeds == (stays_inside_spec(unicode.nfc(given)) and is_short(unicode.nfc(given)))
   claim if succeeds { result == unicode.nfc(given) }
 
   path = unicode.nfc(given)
@@ -77,13 +84,6 @@ pub fn clean_path(given: Str) -> Text {
 
   if not stays_inside(path) { fail BadPath { path, fault: :unsafe_path } }
   path
-}
-
-// A mentor unpacks these paths, so none may lead out of their folder. See also unpacking.stet.
-fn stays_inside(path: Str) -> Bool {
-  not path.has('\\')
-    and not path.has(0)
-    and path.split('/').all(name => name != "" and name != "." and name != "..")
 }
 
 // A folder is written as what the paths below it begin with: "" for the top, or as in "a/b/". A
@@ -135,7 +135,7 @@ pub fn checked(given: [File]) -> List<File> {
   // When they're unpacked, none lands outside the folder, on another, or inside another.
   claim if succeeds { is_in_order(result) and has_no_path_twice(result) }
   claim if succeeds {
-    every file in result { is_safe(file.path) and is_short(file.path) }
+    every file in result { stays_inside_spec(file.path) and is_short(file.path) }
   }
 
   claim if succeeds {

@@ -22,7 +22,7 @@ pub data Project {
 }
 
 pub spec fn Project.unpacks_safely(self) -> Bool {
-  unpacking.is_safe(@files.map(file => file.path))
+  unpacking.all_unpack_safely(@files.map(file => file.path))
 }
 
 pub data Plan { project: Project, left_out: List<LeftOut> }

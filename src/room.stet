@@ -15,7 +15,7 @@ pub fn to_withdraw(
   spec may_go = attempts.filter(attempt => {
     attempt.id != new_id
       and attempt.id != deadline.which_counts(attempts.filter(other => other.id != new_id), own)?.id
-      and not deadline.could_finish_in_grace(attempt.submission, own, now)
+      and not deadline.could_finish_in_grace_spec(attempt.submission, own, now)
   })
 
   claim every gone in result { may_go.has(gone) }
@@ -35,7 +35,7 @@ pub fn to_withdraw(
   earlier = attempts.filter(attempt => attempt.id != new_id)
   counted = deadline.which_counts(earlier, own)
   spare = earlier.filter(attempt => {
-    attempt.id != counted?.id and not deadline.is_in_grace(attempt.submission, own, now)
+    attempt.id != counted?.id and not deadline.could_finish_in_grace(attempt.submission, own, now)
   })
 
   prove every other in may_go { spare.has(other) }

@@ -14,16 +14,6 @@ pub spec fn stored_deadline(state: State, member: Str, assignment: Str) -> Deadl
   }
 }
 
-// Returns the attempt with this id, if it's this member's and for this assignment.
-pub spec fn stored_attempt(state: State, member: Str, assignment: Str, id: Text) -> Attempt? {
-  submission = opened(state.submissions.row(id)) else return none
-  if state.submissions.row(id)?.owner != member or submission.assignment != assignment {
-    return none
-  }
-
-  Attempt { id, submission }
-}
-
 // Returns the member's own deadline, with any extension.
 pub fn deadline_of(state: State, member: Viewer, assignment: Str) -> Deadline? {
   claim if succeeds {
@@ -38,6 +28,16 @@ pub fn deadline_of(state: State, member: Viewer, assignment: Str) -> Deadline? {
 // Returns none if this attempt of the member's hasn't been handed in.
 pub fn is_late(state: State, member: Viewer, attempt: Submission) -> Bool? {
   deadline.is_late(attempt, deadline_of(state, member, attempt.assignment))
+}
+
+// Returns the attempt with this id, if it's this member's and for this assignment.
+pub spec fn stored_attempt(state: State, member: Str, assignment: Str, id: Text) -> Attempt? {
+  submission = opened(state.submissions.row(id)) else return none
+  if state.submissions.row(id)?.owner != member or submission.assignment != assignment {
+    return none
+  }
+
+  Attempt { id, submission }
 }
 
 pub fn attempts_of(state: State, member: Viewer, assignment: Str) -> List<Attempt> {
@@ -77,16 +77,16 @@ pub spec fn counts(state: State, member: Str, id: Str, but_for: Str?) -> Bool {
   }
 }
 
-pub spec fn counts_past_deadline(state: State, member: Str, id: Str, now: Moment) -> Bool {
+// Whether this is the member's attempt that counts, and their deadline has passed.
+pub spec fn counts_past_deadline_spec(state: State, member: Str, id: Str, now: Moment) -> Bool {
   submission = opened(state.submissions.row(id)) else return false
   limit = stored_deadline(state, member, submission.assignment) else return false
   now > limit.due and counts(state, member, id, but_for: none)
 }
 
-// Whether this is the member's attempt that counts, and their deadline has passed.
-pub fn must_stay(state: State, member: Viewer, id: Str, now: Moment) -> Bool {
+pub fn counts_past_deadline(state: State, member: Viewer, id: Str, now: Moment) -> Bool {
   claim if succeeds {
-    result == counts_past_deadline(state, member.student(), id, now)
+    result == counts_past_deadline_spec(state, member.student(), id, now)
   }
 
   assignment = member.open(state.submissions.get(id)).assignment

@@ -140,7 +140,9 @@ pub spec fn keeps_attempts_in_grace(before: State, after: State, now: Moment) ->
     if before.submissions.row(id)?.owner is some(member)
         and opened(before.submissions.row(id)) is some(work) {
       limit = standing.stored_deadline(before, member, work.assignment)
-      if deadline.could_finish_in_grace(work, limit, now) { after.keeps_submission(before, id) }
+      if deadline.could_finish_in_grace_spec(work, limit, now) {
+        after.keeps_submission(before, id)
+      }
     }
   }
 }

@@ -8,6 +8,20 @@ spec fn is_portable(path: [u8]) -> Bool {
     and every byte in path { byte >= 0x20 and byte != 0x7f }
 }
 
+fn check_names(path: Str) {
+  claim succeeds == is_portable(path)
+
+  if path.bytes is [first, ':', ..] and first.is_letter() {
+    fail BadPath { path, fault: :drive_letter }
+  }
+
+  if path.split('/').any(name => name.ends_with(".") or name.ends_with(" ")) {
+    fail BadPath { path, fault: :bad_ending }
+  }
+
+  if path.bytes.any(byte => byte is 0..=0x1f | 0x7f) { fail BadPath { path, fault: :unprintable } }
+}
+
 // Whether, ignoring case, `path` is `other` or a folder above it.
 spec fn is_in_the_way(path: Str, other: Str) -> Bool {
   (other.lower_ascii() + "/").starts_with(path.lower_ascii() + "/")
@@ -17,21 +31,6 @@ spec fn has_room(paths: [Text], at: Int) -> Bool {
   require 0 <= at < paths.size
 
   every other_at, other in paths { other_at == at or not is_in_the_way(other, paths[at]) }
-}
-
-pub spec fn is_safe(paths: [Text]) -> Bool {
-  opaque
-
-  every at, path in paths { is_portable(path) and has_room(paths, at) }
-}
-
-// A bad path is refused, since renaming its file or leaving it out would spoil the project.
-pub fn check_paths(paths: [Text]) {
-  claim succeeds == is_safe(paths)
-
-  proof unfold is_safe(paths)
-  for path in paths { check_names(path) }
-  check_clashes(paths)
 }
 
 fn check_clashes(paths: [Text]) {
@@ -66,16 +65,18 @@ fn check_clashes(paths: [Text]) {
   }
 }
 
-fn check_names(path: Str) {
-  claim succeeds == is_portable(path)
+// Whether every path is portable, and none is in another's way.
+pub spec fn all_unpack_safely(paths: [Text]) -> Bool {
+  opaque
 
-  if path.bytes is [first, ':', ..] and first.is_letter() {
-    fail BadPath { path, fault: :drive_letter }
-  }
+  every at, path in paths { is_portable(path) and has_room(paths, at) }
+}
 
-  if path.split('/').any(name => name.ends_with(".") or name.ends_with(" ")) {
-    fail BadPath { path, fault: :bad_ending }
-  }
+// A bad path is refused, since renaming its file or leaving it out would spoil the project.
+pub fn check_paths(paths: [Text]) {
+  claim succeeds == all_unpack_safely(paths)
 
-  if path.bytes.any(byte => byte is 0..=0x1f | 0x7f) { fail BadPath { path, fault: :unprintable } }
+  proof unfold all_unpack_safely(paths)
+  for path in paths { check_names(path) }
+  check_clashes(paths)
 }
