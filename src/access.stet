@@ -4,7 +4,7 @@ import server/http { SignedIn }
 import server/private_rows { Private, Reader }
 import server/saved_state { Tx }
 import ./roles { Role }
-import ./state { opened, State }
+import ./state { State }
 
 // The right to read one student's rows.
 pub check Viewer { reader: Reader }
@@ -33,6 +33,13 @@ pub fn writer_for(tx: Tx) -> Viewer {
 }
 
 pub fn Viewer.student(self) -> Str { @reader.owner }
+
+// What a private row holds, whoever owns it, or none if there's no row. Claims use this to speak of
+// any student's rows. It's never run, so it gives nobody a way past `Viewer.open`.
+pub spec fn opened<T: Copy + Owned>(stored: Private<T>?) -> T? {
+  row = stored else return none
+  row.read(private_rows.read_as(row.owner))
+}
 
 // Fails with 404 if there's no such row, or it's another student's.
 pub fn Viewer.open<T: Copy + Owned>(self, stored: Private<T>?) -> T {

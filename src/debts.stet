@@ -4,11 +4,6 @@ part of state
 // What a submission or an assignment has to be sent, and how much of that it counts as missing.
 pub spec data Debt { holder: Text, contents: List<Content>, missing: Int }
 
-pub spec fn opened<T: Copy + Owned>(stored: Private<T>?) -> T? {
-  row = stored else return none
-  row.read(private_rows.read_as(row.owner))
-}
-
 pub spec fn State.debt(self, id: Str) -> Debt? {
   if @assignments.row(id) is some(assignment) and @kits.row(id) is some(starter) {
     return Debt { holder: id, contents: starter.owed(), missing: assignment.missing }

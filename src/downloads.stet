@@ -2,8 +2,8 @@
 import error
 import server/http { Request, SignedIn, Stream }
 import server/verbs { Verbs }
-import ./access
-import ./state { database, opened, State }
+import ./access { opened }
+import ./state { database, State }
 import ./vault { Blob }
 import ./zip
 

@@ -6,7 +6,7 @@ import server/jobs
 import server/private_rows { Private }
 import server/saved_state { Tx }
 import server/verbs { Verbs }
-import ./access
+import ./access { opened }
 import ./intake { Listing }
 import ./kit { Kit }
 import ./listing { Content, File }
@@ -15,7 +15,7 @@ import ./quota
 import ./room
 import ./roots
 import ./standing { stored_attempt }
-import ./state { database, is_one_closer, is_recorded, keeps_attempts_in_grace, opened, State }
+import ./state { database, is_one_closer, is_recorded, keeps_attempts_in_grace, State }
 import ./submission { Question, Stage, Submission }
 import ./turns { in_turn }
 import ./unpacking

@@ -1,7 +1,7 @@
 // Where one member stands in an assignment. None of this is stored, so today's deadline decides.
-import ./access { Viewer }
+import ./access { opened, Viewer }
 import ./deadline { Attempt, Deadline }
-import ./state { opened, State }
+import ./state { State }
 import ./submission { Submission }
 
 pub spec fn stored_deadline(state: State, member: Str, assignment: Str) -> Deadline? {

@@ -13,6 +13,7 @@ import ./roles { Role }
 import ./standing
 import ./submission { Question, Submission }
 import ./vault { Vault }
+import ./access { opened }
 
 pub type Title = Text where 1 <= it.char_count() <= 200
 pub type AttemptLimit = Int where 1 <= it <= 100

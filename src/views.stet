@@ -2,14 +2,14 @@
 // that's added to a row isn't sent by accident.
 import json { Json }
 import server/http
-import ./access { Viewer }
+import ./access { opened, Viewer }
 import ./intake { Needed }
 import ./kit { Kit }
 import ./listing { Content }
 import ./plan { Project }
 import ./roots { Candidate }
 import ./standing
-import ./state { is_recorded, opened, State }
+import ./state { is_recorded, State }
 import ./submission { Stage }
 import ./vault { Vault }
 
