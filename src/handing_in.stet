@@ -7,18 +7,14 @@ import server/private_rows { Private }
 import server/saved_state { Tx }
 import server/verbs { Verbs }
 import ./access { opened }
-import ./intake { Listing }
-import ./kit { Kit }
-import ./listing { Content, File }
-import ./plan { Plan }
+import ./deciding { NewSubmission, SafePlan }
+import ./intake
 import ./quota
 import ./room
-import ./roots
 import ./standing { stored_attempt }
 import ./state { database, is_one_closer, is_recorded, keeps_attempts_in_grace, State }
-import ./submission { Question, Stage, Submission }
+import ./submission { Stage, Submission }
 import ./turns { in_turn }
-import ./unpacking
 import ./vault { Upload }
 import ./views { NextStep, Status }
 import ./writes
@@ -34,31 +30,6 @@ pub fn add_routes(edit router: http.Router<Text>) {
   router.read("GET /submissions/:id", show)
   router.write("DELETE /submissions/:id", withdraw)
   router.background(() => jobs.when_due(database, state => state.vault.sweep_times(), sweep))
-}
-
-// The claim can't be on Project itself, since an earlier version may have stored unsafe ones.
-type SafePlan { plan: Plan }
-  claim @plan.project.unpacks_safely()
-
-// Returns the plan, if it's within the limits and its zip would be safe to unpack.
-fn accept(starter: Kit, listed: [File], root: Str) -> SafePlan {
-  proved require listing.is_in_order(listed)
-
-  if listing.below(listed, root).is_empty() {
-    fail error.new(422, "the listing has no such folder", code: "no_such_root")
-  }
-
-  made = plan.make(starter, listed, root)
-  intake.check_size(made.project.files.map(file => (file.path[..], file.content)))
-  unpacking.check_paths(made.project.files.map(file => file.path)) catch e {
-    fail intake.refusal(e)
-  }
-
-  SafePlan { plan: made }
-}
-
-fn named_root(given: Str) -> Text {
-  listing.clean_folder(given) catch e { fail intake.refusal(e) }
 }
 
 // Saves a submission that has no root yet, and returns its id.
@@ -105,126 +76,6 @@ fn save_plan(edit state: State, tx: Tx, id: Str, accepted: SafePlan) {
   prove state.differs_only_for(old state, id)
 }
 
-// With `root`, the student overrules the search.
-data NewSubmission is Json { files: Listing, root: Text? = none }
-
-type Decision = accepted(SafePlan) | ask(Question)
-
-proof fn what_fits_is_handed_in(starter: Kit, listed: [File], root: Str) {
-  claim if starter.lookup() returns lookup
-      and plan.make(starter, listed, root) returns made
-      and roots.fit_of(lookup, listed, root) > 0 {
-    made.project.files.any(file => starter.names(file.path))
-  }
-
-  if starter.lookup() returns lookup and plan.make(starter, listed, root) returns made {
-    prove every file in listed {
-      if roots.adds_to_fit(lookup, file, root) and file.path.strip_prefix(root) is some(path) {
-        starter.names(path) and made.project.files.any(kept => kept.path == path)
-      }
-    }
-  }
-}
-
-fn decide(starter: Kit, new: NewSubmission) -> Decision {
-  // A root that the student didn't name is only taken if the project has something added or
-  // changed, or if no listed file is outside it.
-  claim if succeeds and new.root is none and result is :accepted(taken) {
-    taken.plan.project.files.any(file => file.change != :unchanged)
-      or taken.plan.left_out.all(file => file.reason is not :outside_root)
-  }
-
-  // The same, without trusting the plan's labels: some file isn't the kit's, or all are inside.
-  claim if succeeds
-      and new.root is none
-      and result is :accepted(taken)
-      and listing.has_no_path_twice(starter.files) {
-    project = taken.plan.project
-    project.files.any(file => not starter.has_file(file.path, file.content))
-      or listing.checked(new.files).all(file => file.path.starts_with(project.root))
-  }
-
-  // Files that are left out never get a folder taken: what it hands in has one of the kit's paths.
-  claim if succeeds and new.root is none and result is :accepted(taken) {
-    taken.plan.project.files.any(file => starter.names(file.path))
-  }
-
-  // Nor is it taken unless it's the only folder on offer.
-  claim if succeeds and new.root is none and result is :accepted(taken) {
-    roots.find(starter, listing.checked(new.files)) is [only]
-      and only.root == taken.plan.project.root
-  }
-
-  // Nor if the patterns would ignore it, as they would someone else's package.
-  claim if succeeds and new.root is none and result is :accepted(taken) {
-    not roots.is_ignored_spec(starter.lookup(), taken.plan.project.root)
-  }
-
-  // It's never taken over another folder that ties with it, or that looks like the work.
-  claim if succeeds and new.root is none and result is :accepted(taken) {
-    (lookup, files) = (starter.lookup(), listing.checked(new.files))
-    every root: Text {
-      if roots.fits_best_in_listing(lookup, files, root)
-          or roots.looks_like_work_in_listing(lookup, files, root) {
-        root == taken.plan.project.root
-      }
-    }
-  }
-
-  // If one folder stands out, and the patterns wouldn't ignore it, the student isn't asked.
-  claim if succeeds and new.root is none {
-    (lookup, files) = (starter.lookup(), listing.checked(new.files))
-    every root: Text {
-      if roots.stands_out_in_listing(lookup, files, root)
-          and not roots.is_ignored_spec(lookup, root) {
-        result is :accepted(taken) and taken.plan.project.root == root
-      }
-    }
-  }
-
-  // Nor are they if they name the root.
-  claim if succeeds and new.root is some(given) {
-    result is :accepted(taken) and taken.plan.project.root == listing.clean_folder(given)
-  }
-
-  // The plan is for the whole of the listing that they sent.
-  claim if succeeds and result is :accepted(taken) {
-    taken.plan == plan.make(starter, listing.checked(new.files), taken.plan.project.root)
-  }
-
-  // A question has all that's on offer. If that's one folder, then either the patterns would
-  // ignore it, or it has no work and a file outside it.
-  claim if succeeds and result is :ask(question) {
-    question.choices == roots.find(starter, listing.checked(new.files))
-      and if question.choices is [only] {
-        roots.is_ignored_spec(starter.lookup(), only.root)
-          or (not only.has_work
-            and question.listed.any(file => not file.path.starts_with(only.root)))
-      }
-  }
-
-  // It keeps the whole listing, since any folder in it may be chosen.
-  claim if succeeds and result is :ask(question) { question.listed == listing.checked(new.files) }
-
-  listed = listing.checked(new.files) catch e { fail intake.refusal(e) }
-  if listed.is_empty() {
-    fail error.bad_request("the listing has no files", code: "empty_listing")
-  }
-
-  if new.root is some(given) { return :accepted(accept(starter, listed, named_root(given))) }
-
-  choices = roots.find(starter, listed)
-  if choices is [only] and not roots.is_ignored(starter.lookup(), only.root) {
-    // If the folder is untouched, the work may be in any file outside it, whatever that's called.
-    if only.has_work or listed.all(file => file.path.starts_with(only.root)) {
-      proof what_fits_is_handed_in(starter, listed, only.root)
-      return :accepted(accept(starter, listed, only.root))
-    }
-  }
-
-  :ask(Question { listed, choices })
-}
-
 fn start(
   caller: SignedIn<Text>,
   request: Request,
@@ -236,7 +87,7 @@ fn start(
     // A starter kit never changes, so the long work can be done before other writers wait.
     starter = database.read(request, state => state.open_kit(id))
     new = intake.read_listing(raw, body)
-    decision = request.compute(() => decide(starter, new))
+    decision = request.compute(() => deciding.decide(starter, new))
 
     saved_id = writes.create(request, caller, (state, tx) => {
       weight = if decision is :ask(question) { quota.question_weight(question) } else { 0 }
@@ -261,7 +112,7 @@ data ChosenRoot is Json { root: Text }
 // Any folder in the listing may be chosen, and not only those that were offered.
 fn choose_root(caller: SignedIn<Text>, request: Request, id: Str, chosen: ChosenRoot) -> Response {
   in_turn(caller.id, () => {
-    root = named_root(chosen.root)
+    root = deciding.named_root(chosen.root)
     planned: SafePlan? = database.read(request, state => {
       viewer = access.viewer_for(state, caller, id)
       submission = viewer.open(state.submissions.get(id))
@@ -269,7 +120,7 @@ fn choose_root(caller: SignedIn<Text>, request: Request, id: Str, chosen: Chosen
 
       listed = viewer.open(state.questions.get(id)).listed
       if not listed.map(file => file.path[..]).is_sorted() { panic("a saved listing is sorted") }
-      some(accept(state.kit_of(submission.assignment), listed, root))
+      some(deciding.accept(state.kit_of(submission.assignment), listed, root))
     })
 
     writes.put(request, caller, (state, tx) => {
