@@ -5,7 +5,7 @@ import ./intake { Listing }
 import ./kit { Kit }
 import ./listing { File }
 import ./plan { Plan }
-import ./roots
+import ./roots { Candidate }
 import ./submission { Question }
 import ./unpacking
 
@@ -52,6 +52,22 @@ proof fn what_fits_is_handed_in(starter: Kit, listed: [File], root: Str) {
 
 // With `root`, the student overrules the search.
 pub data NewSubmission is Json { files: Listing, root: Text? = none }
+
+pub type Why = no_match | several_match | ignored_folder | no_work
+
+// Returns why the student has to be asked for the root, or none if it's the one folder on offer.
+pub fn why_ask(starter: Kit, listed: [File], offered: [Candidate]) -> Why? {
+  match offered {
+    [] => :no_match
+    [only] if roots.is_ignored(starter.lookup(), only.root) => :ignored_folder
+
+    // If the folder is untouched, the work may be in any file outside it, whatever that's called.
+    [only] if not only.has_work and listed.any(file => not file.path.starts_with(only.root)) =>
+      :no_work
+    [_] => none
+    else => :several_match
+  }
+}
 
 pub type Decision = accepted(SafePlan) | ask(Question)
 
@@ -143,13 +159,9 @@ pub fn decide(starter: Kit, new: NewSubmission) -> Decision {
   if new.root is some(given) { return :accepted(accept(starter, listed, named_root(given))) }
 
   choices = roots.find(starter, listed)
-  if choices is [only] and not roots.is_ignored(starter.lookup(), only.root) {
-    // If the folder is untouched, the work may be in any file outside it, whatever that's called.
-    if only.has_work or listed.all(file => file.path.starts_with(only.root)) {
-      proof what_fits_is_handed_in(starter, listed, only.root)
-      return :accepted(accept(starter, listed, only.root))
-    }
-  }
+  if why_ask(starter, listed, choices) is not none { return :ask(Question { listed, choices }) }
 
-  :ask(Question { listed, choices })
+  root = choices[0].root
+  proof what_fits_is_handed_in(starter, listed, root)
+  :accepted(accept(starter, listed, root))
 }

@@ -3,11 +3,11 @@
 import json { Json }
 import server/http
 import ./access { opened, Viewer }
+import ./deciding { Why }
 import ./intake { Needed }
 import ./kit { Kit }
 import ./listing { Content }
 import ./plan { Project }
-import ./roots { Candidate }
 import ./standing
 import ./state { is_recorded, State }
 import ./submission { Stage }
@@ -30,18 +30,6 @@ pub fn status_of(stage: Stage) -> Status {
 }
 
 data Choice { root: Text, matching_files: Int, has_work: Bool }
-
-type Why = no_match | several_match | ignored_folder | no_work
-
-// A kit never changes, so this needn't be stored with the question.
-fn why_asked(starter: Kit, offered: [Candidate]) -> Why {
-  match offered {
-    [] => :no_match
-    [only] if roots.is_ignored(starter.lookup(), only.root) => :ignored_folder
-    [_] => :no_work
-    else => :several_match
-  }
-}
 
 // Enough for the student to notice a wrong root. It's only counts, since they pay for each byte.
 pub data Summary {
@@ -136,12 +124,14 @@ pub fn next_step(state: State, viewer: Viewer, id: Str) -> NextStep {
   starter = state.kit_of(submission.assignment)
 
   if submission.stage is :choosing_root {
-    offered = viewer.open(state.questions.get(id)).choices
-    choices = offered.map(folder => {
+    question = viewer.open(state.questions.get(id))
+    choices = question.choices.map(folder => {
       Choice { root: folder.root, matching_files: folder.fit, has_work: folder.has_work }
     })
 
-    return NextStep { id, status, why: why_asked(starter, offered), choices }
+    // A kit never changes, so the reason needn't be stored with the question.
+    why = deciding.why_ask(starter, question.listed, question.choices)
+    return NextStep { id, status, why, choices }
   }
 
   project = viewer.open(state.projects.get(id))
