@@ -2,7 +2,6 @@
 import error
 import json { Json }
 import server/http { Later, Request, Response, SignedIn }
-import server/jobs
 import server/private_rows { Private }
 import server/saved_state { Tx }
 import server/verbs { Verbs }
@@ -11,14 +10,13 @@ import ./deciding { NewSubmission, SafePlan }
 import ./intake
 import ./quota
 import ./room
-import ./standing { stored_attempt }
-import ./state { database, is_one_closer, is_recorded, keeps_attempts_in_grace, State }
+import ./standing
+import ./state { database, is_one_closer, State }
 import ./submission { Stage, Submission }
 import ./turns { in_turn }
 import ./vault { Upload }
 import ./views { NextStep, Status }
 import ./writes
-import ./deadline
 
 pub fn add_routes(edit router: http.Router<Text>) {
   router.with(intake.for_listings, group => {
@@ -28,8 +26,6 @@ pub fn add_routes(edit router: http.Router<Text>) {
 
   router.with(intake.for_files, group => group.write("PUT /submissions/:id/files/:sha256", upload))
   router.read("GET /submissions/:id", show)
-  router.write("DELETE /submissions/:id", withdraw)
-  router.background(() => jobs.when_due(database, state => state.vault.sweep_times(), sweep))
 }
 
 // Saves a submission that has no root yet, and returns its id.
@@ -98,7 +94,7 @@ fn start(
       }
 
       // This comes after the plan has reserved its files, so those that it shares aren't lost.
-      make_room(edit state, tx, id, new_id)
+      room.make_room(edit state, tx, id, new_id)
       quota.enforce(state, access.writer_for(tx))
       new_id
     })
@@ -198,101 +194,3 @@ fn receive(edit state: State, edit tx: Tx, id: Str, file: Upload) {
 fn show(caller: SignedIn<Text>, request: Request, id: Str) -> NextStep {
   database.read(request, state => views.next_step(state, access.viewer_for(state, caller, id), id))
 }
-
-fn withdraw(caller: SignedIn<Text>, request: Request, id: Str) -> Response {
-  in_turn(caller.id, () => {
-    database.write(request, caller, (state, tx) => {
-      remove(edit state, tx, id)
-      http.empty(204)
-    })
-  })
-}
-
-fn remove(edit state: State, tx: Tx, id: Str) {
-  claim if standing.counts_past_deadline_spec(old state, tx.user_id, id, tx.now) { fails }
-  claim every other: Text { other == id or state.keeps_submission(old state, other) }
-  claim if succeeds { state.only_withdraws_from(old state) }
-  claim if succeeds and (old state).is_valid() { state.is_valid() }
-
-  viewer = access.writer_for(tx)
-  submission = viewer.open(state.submissions.get(id))
-  if standing.counts_past_deadline(state, viewer, id, tx.now) {
-    fail error.conflict("this attempt counts, and its deadline has passed", code: "attempt_counts")
-  }
-
-  if submission.stage is not :choosing_root {
-    sent = viewer.open(state.projects.get(id)).to_send(state.kit_of(submission.assignment))
-    state.vault.release(viewer.student(), id, sent.map(file => file.content), tx.now)
-  }
-
-  state.submissions.remove(id)
-  state.questions.remove(id)
-  state.projects.remove(id)
-  state.left_out.remove(id)
-  prove state.differs_only_for(old state, id)
-  prove if (old state).is_valid() { is_recorded(state.vault, id, none) }
-}
-
-// Withdraws the attempts that the assignment no longer keeps, now that `new_id` has been saved.
-fn make_room(edit state: State, tx: Tx, assignment: Str, new_id: Str) {
-  claim if succeeds and (old state).is_valid() { state.is_valid() }
-  claim if succeeds { state.only_withdraws_from(old state) }
-  claim if (old state).assignments.row(assignment)?.keep_attempts is none {
-    identical(state, old state)
-  }
-
-  // The new attempt is untouched, and so is all but this member's work at this assignment.
-  claim if succeeds {
-    every id: Text {
-      if id == new_id or stored_attempt(old state, tx.user_id, assignment, id) is none {
-        state.keeps_submission(old state, id)
-      }
-    }
-  }
-
-  // So is the attempt that counted before the new one, and any that could finish in the grace.
-  claim if succeeds {
-    every id: Text {
-      if standing.counts(old state, tx.user_id, id, but_for: new_id) {
-        state.keeps_submission(old state, id)
-      }
-    }
-  }
-
-  claim if succeeds { keeps_attempts_in_grace(old state, state, tx.now) }
-
-  // Whoever had handed work in still has some that's as good: as new, and on time if that was.
-  claim if succeeds {
-    limit = standing.stored_deadline(old state, tx.user_id, assignment)
-    every id: Text {
-      if stored_attempt(old state, tx.user_id, assignment, id) is some(work)
-          and work.submission.stage is :handed_in(_) {
-        any kept_id: Text {
-          stored_attempt(old state, tx.user_id, assignment, kept_id) is some(kept)
-            and deadline.is_as_good(kept, work, limit)
-            and state.keeps_submission(old state, kept_id)
-        }
-      }
-    }
-  }
-
-  keep = state.assignments.get(assignment)?.keep_attempts else return
-  viewer = access.writer_for(tx)
-  attempts = standing.attempts_of(state, viewer, assignment)
-  own = standing.deadline_of(state, viewer, assignment)
-  leaving = room.to_withdraw(attempts, new_id, own, keep, tx.now)
-  for done, attempt in leaving {
-    invariant every id: Text {
-      leaving[..done].any(gone => gone.id == id) or state.keeps_submission(old state, id)
-    }
-
-    remove(edit state, tx, attempt.id)
-  }
-
-  prove if deadline.which_counts(attempts, own) is some(counted) {
-    stored_attempt(old state, tx.user_id, assignment, counted.id) == counted
-      and state.keeps_submission(old state, counted.id)
-  }
-}
-
-fn sweep(edit state: State, edit _tx: Tx, blob_id: Str) { state.vault.sweep(blob_id) }

@@ -23,10 +23,12 @@ import ./plan
 import ./register
 import ./reviewing
 import ./roles { Role }
+import ./room
 import ./roots
 import ./scheduling
 import ./state { database }
 import ./vault
+import ./withdrawing
 import ./writes
 
 // A submission or an extension is only read for its student or a mentor. That takes this claim and
@@ -46,17 +48,18 @@ claim before handing_in.receive inside slots.run_when_free { true }
 claim before vault.Vault.release inside slots.run_when_free { true }
 
 // Room is only made by the change that saves a new listing, and for that listing.
-claim before handing_in.make_room(_, _, listed_at, new_id) inside slots.run_when_free {
+claim before room.make_room(_, _, listed_at, new_id) inside slots.run_when_free {
   any handing_in.begin(_, _, assignment, _) returned id { assignment == listed_at and id == new_id }
 }
 
-claim never uses handing_in.remove except [handing_in.make_room, handing_in.withdraw]
+claim never uses withdrawing.remove except [room.make_room, withdrawing.withdraw]
 
 fn add_routes(edit router: http.Router<Text>) {
   accounts.add_routes(edit router)
   assignments.add_routes(edit router)
   scheduling.add_routes(edit router)
   handing_in.add_routes(edit router)
+  withdrawing.add_routes(edit router)
   downloads.add_routes(edit router)
   reviewing.add_routes(edit router)
   register.add_routes(edit router)

@@ -1,11 +1,77 @@
-// Which of a member's attempts make room for a new one, where an assignment keeps only a few.
+// Making room for a member's new attempt, where an assignment keeps only a few.
+import server/saved_state { Tx }
+import ./access
 import ./deadline { Attempt, Deadline }
-import ./state { AttemptLimit }
+import ./standing { stored_attempt }
+import ./state { AttemptLimit, keeps_attempts_in_grace, State }
+import ./withdrawing
+
+// Withdraws the attempts that the assignment no longer keeps, now that `new_id` has been saved.
+pub fn make_room(edit state: State, tx: Tx, assignment: Str, new_id: Str) {
+  claim if succeeds and (old state).is_valid() { state.is_valid() }
+  claim if succeeds { state.only_withdraws_from(old state) }
+  claim if (old state).assignments.row(assignment)?.keep_attempts is none {
+    identical(state, old state)
+  }
+
+  // The new attempt is untouched, and so is all but this member's work at this assignment.
+  claim if succeeds {
+    every id: Text {
+      if id == new_id or stored_attempt(old state, tx.user_id, assignment, id) is none {
+        state.keeps_submission(old state, id)
+      }
+    }
+  }
+
+  // So is the attempt that counted before the new one, and any that could finish in the grace.
+  claim if succeeds {
+    every id: Text {
+      if standing.counts(old state, tx.user_id, id, but_for: new_id) {
+        state.keeps_submission(old state, id)
+      }
+    }
+  }
+
+  claim if succeeds { keeps_attempts_in_grace(old state, state, tx.now) }
+
+  // Whoever had handed work in still has some that's as good: as new, and on time if that was.
+  claim if succeeds {
+    limit = standing.stored_deadline(old state, tx.user_id, assignment)
+    every id: Text {
+      if stored_attempt(old state, tx.user_id, assignment, id) is some(work)
+          and work.submission.stage is :handed_in(_) {
+        any kept_id: Text {
+          stored_attempt(old state, tx.user_id, assignment, kept_id) is some(kept)
+            and deadline.is_as_good(kept, work, limit)
+            and state.keeps_submission(old state, kept_id)
+        }
+      }
+    }
+  }
+
+  keep = state.assignments.get(assignment)?.keep_attempts else return
+  viewer = access.writer_for(tx)
+  attempts = standing.attempts_of(state, viewer, assignment)
+  own = standing.deadline_of(state, viewer, assignment)
+  leaving = to_withdraw(attempts, new_id, own, keep, tx.now)
+  for done, attempt in leaving {
+    invariant every id: Text {
+      leaving[..done].any(gone => gone.id == id) or state.keeps_submission(old state, id)
+    }
+
+    withdrawing.remove(edit state, tx, attempt.id)
+  }
+
+  prove if deadline.which_counts(attempts, own) is some(counted) {
+    stored_attempt(old state, tx.user_id, assignment, counted.id) == counted
+      and state.keeps_submission(old state, counted.id)
+  }
+}
 
 // Returns the oldest of `attempts`, which include the new one, until only `keep` would be left. It
 // passes over the new one, the one that counted before it, and any that can still finish in the
 // grace. So neither a wrong listing nor a retry costs its student their work.
-pub fn to_withdraw(
+fn to_withdraw(
   attempts: [Attempt],
   new_id: Str,
   own: Deadline?,
