@@ -25,6 +25,7 @@ import ./reviewing
 import ./roles { Role }
 import ./room
 import ./roots
+import ./saving
 import ./scheduling
 import ./state { database }
 import ./vault
@@ -42,14 +43,14 @@ claim never uses private_rows.read_as except [
 // A short request can ask for seconds of this work, so only so much of it may run at once.
 claim before roots.find inside slots.run_when_free { true }
 claim before plan.make inside slots.run_when_free { true }
-claim before handing_in.begin inside slots.run_when_free { true }
-claim before handing_in.save_plan inside slots.run_when_free { true }
-claim before handing_in.receive inside slots.run_when_free { true }
+claim before saving.begin inside slots.run_when_free { true }
+claim before saving.save_plan inside slots.run_when_free { true }
+claim before saving.receive inside slots.run_when_free { true }
 claim before vault.Vault.release inside slots.run_when_free { true }
 
 // Room is only made by the change that saves a new listing, and for that listing.
 claim before room.make_room(_, _, listed_at, new_id) inside slots.run_when_free {
-  any handing_in.begin(_, _, assignment, _) returned id { assignment == listed_at and id == new_id }
+  any saving.begin(_, _, assignment, _) returned id { assignment == listed_at and id == new_id }
 }
 
 claim never uses withdrawing.remove except [room.make_room, withdrawing.withdraw]
