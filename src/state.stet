@@ -93,19 +93,22 @@ spec fn adds_only_safe_paths(before: State, after: State) -> Bool {
   }
 }
 
-spec fn keeps_deadlines(before: State, after: State) -> Bool {
+// Whether every assignment's deadline and every extension is as it was.
+spec fn changes_no_deadline(before: State, after: State) -> Bool {
   (every id: Text {
     after.assignments.row(id)?.deadline == before.assignments.row(id)?.deadline
   }) and identical(after.extensions, before.extensions)
 }
 
-// These tables hold each submission's times, and all that its zip and its report list.
-spec fn keeps_work(before: State, after: State) -> Bool {
+// Whether the times of every submission are as they were, with all that its zip and its report
+// list, and none has come or gone.
+spec fn changes_no_submission(before: State, after: State) -> Bool {
   identical(after.submissions, before.submissions)
     and identical(after.projects, before.projects)
     and identical(after.left_out, before.left_out)
 }
 
+// Whether this one submission is neither withdrawn nor edited.
 pub spec fn State.keeps_submission(self, before: State, id: Str) -> Bool {
   identical(@submissions.row(id), before.submissions.row(id))
     and identical(@questions.row(id), before.questions.row(id))
@@ -113,6 +116,9 @@ pub spec fn State.keeps_submission(self, before: State, id: Str) -> Bool {
     and identical(@left_out.row(id), before.left_out.row(id))
 }
 
+// Whether projects and stored contents have only gone, with none added and the rest as they were.
+// This is a step of a proof: it lets several withdrawals in a row meet the rules on stored bytes
+// and safe paths.
 pub spec fn State.only_withdraws_from(self, before: State) -> Bool {
   @vault.loses_nothing_of(before.vault)
     and @vault.adds_nothing_to(before.vault)
@@ -193,7 +199,7 @@ pub State is saved_state.Stored {
       proved require adds_only_safe_paths(before, after)
 
       // Changing a deadline never changes a submission.
-      proved require keeps_deadlines(before, after) or keeps_work(before, after)
+      proved require changes_no_deadline(before, after) or changes_no_submission(before, after)
 
       // A listing never costs anyone the attempt that counted when it was sent.
       proved require if adds_a_submission(before, after) {

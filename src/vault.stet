@@ -120,6 +120,7 @@ pub spec fn Vault.keeps_bytes_of(self, before: Vault) -> Bool {
   }
 }
 
+// Whether a vault that was whole still is, and has the same bytes for all that's still in use.
 pub spec fn Vault.loses_nothing_of(self, before: Vault) -> Bool {
   if before.is_whole() { @is_whole() and @keeps_bytes_of(before) }
 }
