@@ -10,7 +10,7 @@ import ./kit { Kit }
 import ./listing { Content }
 import ./plan { LeftOut, Project }
 import ./roles { Role }
-import ./standing
+import ./room
 import ./submission { Question, Submission }
 import ./vault { Vault }
 import ./access { opened }
@@ -133,27 +133,6 @@ spec fn adds_a_submission(before: State, after: State) -> Bool {
   }
 }
 
-spec fn keeps_attempts_that_count(before: State, after: State) -> Bool {
-  every id: Text {
-    if before.submissions.row(id)?.owner is some(member)
-        and standing.counts(before, member, id, but_for: none) {
-      after.keeps_submission(before, id)
-    }
-  }
-}
-
-pub spec fn keeps_attempts_in_grace(before: State, after: State, now: Moment) -> Bool {
-  every id: Text {
-    if before.submissions.row(id)?.owner is some(member)
-        and opened(before.submissions.row(id)) is some(work) {
-      limit = standing.stored_deadline(before, member, work.assignment)
-      if deadline.could_finish_in_grace_spec(work, limit, now) {
-        after.keeps_submission(before, id)
-      }
-    }
-  }
-}
-
 pub State is saved_state.Stored {
   keeps_members = true
 
@@ -203,12 +182,12 @@ pub State is saved_state.Stored {
 
       // A listing never costs anyone the attempt that counted when it was sent.
       proved require if adds_a_submission(before, after) {
-        keeps_attempts_that_count(before, after)
+        room.keeps_attempts_that_count(before, after, but_for: none)
       }
 
-      // Nor, during their grace, one that could still finish on time.
+      // A listing never costs anyone an attempt that could still finish on time in their grace.
       proved require if adds_a_submission(before, after) {
-        keeps_attempts_in_grace(before, after, tx.now)
+        room.keeps_attempts_in_grace(before, after, tx.now)
       }
     }
   }
