@@ -1,6 +1,7 @@
 // The routes by which a teacher sets an assignment. They list its starter kit, and upload the files
 // that the reply asks for. It's open once those have all arrived.
 import error
+import format
 import json { Json }
 import server/http { Later, Request, Response, SignedIn }
 import server/saved_state { Tx }
@@ -47,37 +48,43 @@ fn NewAssignment.deadline(self) -> Deadline? {
   Deadline { due: (try @due).moment, grace_minutes: @grace_minutes else usual_grace }
 }
 
-data AssignmentView is Json {
+// What's said of an assignment both in the list and by itself.
+data Overview {
   id: Text,
   title: Text,
   is_open: Bool,
   due: Moment?,
   grace_minutes: Grace?,
   keep_attempts: AttemptLimit?,
-  required: List<Text>,
-  ignore: List<Pattern>,
-  needed: List<Needed>,
 }
 
-fn view(state: State, viewer: Viewer, id: Str) -> AssignmentView {
-  assignment = error.found(state.assignments.get(id))
+fn overview_of(state: State, viewer: Viewer, id: Str, assignment: Assignment) -> Overview {
   deadline = standing.deadline_of(state, viewer, id)
-  starter = state.kit_of(id)
-  needed = starter.to_send()
-    .filter(file => state.vault.blob(id, file.content()) is none)
-    .map(file => Needed { path: file.path, size: file.size, sha256: file.sha256 })
-
-  AssignmentView {
+  Overview {
     id,
     title: assignment.title,
     is_open: assignment.is_open(),
     due: deadline?.due,
     grace_minutes: deadline?.grace_minutes,
     keep_attempts: assignment.keep_attempts,
-    required: starter.required,
-    ignore: starter.ignore,
-    needed,
   }
+}
+
+data AssignmentView is Json {
+  overview: format.Flat<Overview>,
+  required: List<Text>,
+  ignore: List<Pattern>,
+  needed: List<Needed>,
+}
+
+fn view(state: State, viewer: Viewer, id: Str) -> AssignmentView {
+  overview = format.Flat(overview_of(state, viewer, id, error.found(state.assignments.get(id))))
+  starter = state.kit_of(id)
+  needed = starter.to_send()
+    .filter(file => state.vault.blob(id, file.content()) is none)
+    .map(file => Needed { path: file.path, size: file.size, sha256: file.sha256 })
+
+  AssignmentView { overview, required: starter.required, ignore: starter.ignore, needed }
 }
 
 // The claim can't be on Kit itself, since an earlier version may have stored unsafe ones.
@@ -166,30 +173,13 @@ fn show(caller: SignedIn<Text>, request: Request, id: Str) -> AssignmentView {
   database.read(request, state => view(state, access.viewer_of(caller, caller.id), id))
 }
 
-data Listed {
-  id: Text,
-  title: Text,
-  is_open: Bool,
-  due: Moment?,
-  grace_minutes: Grace?,
-  keep_attempts: AttemptLimit?,
-}
-
-data Assignments is Json { assignments: List<Listed>, next: Text? }
+data Assignments is Json { assignments: List<Overview>, next: Text? }
 
 // The newest come first.
 fn list(caller: SignedIn<Text>, request: Request, paging: Paging) -> Assignments {
   database.read(request, state => {
     page = state.assignments.all().reversed().page(paging.from, paging.limit, (id, assignment) => {
-      deadline = standing.deadline_of(state, access.viewer_of(caller, caller.id), id)
-      Listed {
-        id,
-        title: assignment.title,
-        is_open: assignment.is_open(),
-        due: deadline?.due,
-        grace_minutes: deadline?.grace_minutes,
-        keep_attempts: assignment.keep_attempts,
-      }
+      overview_of(state, access.viewer_of(caller, caller.id), id, assignment)
     })
 
     Assignments { assignments: page.items, next: page.next }
