@@ -13,14 +13,18 @@ pub fn sees_everyone(caller: SignedIn<Text>) -> Bool { caller.role >= Role.mento
 
 // A student's rows are for them and for the mentors. Others get 404, as if there were none.
 pub fn viewer_of(caller: SignedIn<Text>, student: Str) -> Viewer {
-  claim if succeeds { result.reader.owner == caller.id or caller.role >= 1 }
+  claim if succeeds {
+    result.reader.owner == caller.id or caller.role >= Role.mentor.rank
+  }
 
   if student != caller.id and not sees_everyone(caller) { fail error.not_found() }
   Viewer { reader: private_rows.read_as(student) }
 }
 
 pub fn viewer_for(state: State, caller: SignedIn<Text>, submission_id: Str) -> Viewer {
-  claim if succeeds { result.reader.owner == caller.id or caller.role >= 1 }
+  claim if succeeds {
+    result.reader.owner == caller.id or caller.role >= Role.mentor.rank
+  }
 
   viewer_of(caller, error.found(state.submissions.get(submission_id)).owner)
 }

@@ -38,7 +38,8 @@ pub fn member_named(everyone: Members, name: Str) -> Member {
 
 data NewRole is Json { role: Role }
 
-// The library refuses to change the role of another teacher, or the caller's own.
+// The library refuses to change the role of another teacher, or the caller's own. It needs a Staff
+// for that, which a Teacher can't supply, so this route checks for a teacher by hand.
 fn set_role(caller: Staff<Text>, request: Request, name: Str, new: NewRole) -> Response {
   if caller.role < Role.teacher.rank { fail error.forbidden("only a teacher gives roles") }
   database.write(request, caller, (_, tx) => {

@@ -2,13 +2,19 @@
 import json { Json }
 import server/verbs
 
+// This has a name because the type Teacher needs it too, and a type can't read a table.
+const teacher_rank = 2
+
 // The rank is what the member's account stores.
 pub table Role | rank: Int {
   student      | 0
   mentor       | 1
-  teacher      | 2
+  teacher      | teacher_rank
 }
+
+// A new account stores 0, so joining makes nobody a mentor or a teacher.
+claim 0 == Role.student.rank < Role.mentor.rank < Role.teacher.rank
 
 pub Role is Json
 
-pub type Teacher = verbs.HasRole<Text, 2>
+pub type Teacher = verbs.HasRole<Text, teacher_rank>
