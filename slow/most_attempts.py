@@ -1,13 +1,11 @@
 #!/usr/bin/env python3
 """Makes room where one listing has the most to save and withdraw. It takes a few minutes."""
-import json
 import pathlib
 import sys
 import time
-from concurrent.futures import ThreadPoolExecutor
 
 sys.path.append(str(pathlib.Path(__file__).parent.parent / "test"))
-from service import call, listing, sign_in, start_server
+from service import call, listing, post_listing, running_server, sign_in, upload
 
 PACKAGES = listing({f"node_modules/{n // 10}/{'folder/' * 30}{n}.js": b"x" for n in range(90_000)})
 
@@ -18,11 +16,11 @@ def project(version):
 
 def set_assignment(keep):
     body = {"title": "Quiz", "starter": [], "ignore": ["node_modules/"], "keep_attempts": keep}
-    return f"/assignments/{call(teacher, 'POST', '/assignments', body, 201)['id']}/submissions"
+    return f"/assignments/{post_listing(teacher, '/assignments', body)['id']}/submissions"
 
 
 def send_listing(route, files):
-    return call(omar, "POST", route, {"files": files, "root": ""}, 201)["id"]
+    return post_listing(omar, route, {"files": files, "root": ""})["id"]
 
 
 def send_largest(route, folder):
@@ -32,20 +30,15 @@ def send_largest(route, folder):
     return id
 
 
-def upload(id, folder):
-    def send(file):
-        call(omar, "PUT", f"/submissions/{id}/files/{file['sha256']}", folder[file["path"]])
-
-    with ThreadPoolExecutor(4) as pool:
-        list(pool.map(send, listing(folder)))
+def finish(id, folder):
+    upload(omar, f"/submissions/{id}", listing(folder), folder)
 
 
 def kept(route):
     return [each["id"] for each in call(omar, "GET", f"{route}?limit=200")["submissions"]][::-1]
 
 
-server = start_server()
-try:
+with running_server():
     teacher, omar = sign_in("/login", "rania"), sign_in("/join", "omar")
 
     # A grace lets four of the largest attempts stay where two are kept.
@@ -53,15 +46,15 @@ try:
     deadline = pair.replace("/submissions", "/deadline")
     first, second = send_largest(pair, project(1)), send_largest(pair, project(2))
     started = call(omar, "GET", pair)["submissions"][0]["started_at"]
-    call(teacher, "PUT", deadline, json.dumps({"due": started}), 204, {"content-type": "application/json"})
+    call(teacher, "PUT", deadline, {"due": started}, 204)
     third = send_largest(pair, project(3))
-    upload(third, project(3))
+    finish(third, project(3))
     fourth = send_largest(pair, project(4))
     assert kept(pair) == [first, second, third, fourth]
 
     # Then three go at once, with 30,000 files that nothing else has.
-    upload(first, project(1))
-    upload(second, project(2))
+    finish(first, project(1))
+    finish(second, project(2))
     fifth = send_largest(pair, project(5))
     assert kept(pair) == [second, fifth]
 
@@ -71,5 +64,3 @@ try:
     for version in [6, 7]:
         ids.append(send_largest(most, project(version)))
         assert kept(most) == ids[-100:]
-finally:
-    server.kill()

@@ -3,7 +3,7 @@
 import time
 from concurrent.futures import ThreadPoolExecutor
 
-from service import call, listing, sign_in, start_server
+from service import call, listing, post_listing, running_server, sign_in
 
 NAMES = [f"student{n:03}" for n in range(201)]
 STARTER = {f"src/{n}.js": b"" for n in range(10_000)}
@@ -12,13 +12,13 @@ LONGEST = [f"{n:04}{'x' * 1_020}" for n in range(1_000)]
 
 def set_assignment(starter, required):
     body = {"title": "Quiz", "starter": listing(starter), "required": required, "due": "2020-01-01T00:00:00Z"}
-    return f"/assignments/{call(teacher, 'POST', '/assignments', body, 201)['id']}"
+    return f"/assignments/{post_listing(teacher, '/assignments', body)['id']}"
 
 
 def hand_in(student, assignment):
     """The project has one file, and records all that it lacks."""
     body = {"files": listing({"mine.js": b""}), "root": ""}
-    return call(student, "POST", f"{assignment}/submissions", body, 201)["id"]
+    return post_listing(student, f"{assignment}/submissions", body)["id"]
 
 
 def register(assignment):
@@ -32,8 +32,7 @@ def register(assignment):
     return rows
 
 
-server = start_server()
-try:
+with running_server():
     teacher = sign_in("/login", "rania")
     with ThreadPoolExecutor(2) as pool:
         students = list(pool.map(lambda name: sign_in("/join", name), NAMES))
@@ -55,5 +54,3 @@ try:
     assert (row["attempts"], row["submission"], row["state"]) == (498, ids[-1], "late")
     call(students[0], "DELETE", f"/submissions/{ids[-1]}", status=409)
     call(students[0], "DELETE", f"/submissions/{ids[0]}", status=204)
-finally:
-    server.kill()

@@ -2,24 +2,14 @@
 """Hands in the largest project that the limits allow to the built server, kills the server, and
 reads the project back with a zip reader that isn't ours."""
 import contextlib
-import gzip
 import io
 import random
 import time
 import zipfile
-from concurrent.futures import ThreadPoolExecutor
 
-from service import call, listing, sign_in, start_server
+from service import Body, call, listing, post_listing, running_server, sign_in, upload
 
 MIB = 1 << 20
-
-
-def upload(token, address, needed, folder):
-    def send(file):
-        call(token, "PUT", f"{address}/files/{file['sha256']}", folder[file["path"]])
-
-    with ThreadPoolExecutor(4) as pool:
-        list(pool.map(send, needed))
 
 
 def unzip(data):
@@ -49,35 +39,31 @@ project["films/last.mp4"] = noise.randbytes(256 * MIB - sum(map(len, project.val
 files = [{**file, "path": f"{root}/{file['path']}"} for file in listing(project) for root in "ab"]
 files += listing({f"b/node_modules/{n // 10}/{'folder/' * 35}{n}.js": b"x" for n in range(80_000)})
 
-server = start_server()
-try:
+with running_server():
     teacher, omar = sign_in("/login", "rania"), sign_in("/join", "omar")
     with timed("set the assignment"):
         body = {"title": "Largest", "starter": listing(starter), "ignore": patterns}
-        made = call(teacher, "POST", "/assignments", body, 201)
+        made = post_listing(teacher, "/assignments", body)
         assignment = f"/assignments/{made['id']}"
         upload(teacher, assignment, made["needed"], starter)
     with timed("download the starter"):
         assert unzip(call(omar, "GET", f"{assignment}/starter.zip")) == starter
 
     with timed("send the listing"):
-        asked = call(omar, "POST", f"{assignment}/submissions", {"files": files}, 201)
+        asked = post_listing(omar, f"{assignment}/submissions", {"files": files})
         submission = f"/submissions/{asked['id']}"
         assert [choice["root"] for choice in asked["choices"]] == ["a/", "b/"]
     with timed("choose the root"):
-        as_json = {"content-type": "application/json"}
-        needed = call(omar, "PUT", f"{submission}/root", '{"root":"b"}', 200, as_json)["needed"]
+        needed = call(omar, "PUT", f"{submission}/root", {"root": "b"})["needed"]
         assert len(needed) == 208
     with timed("upload a file of 32 MiB that gzip makes longer"):
         film = next(file for file in needed if file["size"] == 32 * MIB)
-        packed = gzip.compress(project[film["path"]], 1)
-        call(omar, "PUT", f"{submission}/files/{film['sha256']}", packed, 200, {"content-encoding": "gzip"})
+        call(omar, "PUT", f"{submission}/files/{film['sha256']}", Body(project[film["path"]]).gzipped())
     with timed("upload the files"):
         upload(omar, submission, needed, project)
 
-    server.kill()
-    server.wait()
-    server = start_server()
+# That server has been killed, and this one starts on its data.
+with running_server() as server:
     with timed("read the report"):
         report = call(teacher, "GET", f"{submission}/report")
         sizes = [len(report[group]) for group in ["added", "changed", "removed", "left_out"]]
@@ -86,44 +72,42 @@ try:
         assert unzip(call(teacher, "GET", f"{submission}/project.zip")) == project
 
     with timed("send the listing again, with its root"):
-        again = call(omar, "POST", f"{assignment}/submissions", {"files": files, "root": "b"}, 201)
+        again = post_listing(omar, f"{assignment}/submissions", {"files": files, "root": "b"})
         assert again["status"] == "handed_in"
     with timed("ask for 10,000 new files"):
         body = {"files": listing({path: path.encode() for path in starter})}
-        fresh = call(omar, "POST", f"{assignment}/submissions", body, 201, {"idempotency-key": "k"})
+        fresh = post_listing(omar, f"{assignment}/submissions", body, key="k")
         assert len(fresh["needed"]) == 10_000
     with timed("list 100,000 possible roots, at the greatest depth"):
         body = {"files": listing({f"{n}/{'a/' * 60}src/0/0.js": b"x" for n in range(100_000)})}
-        deep = call(omar, "POST", f"{assignment}/submissions", body, 201)
+        deep = post_listing(omar, f"{assignment}/submissions", body)
         assert len(deep["choices"]) == 100_000
     with timed("list 99,998 roots that have half of the best fit"):
         halves = {f"{n}/{'a/' * 60}src/0/0.js": b"x" for n in range(99_998)}
         body = {"files": listing({**halves, "best/src/0/0.js": b"x", "best/src/0/1.js": b"x"})}
-        close = call(omar, "POST", f"{assignment}/submissions", body, 201)
+        close = post_listing(omar, f"{assignment}/submissions", body)
         assert len(close["choices"]) == 99_999
     with timed("list the untouched starter, and 90,000 files outside it"):
         untouched = {f"kit/{path}": data for path, data in starter.items()}
         outside = {f"mine/{'folder/' * 33}{n}.js": b"x" for n in range(90_000)}
         body = {"files": listing({**untouched, **outside})}
-        lone = call(omar, "POST", f"{assignment}/submissions", body, 201)
+        lone = post_listing(omar, f"{assignment}/submissions", body)
         assert lone["choices"] == [{"root": "kit/", "matching_files": 10_000, "has_work": False}]
     with timed("list a package of 10,000 of the longest paths, two of which clash, beside .git"):
         longest = [f"{n:04}/{'Folder-of-a-pkg/' * 60}{'x' * 44}" for n in range(9_998)]
         package = {f"node_modules/p/{path}": b"x" for path in ["src/0/0.js", *longest, longest[-1].upper()[:-45]]}
         history = {f".git/{'o' * 130}/{n}": b"x" for n in range(90_000)}
-        ignored = call(omar, "POST", f"{assignment}/submissions", {"files": listing({**package, **history})}, 201)
+        ignored = post_listing(omar, f"{assignment}/submissions", {"files": listing({**package, **history})})
         assert ignored["why"] == "ignored_folder"
     with timed("choose that package"):
-        refusal = call(omar, "PUT", f"/submissions/{ignored['id']}/root", '{"root":"node_modules/p"}', 400, as_json)
+        refusal = call(omar, "PUT", f"/submissions/{ignored['id']}/root", {"root": "node_modules/p"}, 400)
         assert refusal["field"] == longest[-1] and refusal["message"].endswith(longest[-1].upper()[:-45])
     with timed("set an assignment with the longest paths"):
         body = {"title": "Longest", "starter": listing(dict.fromkeys(longest, b"")), "required": longest[:1_000]}
-        call(teacher, "POST", "/assignments", body, 201)
+        post_listing(teacher, "/assignments", body)
     with timed("withdraw them all"):
         for each in [asked, again, fresh, deep, close, lone, ignored]:
             call(omar, "DELETE", f"/submissions/{each['id']}", status=204)
 
     server.terminate()
     assert server.wait(30) == 0
-finally:
-    server.kill()

@@ -8,7 +8,7 @@ import subprocess
 import sys
 from pathlib import Path
 
-from service import call, listing, sign_in, start_server
+from service import call, listing, post_listing, running_server, sign_in
 
 FOLDERS = ["src", "build", "Build", "node_modules", "my notes", "حل"]
 NAMES = [
@@ -55,7 +55,7 @@ def left_out_by_git(teachers_patterns):
 
 def submit(teacher, assignment, paths, status):
     body = {"files": listing({f"build/{path}": b"" for path in paths}), "root": "build"}
-    return call(teacher, "POST", f"/assignments/{assignment['id']}/submissions", body, status)
+    return post_listing(teacher, f"/assignments/{assignment['id']}/submissions", body, status)
 
 
 def without_clashes(paths):
@@ -81,8 +81,7 @@ if not shutil.which("git"):
     sys.exit()
 
 git("init", "--template=")
-server = start_server()
-try:
+with running_server():
     teacher = sign_in("/login", "rania")
 
     # Each pattern is tried alone, then where it has files to take back, and then among others.
@@ -91,7 +90,7 @@ try:
     lists += [draw.sample(PATTERNS, draw.randint(2, 10)) for _ in range(150)]
     for patterns in lists:
         print(patterns)
-        made = call(teacher, "POST", "/assignments", {"title": "Quiz", "starter": [], "ignore": patterns}, 201)
+        made = post_listing(teacher, "/assignments", {"title": "Quiz", "starter": [], "ignore": patterns})
         theirs = left_out_by_git(patterns)
         to_refuse = UNSAFE - theirs.keys()
         for path in sorted(to_refuse):
@@ -102,5 +101,3 @@ try:
             ours.update(left_out_by_server(teacher, made, project))
         for path in PATHS:
             assert ours.get(path) == theirs.get(path), (path, ours.get(path), theirs.get(path))
-finally:
-    server.kill()
